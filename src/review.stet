@@ -1,0 +1,4 @@
+// One design review.
+import ./words { Name }
+
+pub data Review { failure: Name, started: Moment }
