@@ -1,0 +1,151 @@
+// A fault tree: an unwanted event and its causes. A cause that several branches share is stored
+// once, and each of them links to it.
+import bitset { BitSet }
+import server/store
+import ./words { Name, Note }
+
+pub const max_events = 200
+
+// The probability that an event happens, over whatever span the review is about.
+pub type Likelihood = F64 where 0.0 < it <= 1.0, "must be above 0, and at most 1"
+
+// Whether any one cause is enough, or all are needed.
+pub type Needs = any_one | all_together
+
+// What the interview has found out about an event.
+pub type Finding =
+  | guess(Likelihood)          // It's unexplored.
+  | root(Likelihood, Note)     // It needs no more digging, and the note has the evidence.
+  | caused(Needs, List<Size>)  // These are the positions of its causes, in the list that it's in.
+
+// An event's position changes as the tree grows, so people know it by `number`, which never does.
+pub data Event { number: Int, name: Name, finding: Finding }
+
+pub fn Event.causes(self) -> [Size] {
+  if @finding is :caused(_, causes) { causes } else { [] }
+}
+
+// Returns none for an event that has causes, since its likelihood follows from theirs.
+pub fn Event.likelihood(self) -> Likelihood? {
+  match @finding {
+    :guess(likelihood) | :root(likelihood, _) => likelihood
+    :caused(_, _) => none
+  }
+}
+
+// Every event comes after its causes, so the unwanted event is the last.
+pub type Tree { pub readonly events: List<Event> }
+  claim @events.size > 0
+  claim causes_come_first(@events)
+
+pub Tree is store.Row
+pub Tree is Equal
+
+pub spec fn causes_come_first(events: [Event]) -> Bool {
+  every at, event in events {
+    if event.finding is :caused(_, causes) {
+      every cause in causes { cause < at }
+    }
+  }
+}
+
+pub type Flaw = causes_itself(Int) | too_many_events
+
+// Returns the tree of the event at `top`, from events in any order. Those that don't lead to `top`
+// are left out.
+pub fn Tree.arrange(events: [Event], top: Size) -> Tree {
+  var placed = List<Event>(), marks = List.filled(events.size, Mark.unseen)
+  _ = place(events, top, edit marks, edit placed)
+  if placed.size > max_events { fail Flaw.too_many_events }
+  Tree { events: placed }
+}
+
+type Mark = unseen | waiting_for_causes | placed_at(Size)
+
+spec fn is_in_order(placed: [Event], marks: [Mark]) -> Bool {
+  causes_come_first(placed) and every mark in marks {
+    if mark is :placed_at(at) { at < placed.size }
+  }
+}
+
+// Adds an event to `placed` after its causes, unless it's there already, and returns its position.
+fn place(events: [Event], at: Size, edit marks: List<Mark>, edit placed: List<Event>) -> Size {
+  proved require is_in_order(placed, marks)
+  claim if succeeds { is_in_order(placed, marks) and result < placed.size }
+  claim placed.size >= (old placed).size
+
+  match marks[at] {
+    :placed_at(position) => return position
+    :waiting_for_causes => fail Flaw.causes_itself(events[at].number)
+    :unseen => marks[at] = :waiting_for_causes
+  }
+
+  var event = events[at]
+  if events[at].finding is :caused(needs, causes) {
+    var positions = List<Size>()
+    for cause in causes {
+      positions.push_unique(place(events, cause, edit marks, edit placed))
+    }
+
+    event.finding = :caused(needs, positions)
+  }
+
+  position = placed.size
+  placed.push(event)
+  marks[at] = :placed_at(position)
+  position
+}
+
+// The position of the unwanted event.
+pub fn Tree.top(self) -> Size { @events.size - 1 }
+
+pub fn Tree.position(self, number: Int) -> Size? {
+  @events.find_where(event => event.number == number)
+}
+
+// What a tree means: whether the event at `at` happens, if the events with no causes that happen
+// are those at the positions in `failed`. A shared cause has one position, so it happens in all of
+// its branches or in none.
+pub spec fn happens(events: [Event], at: Int, failed: BitSet) -> Bool {
+  decreases at
+
+  if not 0 <= at < events.size { return false }
+  match events[at].finding {
+    :caused(:any_one, causes) => any cause in causes {
+      cause < at and happens(events, cause, failed)
+    }
+    :caused(:all_together, causes) => every cause in causes {
+      cause < at and happens(events, cause, failed)
+    }
+    else => failed.has(at)
+  }
+}
+
+// Returns whether the unwanted event happens, given the positions of the causes that have failed.
+pub fn Tree.fails_with(self, failed: BitSet) -> Bool {
+  claim result == happens(@events, @top(), failed)
+
+  var happened = List<Bool>()
+  for at, event in @events {
+    invariant happened.size == at
+    invariant every earlier in 0..at { happened[earlier] == happens(@events, earlier, failed) }
+
+    happened.push(match event.finding {
+      :caused(:any_one, causes) => causes.any(cause => happened[cause])
+      :caused(:all_together, causes) => causes.all(cause => happened[cause])
+      :guess(_) | :root(_, _) => failed.has(at)
+    })
+  }
+
+  happened[@top()]
+}
+
+// A chain of events in which each is directly caused by the next never comes back to its start.
+pub proof fn no_event_causes_itself(tree: Tree, chain: [Size]) {
+  require chain.size >= 2, every at in chain { at < tree.events.size }
+  require every i in 1..chain.size { tree.events[chain[i - 1]].causes().has(chain[i]) }
+
+  claim chain[chain.size - 1] < chain[0]
+
+  if chain.size > 2 { no_event_causes_itself(tree, chain[..chain.size - 1]) }
+}
