@@ -15,3 +15,60 @@ pub fn all_of(number: Int, causes: [Size]) -> Event {
 
 // Returns the tree of the first event. Tests number each event by its place in `events`.
 pub fn tree_of(events: [Event]) -> Tree { Tree.arrange(events, 0) }
+
+// Returns a tree that needs one cause from each of several groups, which have these sizes.
+pub fn one_from_each(group_sizes: [Size]) -> Tree {
+  var events: List<Event> = [guess(0)], groups = List<Size>()
+  for size in group_sizes {
+    group = events.size
+    events.push(any_of(group, List.filled_by(size, i => group + 1 + i)))
+    for _ in 0..size { events.push(guess(events.size)) }
+    groups.push(group)
+  }
+
+  events[0] = all_of(0, groups)
+  tree_of(events)
+}
+
+// What a test generates to get a tree. Each of the gates takes its causes from the later gates and
+// from `guesses`, so many causes are shared.
+pub data Sketch { gates: [Gate; 6], guesses: [Tenths; 7] }
+pub data Gate { needs_all: Bool, first: u8, second: u8, third: u8? }
+pub type Tenths = Int where 1 <= it <= 10
+
+// Returns the events, each numbered by its place in the list. The first is the unwanted one.
+pub fn Sketch.events(self) -> List<Event> {
+  var events = List<Event>()
+  count = @gates.size + @guesses.size
+  for at, gate in @gates {
+    picks = [gate.first, gate.second, gate.third else gate.first]
+    causes: List<Size> = picks.map(pick => at + 1 + Int(pick) % (count - at - 1))
+    events.push(if gate.needs_all { all_of(at, causes) } else { any_of(at, causes) })
+  }
+
+  for tenths in @guesses { events.push(guess(events.size, F64(tenths) / 10.0)) }
+  events
+}
+
+// A slow model of the smallest combinations, as sorted lists of numbers. It tries every set of
+// guesses, and keeps those that produce the failure but wouldn't with one cause fewer.
+pub fn Sketch.smallest_combinations(self) -> List<List<Int>> {
+  events = @events()
+  var sets: List<List<Int>> = [[]]
+  for number in @gates.size..events.size { sets = sets + sets.map(set => set + [number]) }
+
+  sets
+    .filter(set => {
+      occurs(events, 0, set)
+        and set.all(spared => not occurs(events, 0, set.filter(n => n != spared)))
+    })
+    .sorted()
+}
+
+fn occurs(events: [Event], number: Int, failed: [Int]) -> Bool {
+  match events[number].finding {
+    :caused(:any_one, causes) => causes.any(cause => occurs(events, cause, failed))
+    :caused(:all_together, causes) => causes.all(cause => occurs(events, cause, failed))
+    else => failed.has(number)
+  }
+}

@@ -1,0 +1,226 @@
+// The smallest combinations of causes that produce a failure, which are also called minimal cut
+// sets. A combination is a set of positions in a tree.
+import bitset { BitSet }
+import ./tree { causes_come_first, Event, happens, Tree }
+
+// The number of combinations can double with every few events, so the search has limits. Past them
+// it fails, since a partial list would hide ways to fail. A step is a comparison of two sets.
+pub data Budget { max_combinations: Int = 5_000, steps: Int = 60_000_000 }
+pub data TooManyCombinations {}
+
+const steps_to_copy = 20
+
+pub spec fn contains(larger: BitSet, smaller: BitSet) -> Bool {
+  every at: Int {
+    if smaller.has(at) { larger.has(at) }
+  }
+}
+
+pub spec fn any_has_failed(combinations: [BitSet], failed: BitSet) -> Bool {
+  any combination in combinations { contains(failed, combination) }
+}
+
+pub spec fn none_contains_another(combinations: [BitSet]) -> Bool {
+  every i, larger in combinations {
+    every j, smaller in combinations {
+      if i != j { not contains(larger, smaller) }
+    }
+  }
+}
+
+// Whether the event at `at` happens exactly when all of one of the combinations has failed.
+pub spec fn explain(combinations: [BitSet], events: [Event], at: Int) -> Bool {
+  every failed: BitSet {
+    any_has_failed(combinations, failed) == happens(events, at, failed)
+  }
+}
+
+pub fn smallest(tree: Tree, limits: Budget = Budget {}) -> List<BitSet> {
+  claim if succeeds {
+    explain(result, tree.events, tree.top()) and none_contains_another(result)
+  }
+
+  var found = List<List<BitSet>>(), budget = limits
+  for at, event in tree.events {
+    invariant found.size == at
+    invariant every earlier, combinations in found {
+      explain(combinations, tree.events, earlier) and none_contains_another(combinations)
+    }
+
+    found.push(match event.finding {
+      :caused(:any_one, causes) => for_any_one(causes, found, edit budget)
+      :caused(:all_together, causes) => for_all_together(causes, found, edit budget)
+      :guess(_) | :root(_, _) => [BitSet.of([at])]
+    })
+  }
+
+  found[tree.top()]
+}
+
+// The harm that `smallest` must never do, whatever its method: list a combination that's harmless,
+// or one with a cause to spare.
+pub proof fn each_is_enough_and_none_can_shrink(
+  tree: Tree,
+  combinations: [BitSet],
+  index: Size,
+  part: BitSet,
+) {
+  require explain(combinations, tree.events, tree.top()), none_contains_another(combinations)
+  require index < combinations.size
+  require contains(combinations[index], part)
+
+  claim happens(tree.events, tree.top(), part) == contains(part, combinations[index])
+}
+
+fn for_any_one(causes: [Size], found: [List<BitSet>], edit budget: Budget) -> List<BitSet> {
+  proved require every cause in causes {
+    cause < found.size and none_contains_another(found[cause])
+  }
+
+  claim if succeeds { none_contains_another(result) }
+  claim if succeeds {
+    every failed: BitSet {
+      any_has_failed(result, failed) == any cause in causes { any_has_failed(found[cause], failed) }
+    }
+  }
+
+  var combinations = List<BitSet>()
+  for done, cause in causes {
+    invariant none_contains_another(combinations)
+    invariant every failed: BitSet {
+      any_has_failed(combinations, failed)
+        == any i in 0..done { any_has_failed(found[causes[i]], failed) }
+    }
+
+    combinations = either(combinations, found[cause], edit budget)
+  }
+
+  combinations
+}
+
+fn for_all_together(causes: [Size], found: [List<BitSet>], edit budget: Budget) -> List<BitSet> {
+  proved require every cause in causes {
+    cause < found.size and none_contains_another(found[cause])
+  }
+
+  claim if succeeds { none_contains_another(result) }
+  claim if succeeds {
+    every failed: BitSet {
+      any_has_failed(result, failed)
+        == every cause in causes { any_has_failed(found[cause], failed) }
+    }
+  }
+
+  var combinations: List<BitSet> = [BitSet.new()]
+  for done, cause in causes {
+    invariant none_contains_another(combinations)
+    invariant every failed: BitSet {
+      any_has_failed(combinations, failed)
+        == every i in 0..done { any_has_failed(found[causes[i]], failed) }
+    }
+
+    combinations = both(combinations, found[cause], edit budget)
+  }
+
+  combinations
+}
+
+// Returns the smallest ways for one of `left` or one of `right` to fail.
+fn either(left: [BitSet], right: [BitSet], edit budget: Budget) -> List<BitSet> {
+  proved require none_contains_another(left) and none_contains_another(right)
+  claim if succeeds { none_contains_another(result) }
+  claim if succeeds {
+    every failed: BitSet {
+      any_has_failed(result, failed)
+        == (any_has_failed(left, failed) or any_has_failed(right, failed))
+    }
+  }
+
+  budget.spend(2 * left.size * right.size + steps_to_copy * (left.size + right.size))
+  new = right.filter(combination => not covers(left, combination))
+  kept = left.filter(combination => not covers(new, combination))
+  budget.check_room(kept.size + new.size)
+  kept + new
+}
+
+// Returns the smallest ways for one of `left` and one of `right` to fail together.
+fn both(left: [BitSet], right: [BitSet], edit budget: Budget) -> List<BitSet> {
+  proved require none_contains_another(left) and none_contains_another(right)
+  claim if succeeds { none_contains_another(result) }
+  claim if succeeds {
+    every failed: BitSet {
+      any_has_failed(result, failed)
+        == (any_has_failed(left, failed) and any_has_failed(right, failed))
+    }
+  }
+
+  var combinations = List<BitSet>()
+  for i, first in left {
+    invariant none_contains_another(combinations)
+    invariant every failed: BitSet {
+      any_has_failed(combinations, failed)
+        == (any_has_failed(left[..i], failed) and any_has_failed(right, failed))
+    }
+
+    // Where branches share causes, one combination is often enough for both.
+    budget.spend(right.size)
+    if covers(right, first) {
+      add(edit combinations, first, edit budget)
+      continue
+    }
+
+    for j, second in right {
+      invariant none_contains_another(combinations)
+      invariant every failed: BitSet {
+        any_has_failed(combinations, failed)
+          == ((any_has_failed(left[..i], failed) and any_has_failed(right, failed))
+            or (contains(failed, first) and any_has_failed(right[..j], failed)))
+      }
+
+      add(edit combinations, union(first, second), edit budget)
+    }
+  }
+
+  combinations
+}
+
+fn add(edit combinations: List<BitSet>, take new: BitSet, edit budget: Budget) {
+  proved require none_contains_another(combinations)
+  claim none_contains_another(combinations)
+  claim if succeeds {
+    every failed: BitSet {
+      any_has_failed(combinations, failed)
+        == (any_has_failed(old combinations, failed) or contains(failed, new))
+    }
+  }
+
+  budget.spend(2 * combinations.size + steps_to_copy)
+  if covers(combinations, new) { return }
+  combinations.retain(combination => not combination.has_all(new))
+  combinations.push(new)
+  budget.check_room(combinations.size)
+}
+
+// Returns whether `candidate` contains one of the combinations.
+fn covers(combinations: [BitSet], candidate: BitSet) -> Bool {
+  claim result == any_has_failed(combinations, candidate)
+
+  combinations.any(combination => candidate.has_all(combination))
+}
+
+fn union(first: BitSet, second: BitSet) -> BitSet {
+  claim every at: Int { result.has(at) == (first.has(at) or second.has(at)) }
+
+  var all = copy first
+  all.add_all(second)
+  all
+}
+
+fn Budget.spend(edit self, steps: Int) {
+  if steps > @steps { fail TooManyCombinations {} }
+  @steps -= steps
+}
+
+fn Budget.check_room(self, count: Int) {
+  if count > @max_combinations { fail TooManyCombinations {} }
+}

@@ -1,0 +1,35 @@
+import ./sample { all_of, any_of, guess, one_from_each, Sketch, tree_of }
+
+// Returns the smallest combinations as sorted lists of the events' numbers.
+fn numbered(tree: Tree) -> List<List<Int>> {
+  smallest(tree).map(set => set.list().map(at => tree.events[at].number).sorted()).sorted()
+}
+
+test "a cause that two redundant paths share is enough by itself" {
+  tree =
+    tree_of([all_of(0, [1, 2]), any_of(1, [3, 4]), any_of(2, [3, 5]), guess(3), guess(4), guess(5)])
+  expect numbered(tree) == [[3], [4, 5]]
+}
+
+test "a combination that contains another isn't listed, whichever is found first" {
+  for causes in [[1, 2], [2, 1]] {
+    tree = tree_of([any_of(0, [causes[0], causes[1]]), all_of(1, [2, 3]), guess(2), guess(3)])
+    expect numbered(tree) == [[2]]
+  }
+}
+
+test "an unexplored failure is its own only combination" {
+  expect numbered(tree_of([guess(0)])) == [[0]]
+}
+
+test "the combinations are those found by trying every set of causes" (sketch: Sketch) {
+  expect numbered(tree_of(sketch.events())) == sketch.smallest_combinations()
+}
+
+test "past its limits, the search fails and doesn't give a partial list" {
+  tree = one_from_each([3, 4])
+  expect smallest(tree, Budget { max_combinations: 12 }).size == 12
+  expect smallest(tree, Budget { max_combinations: 11 }) fails TooManyCombinations {}
+  expect smallest(tree, Budget { steps: 100 }) fails TooManyCombinations {}
+  expect smallest(one_from_each([5]), Budget { max_combinations: 4 }) fails TooManyCombinations {}
+}
