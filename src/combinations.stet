@@ -154,6 +154,9 @@ fn both(left: [BitSet], right: [BitSet], edit budget: Budget) -> List<BitSet> {
     }
   }
 
+  budget.spend(steps_to_copy * (left.size + right.size))
+  if not causes_in(left).has_any(causes_in(right)) { return every_pair(left, right, edit budget) }
+
   var combinations = List<BitSet>()
   for i, first in left {
     invariant none_contains_another(combinations)
@@ -182,6 +185,67 @@ fn both(left: [BitSet], right: [BitSet], edit budget: Budget) -> List<BitSet> {
   }
 
   combinations
+}
+
+// The same as `both`, for two sides that share no cause. No pair can then contain another, so none
+// have to be compared.
+fn every_pair(left: [BitSet], right: [BitSet], edit budget: Budget) -> List<BitSet> {
+  proved require none_contains_another(left) and none_contains_another(right)
+  proved require every first in left {
+    every second in right { are_apart(first, second) }
+  }
+
+  claim if succeeds { none_contains_another(result) }
+  claim if succeeds {
+    every failed: BitSet {
+      any_has_failed(result, failed)
+        == (any_has_failed(left, failed) and any_has_failed(right, failed))
+    }
+  }
+
+  budget.check_room(left.size * right.size)
+  budget.spend(steps_to_copy * left.size * right.size)
+  var pairs = List<BitSet>()
+  for i, first in left {
+    invariant none_contains_another(pairs)
+    invariant every pair in pairs {
+      every later in i..left.size { not contains(pair, left[later]) }
+    }
+
+    invariant every pair in pairs {
+      any earlier in 0..i { contains(pair, left[earlier]) }
+    }
+
+    invariant every failed: BitSet {
+      any_has_failed(pairs, failed)
+        == (any_has_failed(left[..i], failed) and any_has_failed(right, failed))
+    }
+
+    pairs.append(with_each(first, right))
+  }
+
+  pairs
+}
+
+fn with_each(first: BitSet, right: [BitSet]) -> List<BitSet> {
+  claim result.size == right.size
+  claim every j, pair in result {
+    every at: Int { pair.has(at) == (first.has(at) or right[j].has(at)) }
+  }
+
+  right.map(second => union(first, second))
+}
+
+spec fn are_apart(first: BitSet, second: BitSet) -> Bool {
+  every at: Int { not (first.has(at) and second.has(at)) }
+}
+
+fn causes_in(combinations: [BitSet]) -> BitSet {
+  claim every combination in combinations { contains(result, combination) }
+
+  var causes = BitSet.new()
+  for combination in combinations { causes.add_all(combination) }
+  causes
 }
 
 fn add(edit combinations: List<BitSet>, take new: BitSet, edit budget: Budget) {

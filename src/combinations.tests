@@ -33,3 +33,8 @@ test "past its limits, the search fails and doesn't give a partial list" {
   expect smallest(tree, Budget { steps: 100 }) fails TooManyCombinations {}
   expect smallest(one_from_each([5]), Budget { max_combinations: 4 }) fails TooManyCombinations {}
 }
+
+test "branches that share no cause are combined without comparing every pair" {
+  expect smallest(one_from_each([10, 20, 25, 1, 1, 1]), Budget { steps: 2_000_000 }).size == 5_000
+  expect smallest(one_from_each([10, 20, 26])) fails TooManyCombinations {}
+}
