@@ -7,10 +7,15 @@ import server/auth
 import server/config
 import server/http
 import server/members
+import server/private_rows
 import server/saved_state
+import ./access
 import ./accounts
 import ./reviews
 import ./state { database }
+
+// Only these two can look inside a stored review, and each claims whom it does that for.
+claim never uses private_rows.read_as except [access.open, access.review_to_change]
 
 fn add_routes(edit router: http.Router<Text>) {
   accounts.add_routes(edit router)

@@ -43,6 +43,31 @@ test "a review needs a signed-in engineer and a failure with a name" {
   })
 }
 
+// Starts a review, and returns its path.
+fn new_review(engineer: TestClient) -> Text {
+  "/reviews/{start_review(engineer, "Loss of drive").text_at("id")}"
+}
+
+test "an engineer lists, reads and deletes their own reviews" {
+  with_server(() => {
+    (ann, bo) = (sign_up("ann"), sign_up("bo"))
+    review = new_review(ann)
+    _ = start_review(ann, "Stuck in gear")
+
+    newest = ann.get("/reviews?limit=1")
+    expect newest.text_at("reviews.0.failure") == "Stuck in gear"
+    older = ann.get("/reviews?from={newest.text_at("next")}")
+    expect older.int_at("reviews.size") == 1
+      and older.text_at("reviews.0.failure") == "Loss of drive"
+    expect ann.get(review).json_at("events")
+      == `[{"event":1,"name":"Loss of drive","kind":"guess","likelihood":1}]`
+
+    expect bo.get("/reviews").int_at("reviews.size") == 0
+    expect bo.get(review).status() == 404 and bo.delete(review).status() == 404
+    expect ann.delete(review).status() == 204 and ann.get(review).status() == 404
+  })
+}
+
 test "an old session needs the password to delete the account" {
   with_server(() => {
     ann = sign_up("ann")

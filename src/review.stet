@@ -1,4 +1,21 @@
-// One design review.
+// One design review, and the ways in which it can change.
+import server/store
+import ./tree { Event, Tree }
 import ./words { Name }
 
-pub data Review { failure: Name, started: Moment }
+pub type Review {
+  pub readonly tree: Tree,
+  pub readonly started: Moment,
+  next_number: Int,  // Numbers aren't used again, so a late answer can't land on another event.
+}
+
+pub Review is store.Row
+pub Review is Equal
+
+// Until something is known of it, the unwanted event is taken to be certain.
+pub fn Review.new(failure: Name, now: Moment) -> Review {
+  tree = Tree.of_one(Event { number: 1, name: failure, finding: :guess(1.0) })
+  Review { tree, started: now, next_number: 2 }
+}
+
+pub fn Review.failure(self) -> Str { @tree.events[@tree.top()].name }

@@ -1,22 +1,103 @@
-// The routes that start, list and delete reviews.
+// The routes that start, list, show and delete reviews.
 import json { Json }
 import server/http { Created, Reply, Request, Response, SignedIn }
 import server/private_rows { Private }
 import server/verbs { Verbs }
+import ./access
 import ./review { Review }
 import ./state { database }
+import ./tree { Event, Tree }
 import ./words { Name }
 
-pub fn add_routes(edit router: http.Router<Text>) { router.write("POST /reviews", start) }
+pub fn add_routes(edit router: http.Router<Text>) {
+  router.write("POST /reviews", start)
+  router.read("GET /reviews", list)
+  router.read("GET /reviews/:id", show)
+  router.write("DELETE /reviews/:id", delete)
+}
+
+data Summary is Json { id: Text, failure: Text, started: Moment }
+
+fn summary(id: Str, review: Review) -> Summary {
+  Summary { id, failure: review.failure(), started: review.started }
+}
 
 data NewReview is Json { failure: Name }
-data Summary is Json { id: Text, failure: Text, started: Moment }
 
 fn start(caller: SignedIn<Text>, request: Request, new: NewReview) -> Response {
   database.write(request, caller, (state, tx) => {
     id = tx.new_id()
-    review = Review { failure: new.failure, started: tx.now }
+    review = Review(new.failure, tx.now)
     state.reviews.insert((tx.user_id, id), Private(tx.user_id, review))
-    Created(Summary { id, failure: new.failure, started: tx.now }).respond()
+    Created(summary(id, review)).respond()
+  })
+}
+
+type PageSize = Int where 1 <= it <= 200
+data Wanted is http.Query { from: Text = "", limit: PageSize = 50 }
+
+data Page { reviews: List<Summary>, next: Text? }
+Page is Json { writes_null = true }
+
+fn list(caller: SignedIn<Text>, request: Request, wanted: Wanted) -> Page {
+  database.read(request, state => {
+    rows = state.reviews.all().under(caller.id).reversed()
+    page = rows.page(
+      wanted.from,
+      wanted.limit,
+      ((_, id), stored) => summary(id, try access.open(stored, caller)),
+    )
+    Page { reviews: page.items, next: page.next }
+  })
+}
+
+data WholeTree is Json { review: Summary, events: List<EventView> }
+
+data EventView is Json {
+  event: Int,
+  name: Text,
+  kind: Literal,
+  likelihood: F64? = none,
+  evidence: Text? = none,
+  causes: List<Int>? = none,
+}
+
+fn event_view(tree: Tree, event: Event) -> EventView {
+  var view = EventView {
+    event: event.number,
+    name: event.name,
+    kind: "guess",
+    likelihood: event.likelihood(),
+  }
+
+  match event.finding {
+    :guess(_) => {}
+    :root(_, evidence) => {
+      view.kind = "root"
+      view.evidence = evidence
+    }
+    :caused(needs, causes) => {
+      view.kind = if needs is :any_one { "any" } else { "all" }
+      view.causes = causes.map(at => tree.events[at].number)
+    }
+  }
+
+  view
+}
+
+fn show(caller: SignedIn<Text>, request: Request, id: Str) -> WholeTree {
+  database.read(request, state => {
+    review = access.review_to_read(state, caller, id)
+    var events = review.tree.events.map(event => event_view(review.tree, event))
+    events.sort_by(view => view.event)
+    WholeTree { review: summary(id, review), events }
+  })
+}
+
+fn delete(caller: SignedIn<Text>, request: Request, id: Str) -> Response {
+  database.write(request, caller, (state, tx) => {
+    _ = access.review_to_change(state, tx, id)  // This fails unless the caller has such a review.
+    state.reviews.remove((tx.user_id, id))
+    http.empty(204)
   })
 }

@@ -7,7 +7,7 @@ import ./review { Review }
 const max_reviews = 500
 
 pub type State {
-  // By the engineer who started it, and its id.
+  // By the engineer who started it, and its id. Only access.stet can look inside one.
   pub reviews: store.Table<(Text, Text), Private<Review>> = store.Table(),
 }
 

@@ -10,7 +10,7 @@ fn is_allowed(user_id: Str, make_edit: fn(edit State)) -> Bool {
   tx.broken_rule is none
 }
 
-fn new_review() -> Review { Review { failure: "Loss of drive", started: Moment.epoch() } }
+fn new_review() -> Review { Review("Loss of drive", Moment.epoch()) }
 
 fn add_review(edit state: State, engineer: Str, number: Int) {
   state.reviews.put((engineer, "{number}"), Private(engineer, new_review()))

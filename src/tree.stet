@@ -49,6 +49,12 @@ pub spec fn causes_come_first(events: [Event]) -> Bool {
   }
 }
 
+pub fn Tree.of_one(take event: Event) -> Tree {
+  require event.finding is not :caused(_, _)
+
+  Tree { events: [event] }
+}
+
 pub type Flaw = causes_itself(Int) | too_many_events
 
 // Returns the tree of the event at `top`, from events in any order. Those that don't lead to `top`

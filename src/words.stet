@@ -7,4 +7,6 @@ pub type Name = Text
     "must have 1 to 200 bytes, and not be blank"
 
 // A few sentences, such as the evidence for a likelihood.
-pub type Note = Text where it.size <= 2000 and not unicode.trim(it).is_empty(), "must have 1 to 2,000 bytes, and not be blank"
+pub type Note = Text
+  where it.size <= 2000 and not unicode.trim(it).is_empty(),
+    "must have 1 to 2,000 bytes, and not be blank"
