@@ -11,6 +11,7 @@ import server/private_rows
 import server/saved_state
 import ./access
 import ./accounts
+import ./answering
 import ./reviews
 import ./state { database }
 
@@ -20,6 +21,7 @@ claim never uses private_rows.read_as except [access.open, access.review_to_chan
 fn add_routes(edit router: http.Router<Text>) {
   accounts.add_routes(edit router)
   reviews.add_routes(edit router)
+  answering.add_routes(edit router)
   router.health("/healthz", () => true)
 }
 

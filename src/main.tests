@@ -1,5 +1,6 @@
 // These tests run the real server on a simulated network, disk and clock.
 import json
+import tasks
 import server/access_test { Customer }
 import server/request_search
 import server/scenarios { Reply, TestClient, anonymous, as_user, day, kill, start, wait }
@@ -68,6 +69,128 @@ test "an engineer lists, reads and deletes their own reviews" {
   })
 }
 
+fn answer(engineer: TestClient, review: Str, event: Int, body: Str) -> Reply {
+  engineer.post("{review}/events/{event}/answer", body)
+}
+
+const two_ways = `{"kind":"any","causes":[{"name":"Shaft breaks","likelihood":0.0001},{"name":"No oil pressure","likelihood":0.002}]}`
+const two_pumps = `{"kind":"all","causes":[{"name":"Main pump stops","likelihood":0.02},{"name":"Backup pump stops","likelihood":0.01}]}`
+const main_pump = `{"kind":"any","causes":[{"name":"Main rotor seizes","likelihood":0.001},{"name":"Strainer blocks","likelihood":0.005}]}`
+
+const backup_pump =
+  `{"kind":"any","causes":[{"name":"Motor burns out","likelihood":0.004},{"event":7}]}`
+
+const rig_tested = `{"kind":"root","likelihood":0.005,"evidence":"Rig test 12"}`
+
+// Returns the path of a review with these events, in which the pumps share the strainer:
+// 1 = any(2 shaft, 3), 3 = all(4, 5), 4 = any(6 rotor, 7 strainer), 5 = any(8 motor, 7 strainer).
+fn pump_review(engineer: TestClient) -> Text {
+  review = new_review(engineer)
+  for (event, body) in [(1, two_ways), (3, two_pumps), (4, main_pump), (5, backup_pump)] {
+    expect answer(engineer, review, event, body).status() == 200
+  }
+
+  review
+}
+
+test "each answer leads to a question about the riskiest unexplored cause" {
+  with_server(() => {
+    ann = sign_up("ann")
+    review = new_review(ann)
+    first = ann.get("{review}/question")
+    expect first.int_at("question.event") == 1
+      and first.contains(`What could cause "Loss of drive"?`)
+
+    expect answer(ann, review, 1, two_ways).int_at("question.event") == 3
+    expect answer(ann, review, 3, two_pumps).int_at("question.event") == 4
+    third = answer(ann, review, 4, main_pump)
+    expect third.int_at("question.event") == 2
+      and third.json_at("question.share_of_risk") == "0.625"
+
+    // The strainer turns out to stop both pumps, and so goes from a fair risk to the largest.
+    fourth = answer(ann, review, 5, backup_pump)
+    expect fourth.int_at("question.event") == 7 and fourth.int_at("combination_count") == 3
+    expect fourth.json_at("likelihood_at_most") == "0.005104"
+    expect fourth.json_at("question.leads_to")
+      == `[{"event":4,"name":"Main pump stops"},{"event":5,"name":"Backup pump stops"}]`
+    expect fourth.int_at("question.elsewhere.size") == 3
+    expect ann.get("{review}/question").body == fourth.body
+
+    expect answer(ann, review, 7, rig_tested).int_at("question.event") == 2
+  })
+}
+
+test "a refused answer says why, and changes nothing" {
+  with_server(() => {
+    ann = sign_up("ann")
+    review = pump_review(ann)
+    before = ann.get(review).body
+    refused = [
+      (1, rig_tested, 409, "already_answered"),
+      (99, rig_tested, 404, "not_found"),
+      (
+        7,
+        `{"kind":"any","causes":[{"name":"Debris","likelihood":0.1},{"event":3}]}`,
+        409,
+        "circular",
+      ),
+      (7, `{"kind":"same_as","event":7}`, 409, "circular"),
+      (7, `{"kind":"same_as","event":99}`, 409, "unknown_event"),
+      (7, `{"kind":"any","causes":[{"name":"shaft BREAKS","likelihood":0.1}]}`, 409, "name_taken"),
+      (
+        7,
+        `{"kind":"any","causes":[{"name":"a","likelihood":1},{"name":"a","likelihood":1}]}`,
+        400,
+        "named_twice",
+      ),
+      (7, `{"kind":"any","causes":[]}`, 400, "no_causes"),
+      (7, `{"kind":"any","causes":[{"name":"Debris"}]}`, 400, "invalid_cause"),
+      (7, `{"kind":"any","causes":[{"event":2,"likelihood":0.1}]}`, 400, "invalid_cause"),
+    ]
+
+    for (event, body, status, code) in refused {
+      reply = answer(ann, review, event, body)
+      expect reply.status() == status and reply.text_at("error") == code
+    }
+
+    for likelihood in ["0", "-0.1", "1.01", "1e-999", "1e999", `"0.1"`] {
+      expect answer(ann, review, 7, `{"kind":"guess","likelihood":` + likelihood + "}").status()
+        == 400
+    }
+
+    expect ann.get(review).body == before
+  })
+}
+
+test "of answers that race, each event takes one, and no loop is made" {
+  with_server(() => {
+    ann = sign_up("ann")
+    review = pump_review(ann)
+    link_to_6 = `{"kind":"any","causes":[{"event":6}]}`
+    link_to_8 = `{"kind":"any","causes":[{"event":8}]}`
+    calls = [(7, rig_tested), (7, rig_tested), (8, link_to_6), (6, link_to_8)]
+    statuses = simulate(
+      only: [],
+      () => tasks.map_index(4, i => answer(ann, review, calls[i].0, calls[i].1).status()),
+    )
+    expect statuses[..2].sorted() == [200, 409] and statuses[2..].sorted() == [200, 409]
+  })
+}
+
+test "whatever fails, an accepted answer is kept, and a retry doesn't apply it twice" {
+  with_server(() => {
+    ann = sign_up("ann")
+    review = new_review(ann)
+    _ = answer(ann, review, 1, two_ways)
+    retrying = ann.with_header("idempotency-key", "k")
+    reply = simulate(() => answer(retrying, review, 3, two_pumps))
+    if reply.end is :status(200) { expect ann.get(review).int_at("events.size") == 5 }
+
+    expect answer(retrying, review, 3, two_pumps).status() == 200
+    expect ann.get(review).int_at("events.size") == 5
+  })
+}
+
 test "an old session needs the password to delete the account" {
   with_server(() => {
     ann = sign_up("ann")
@@ -80,6 +203,13 @@ test "an old session needs the password to delete the account" {
 // The generated tests below find each route by themselves, starting from what this sends.
 fn set_up_customer(name: Str) -> Customer {
   (engineer, spare) = (sign_up(name), log_in(name))
+  review = pump_review(engineer)
+  _ = answer(
+    engineer,
+    review,
+    7,
+    `{"kind":"any","causes":[{"likelihood":0.1,"name":"` + name + `'s seal"}]}`,
+  )
   Customer { people: [engineer], leavers: [(spare, spare.new_request("POST", "/logout", ""))] }
 }
 

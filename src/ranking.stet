@@ -65,11 +65,7 @@ pub fn Ranking.guesses(self, tree: Tree) -> List<Size> {
     every later in i..result.size { @contributions[result[i]] >= @contributions[result[later]] }
   }
 
-  var guesses = List<Size>()
-  for at, event in tree.events {
-    if event.finding is :guess(_) { guesses.push(at) }
-  }
-
+  var guesses = tree.positions_where(event => event.finding is :guess(_))
   guesses.sort_by(at => tree.events[at].number)
   guesses.sort_with((a, b) => @contributions[a] > @contributions[b])
   guesses

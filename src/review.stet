@@ -1,5 +1,6 @@
 // One design review, and the ways in which it can change.
 import server/store
+import ./answers { Answer }
 import ./tree { Event, Tree }
 import ./words { Name }
 
@@ -19,3 +20,14 @@ pub fn Review.new(failure: Name, now: Moment) -> Review {
 }
 
 pub fn Review.failure(self) -> Str { @tree.events[@tree.top()].name }
+
+pub type Refusal = no_such_event | already_answered
+
+// Takes the first answer for an unexplored event, which needn't be the one that was asked about.
+pub fn Review.answer(edit self, number: Int, answer: Answer) {
+  at = @tree.position(number) else fail Refusal.no_such_event
+  if @tree.events[at].finding is not :guess(_) { fail Refusal.already_answered }
+  var next_number = @next_number
+  @tree = answers.apply(@tree, at, answer, edit next_number)
+  @next_number = next_number
+}

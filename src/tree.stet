@@ -109,6 +109,15 @@ pub fn Tree.position(self, number: Int) -> Size? {
   @events.find_where(event => event.number == number)
 }
 
+pub fn Tree.positions_where(self, matches: fn(Event) -> Bool) -> List<Size> {
+  var positions = List<Size>()
+  for at, event in @events {
+    if matches(event) { positions.push(at) }
+  }
+
+  positions
+}
+
 // What a tree means: whether the event at `at` happens, if the events with no causes that happen
 // are those at the positions in `failed`. A shared cause has one position, so it happens in all of
 // its branches or in none.

@@ -1,0 +1,130 @@
+// The routes of the interview itself.
+import error
+import json { Json }
+import server/http { Request, Response, SignedIn }
+import server/private_rows { Private }
+import server/verbs { Verbs }
+import ./access
+import ./answers { Answer, Cause, Mistake }
+import ./progress { Progress }
+import ./review { Refusal, Review }
+import ./state { database }
+import ./tree { Flaw, Likelihood, max_events }
+import ./words { Name, Note }
+
+pub fn add_routes(edit router: http.Router<Text>) {
+  router.read("GET /reviews/:id/question", show_question)
+
+  // These recalculate inside their change, which takes up to about 0.2 s for the hardest tree.
+  router.with(http.Options { cpu: 1s }, group => {
+    group.write("POST /reviews/:id/events/:event/answer", answer)
+  })
+}
+
+fn show_question(caller: SignedIn<Text>, request: Request, id: Str) -> Progress {
+  database.read(request, state => Progress.of(access.review_to_read(state, caller, id)))
+}
+
+type SentAnswer =
+  | any(SentCauses)
+  | all(SentCauses)
+  | root(SentRoot)
+  | guess(SentGuess)
+  | same_as(SentLink)
+
+SentAnswer is Json { tag = :member("kind") }
+
+data SentCauses { causes: List<SentCause> }
+data SentCause { name: Name? = none, likelihood: Likelihood? = none, event: Int? = none }
+data SentRoot { likelihood: Likelihood, evidence: Note }
+data SentGuess { likelihood: Likelihood }
+data SentLink { event: Int }
+
+fn SentAnswer.checked(self) -> Answer {
+  match self {
+    :any(sent) => :caused(:any_one, sent.causes.map(cause => cause.checked()))
+    :all(sent) => :caused(:all_together, sent.causes.map(cause => cause.checked()))
+    :root(sent) => :root(sent.likelihood, sent.evidence)
+    :guess(sent) => :guess(sent.likelihood)
+    :same_as(sent) => :same_as(sent.event)
+  }
+}
+
+fn SentCause.checked(self) -> Cause {
+  match (@name, @likelihood, @event) {
+    (some(name), some(likelihood), none) => :new(name, likelihood)
+    (none, none, some(number)) => :existing(number)
+    else => fail error.bad_request(
+      "a cause has either a name and a likelihood, or an event",
+      code: "invalid_cause",
+    )
+  }
+}
+
+fn answer(
+  caller: SignedIn<Text>,
+  request: Request,
+  id: Str,
+  event: Int,
+  sent: SentAnswer,
+) -> Response {
+  given = sent.checked()
+  change(caller, request, id, review => review.answer(event, given))
+}
+
+// Edits a review, and replies with its next question. Nothing is saved unless the combinations can
+// still be worked out, so every stored review has a report.
+fn change(
+  caller: SignedIn<Text>,
+  request: Request,
+  id: Str,
+  make_edit: pure fn(edit Review) fails Refusal | Mistake | Flaw,
+) -> Response {
+  database.write(request, caller, (state, tx) => {
+    var review = access.review_to_change(state, tx, id)
+    make_edit(edit review) catch e {
+      fail match e {
+        Refusal(refusal) => refusal_error(refusal)
+        Mistake(mistake) => mistake_error(mistake)
+        Flaw(flaw) => flaw_error(flaw)
+      }
+    }
+
+    progress = Progress.of(review)
+    state.reviews.put((tx.user_id, id), Private(tx.user_id, review))
+    http.json_of(200, progress)
+  })
+}
+
+fn refusal_error(refusal: Refusal) -> error.Error {
+  match refusal {
+    :no_such_event => error.not_found()
+    :already_answered =>
+      error.conflict("this event has been answered already", code: "already_answered")
+  }
+}
+
+fn mistake_error(mistake: Mistake) -> error.Error {
+  match mistake {
+    :no_causes => error.bad_request("give at least one cause", code: "no_causes")
+    :named_twice => error.bad_request("two of these causes have the same name", code: "named_twice")
+    :unknown_event(number) =>
+      error.conflict("this review has no event {number}", code: "unknown_event")
+    :name_taken(number) => error.conflict(
+      "event {number} has that name, so link to it if it's the same event, or else choose another name",
+      code: "name_taken",
+    )
+    :has_causes(number) => error.conflict(
+      "event {number} has causes of its own, which merging it would drop",
+      code: "has_causes",
+    )
+  }
+}
+
+fn flaw_error(flaw: Flaw) -> error.Error {
+  match flaw {
+    :causes_itself(number) => error.conflict("event {number} would cause itself", code: "circular")
+    :too_many_events =>
+      error.new(422, "a review has at most {max_events} events", code: "too_many_events")
+  }
+}

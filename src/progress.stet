@@ -1,0 +1,66 @@
+// Where an interview stands, and its next question, as they're sent to a client.
+import error
+import json { Json }
+import ./interview
+import ./ranking { Ranking }
+import ./review { Review }
+import ./tree { Tree }
+
+pub data Progress { combination_count: Int, likelihood_at_most: F64, question: Question? }
+pub Progress is Json { writes_null = true }
+
+pub type Question = causes(AboutCauses)
+pub Question is Json { tag = :member("ask") }
+
+pub data AboutCauses {
+  event: Int,
+  text: Text,
+  likelihood: F64,
+  share_of_risk: F64,
+  leads_to: List<Named>,
+  elsewhere: List<Named>,  // The events that may be given as its causes.
+}
+
+pub data Named is Json { event: Int, name: Text }
+
+pub fn named(tree: Tree, positions: [Size]) -> List<Named> {
+  positions
+    .map(at => Named { event: tree.events[at].number, name: tree.events[at].name })
+    .sorted_by(each_one => each_one.event)
+}
+
+// Fails if the tree is past what can be worked out in full.
+pub fn rank(tree: Tree) -> Ranking {
+  Ranking.of(tree) catch _ {
+    fail error.new(
+      422,
+      "that makes too many combinations to work out, so split the review or join some causes",
+      code: "too_complex",
+    )
+  }
+}
+
+pub fn Progress.of(review: Review) -> Progress {
+  ranking = rank(review.tree)
+  Progress {
+    combination_count: ranking.combinations.size,
+    likelihood_at_most: ranking.upper_bound().to_float(),
+    question: match interview.next_question(review, ranking) {
+      :explore(at) => :causes(about_causes(review.tree, ranking, at))
+      :finished => none
+    },
+  }
+}
+
+fn about_causes(tree: Tree, ranking: Ranking, at: Size) -> AboutCauses {
+  event = tree.events[at]
+  AboutCauses {
+    event: event.number,
+    text: "What could cause \"{event.name}\"? Is any one cause enough, or are all needed? "
+      + "How likely is each, and does it already appear elsewhere?",
+    likelihood: event.likelihood() else panic("an unexplored event has a likelihood"),
+    share_of_risk: ranking.share(at),
+    leads_to: named(tree, tree.positions_where(other => other.causes().has(at))),
+    elsewhere: named(tree, interview.possible_causes(tree, at)),
+  }
+}
