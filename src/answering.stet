@@ -18,6 +18,8 @@ pub fn add_routes(edit router: http.Router<Text>) {
   // These recalculate inside their change, which takes up to about 0.2 s for the hardest tree.
   router.with(http.Options { cpu: 1s }, group => {
     group.write("POST /reviews/:id/events/:event/answer", answer)
+    group.write("PUT /reviews/:id/events/:event/answer", correct)
+    group.write("PUT /reviews/:id/events/:event/name", rename)
   })
 }
 
@@ -70,6 +72,29 @@ fn answer(
 ) -> Response {
   given = sent.checked()
   change(caller, request, id, review => review.answer(event, given))
+}
+
+fn correct(
+  caller: SignedIn<Text>,
+  request: Request,
+  id: Str,
+  event: Int,
+  sent: SentAnswer,
+) -> Response {
+  given = sent.checked()
+  change(caller, request, id, review => review.correct(event, given))
+}
+
+data SentName is Json { name: Name }
+
+fn rename(
+  caller: SignedIn<Text>,
+  request: Request,
+  id: Str,
+  event: Int,
+  sent: SentName,
+) -> Response {
+  change(caller, request, id, review => review.rename(event, sent.name))
 }
 
 // Edits a review, and replies with its next question. Nothing is saved unless the combinations can

@@ -162,6 +162,35 @@ test "a refused answer says why, and changes nothing" {
   })
 }
 
+test "a correction replaces an answer, and a dropped event's number isn't used again" {
+  with_server(() => {
+    ann = sign_up("ann")
+    review = pump_review(ann)
+    corrected = ann.put(
+      "{review}/events/5/answer",
+      `{"kind":"any","causes":[{"name":"Fuse blows","likelihood":0.5}]}`,
+    )
+    expect corrected.int_at("question.event") == 9
+    tree = ann.get(review)
+    expect tree.json_at("events.4.causes") == "[9]" and tree.int_at("events.6.event") == 7
+    expect not tree.contains("Motor burns out")
+      and answer(ann, review, 8, rig_tested).status() == 404
+
+    withdrawn = ann.put("{review}/events/3/answer", `{"kind":"guess","likelihood":0.00001}`)
+    expect withdrawn.int_at("question.event") == 2 and ann.get(review).int_at("events.size") == 3
+  })
+}
+
+test "an event can be renamed, but not to another's name" {
+  with_server(() => {
+    ann = sign_up("ann")
+    review = pump_review(ann)
+    expect ann.put("{review}/events/1/name", `{"name":"No drive"}`).status() == 200
+    expect ann.put("{review}/events/1/name", `{"name":"Shaft breaks"}`).status() == 409
+    expect ann.get(review).text_at("review.failure") == "No drive"
+  })
+}
+
 test "of answers that race, each event takes one, and no loop is made" {
   with_server(() => {
     ann = sign_up("ann")

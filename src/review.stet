@@ -25,9 +25,21 @@ pub type Refusal = no_such_event | already_answered
 
 // Takes the first answer for an unexplored event, which needn't be the one that was asked about.
 pub fn Review.answer(edit self, number: Int, answer: Answer) {
-  at = @tree.position(number) else fail Refusal.no_such_event
-  if @tree.events[at].finding is not :guess(_) { fail Refusal.already_answered }
+  if @tree.events[@position(number)].finding is not :guess(_) { fail Refusal.already_answered }
+  @correct(number, answer)
+}
+
+// Replaces whatever was known of an event.
+pub fn Review.correct(edit self, number: Int, answer: Answer) {
   var next_number = @next_number
-  @tree = answers.apply(@tree, at, answer, edit next_number)
+  @tree = answers.apply(@tree, @position(number), answer, edit next_number)
   @next_number = next_number
+}
+
+pub fn Review.rename(edit self, number: Int, name: Name) {
+  @tree = answers.rename(@tree, @position(number), name)
+}
+
+fn Review.position(self, number: Int) -> Size {
+  @tree.position(number) else fail Refusal.no_such_event
 }
