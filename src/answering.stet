@@ -20,6 +20,10 @@ pub fn add_routes(edit router: http.Router<Text>) {
     group.write("POST /reviews/:id/events/:event/answer", answer)
     group.write("PUT /reviews/:id/events/:event/answer", correct)
     group.write("PUT /reviews/:id/events/:event/name", rename)
+    group.write("PUT /reviews/:id/events/:event/response", respond)
+    group.write("DELETE /reviews/:id/events/:event/response", withdraw_response)
+    group.write("POST /reviews/:id/close", close)
+    group.write("POST /reviews/:id/reopen", reopen)
   })
 }
 
@@ -71,7 +75,7 @@ fn answer(
   sent: SentAnswer,
 ) -> Response {
   given = sent.checked()
-  change(caller, request, id, review => review.answer(event, given))
+  change(caller, request, id, (review, _) => review.answer(event, given))
 }
 
 fn correct(
@@ -82,7 +86,7 @@ fn correct(
   sent: SentAnswer,
 ) -> Response {
   given = sent.checked()
-  change(caller, request, id, review => review.correct(event, given))
+  change(caller, request, id, (review, _) => review.correct(event, given))
 }
 
 data SentName is Json { name: Name }
@@ -94,7 +98,31 @@ fn rename(
   event: Int,
   sent: SentName,
 ) -> Response {
-  change(caller, request, id, review => review.rename(event, sent.name))
+  change(caller, request, id, (review, _) => review.rename(event, sent.name))
+}
+
+data SentResponse is Json { response: Note }
+
+fn respond(
+  caller: SignedIn<Text>,
+  request: Request,
+  id: Str,
+  event: Int,
+  sent: SentResponse,
+) -> Response {
+  change(caller, request, id, (review, _) => review.respond(event, sent.response))
+}
+
+fn withdraw_response(caller: SignedIn<Text>, request: Request, id: Str, event: Int) -> Response {
+  change(caller, request, id, (review, _) => review.respond(event, none))
+}
+
+fn close(caller: SignedIn<Text>, request: Request, id: Str) -> Response {
+  change(caller, request, id, (review, now) => review.close(now))
+}
+
+fn reopen(caller: SignedIn<Text>, request: Request, id: Str) -> Response {
+  change(caller, request, id, (review, _) => review.reopen())
 }
 
 // Edits a review, and replies with its next question. Nothing is saved unless the combinations can
@@ -103,11 +131,11 @@ fn change(
   caller: SignedIn<Text>,
   request: Request,
   id: Str,
-  make_edit: pure fn(edit Review) fails Refusal | Mistake | Flaw,
+  make_edit: pure fn(edit Review, Moment) fails Refusal | Mistake | Flaw,
 ) -> Response {
   database.write(request, caller, (state, tx) => {
     var review = access.review_to_change(state, tx, id)
-    make_edit(edit review) catch e {
+    make_edit(edit review, tx.now) catch e {
       fail match e {
         Refusal(refusal) => refusal_error(refusal)
         Mistake(mistake) => mistake_error(mistake)
@@ -124,6 +152,9 @@ fn change(
 fn refusal_error(refusal: Refusal) -> error.Error {
   match refusal {
     :no_such_event => error.not_found()
+    :is_closed => error.conflict("this review is closed, so reopen it first", code: "closed")
+    :needs_responses(count) =>
+      error.conflict("single points of failure with no response: {count}", code: "needs_responses")
     :already_answered =>
       error.conflict("this event has been answered already", code: "already_answered")
   }

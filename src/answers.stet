@@ -54,6 +54,12 @@ pub fn rename(tree: Tree, at: Size, name: Name) -> Tree {
   Tree.arrange(events, tree.top())
 }
 
+pub fn respond(tree: Tree, at: Size, response: Note?) -> Tree {
+  var events = copy tree.events
+  events[at].response = response
+  Tree.arrange(events, tree.top())
+}
+
 fn position(tree: Tree, number: Int) -> Size {
   tree.position(number) else fail Mistake.unknown_event(number)
 }
@@ -66,6 +72,7 @@ fn merge(edit events: List<Event>, duplicate: Size, into: Size) {
   // Its own causes would be dropped, though nobody had withdrawn them.
   if not events[duplicate].causes().is_empty() { fail Mistake.has_causes(number) }
 
+  if events[into].response is none { events[into].response = events[duplicate].response }
   for edit event in events {
     :caused(_, causes) = edit event.finding else continue
     for edit cause in causes {

@@ -3,21 +3,27 @@ import ./ranking { Ranking }
 import ./review { Review }
 import ./tree { Tree }
 
-// Each holds the position of the event that it's about.
-pub type Question = explore(Size) | finished
+// The first two hold the position of the event that they're about.
+pub type Question = explore(Size) | respond(Size) | close | nothing_more
 
 pub fn next_question(review: Review, ranking: Ranking) -> Question {
   require ranking.contributions.size == review.tree.events.size
   spec events = review.tree.events
-  claim (result is :explore(_)) == any event in events { event.finding is :guess(_) }
+  claim (result is :explore(_))
+    == (review.closed is none and any event in events { event.finding is :guess(_) })
   claim if result is :explore(chosen) {
     events[chosen].finding is :guess(_) and every at, event in events {
       if event.finding is :guess(_) { ranking.contributions[at] <= ranking.contributions[chosen] }
     }
   }
 
+  if review.closed is not none { return :nothing_more }
   if ranking.guesses(review.tree).first() is some(at) { return :explore(at) }
-  :finished
+  if ranking.riskiest_first(review.tree, review.tree.open_single_points()).first() is some(at) {
+    return :respond(at)
+  }
+
+  :close
 }
 
 // Returns the positions of the events that may be given as causes of the one at `at`. That's all

@@ -9,7 +9,7 @@ import ./tree { Tree }
 pub data Progress { combination_count: Int, likelihood_at_most: F64, question: Question? }
 pub Progress is Json { writes_null = true }
 
-pub type Question = causes(AboutCauses)
+pub type Question = causes(AboutCauses) | response(AboutResponse) | close(AboutClosing)
 pub Question is Json { tag = :member("ask") }
 
 pub data AboutCauses {
@@ -20,6 +20,9 @@ pub data AboutCauses {
   leads_to: List<Named>,
   elsewhere: List<Named>,  // The events that may be given as its causes.
 }
+
+pub data AboutResponse { event: Int, text: Text, share_of_risk: F64 }
+pub data AboutClosing { text: Text }
 
 pub data Named is Json { event: Int, name: Text }
 
@@ -47,7 +50,11 @@ pub fn Progress.of(review: Review) -> Progress {
     likelihood_at_most: ranking.upper_bound().to_float(),
     question: match interview.next_question(review, ranking) {
       :explore(at) => :causes(about_causes(review.tree, ranking, at))
-      :finished => none
+      :respond(at) => :response(about_response(review, ranking, at))
+      :close => :close(AboutClosing {
+        text: "Every cause is explored, and every single point of failure has a response. Close the review?",
+      })
+      :nothing_more => none
     },
   }
 }
@@ -62,5 +69,14 @@ fn about_causes(tree: Tree, ranking: Ranking, at: Size) -> AboutCauses {
     share_of_risk: ranking.share(at),
     leads_to: named(tree, tree.positions_where(other => other.causes().has(at))),
     elsewhere: named(tree, interview.possible_causes(tree, at)),
+  }
+}
+
+fn about_response(review: Review, ranking: Ranking, at: Size) -> AboutResponse {
+  event = review.tree.events[at]
+  AboutResponse {
+    event: event.number,
+    text: "\"{event.name}\" is a single point of failure. What will be done about it?",
+    share_of_risk: ranking.share(at),
   }
 }

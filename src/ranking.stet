@@ -54,7 +54,7 @@ fn product(causes: BitSet, likelihoods: [Risk?]) -> Risk {
 }
 
 // Returns the positions of the unexplored causes, starting with the one that contributes the most
-// risk. Of two that tie, the one that was named earlier is first.
+// risk.
 pub fn Ranking.guesses(self, tree: Tree) -> List<Size> {
   require @contributions.size == tree.events.size
   claim every at: Size {
@@ -65,10 +65,14 @@ pub fn Ranking.guesses(self, tree: Tree) -> List<Size> {
     every later in i..result.size { @contributions[result[i]] >= @contributions[result[later]] }
   }
 
-  var guesses = tree.positions_where(event => event.finding is :guess(_))
-  guesses.sort_by(at => tree.events[at].number)
-  guesses.sort_with((a, b) => @contributions[a] > @contributions[b])
-  guesses
+  @riskiest_first(tree, tree.positions_where(event => event.finding is :guess(_)))
+}
+
+// Of two events that tie, the one that was named earlier is first.
+pub fn Ranking.riskiest_first(self, tree: Tree, positions: [Size]) -> List<Size> {
+  var sorted = positions.sorted_by(at => tree.events[at].number)
+  sorted.sort_with((a, b) => @contributions[a] > @contributions[b])
+  sorted
 }
 
 pub fn Ranking.share(self, at: Size) -> F64 { @contributions[at].share_of(@total) }

@@ -1,14 +1,16 @@
 // One design review, and the ways in which it can change.
 import server/store
 import ./answers { Answer }
-import ./tree { Event, Tree }
-import ./words { Name }
+import ./tree { Event, is_single_point, Tree }
+import ./words { Name, Note }
 
 pub type Review {
   pub readonly tree: Tree,
   pub readonly started: Moment,
   next_number: Int,  // Numbers aren't used again, so a late answer can't land on another event.
+  pub readonly closed: Moment? = none,
 }
+  claim @closed is none or @tree.open_single_points().is_empty()
 
 pub Review is store.Row
 pub Review is Equal
@@ -21,25 +23,54 @@ pub fn Review.new(failure: Name, now: Moment) -> Review {
 
 pub fn Review.failure(self) -> Str { @tree.events[@tree.top()].name }
 
-pub type Refusal = no_such_event | already_answered
+pub type Refusal = no_such_event | already_answered | is_closed | needs_responses(Int)
 
 // Takes the first answer for an unexplored event, which needn't be the one that was asked about.
 pub fn Review.answer(edit self, number: Int, answer: Answer) {
-  if @tree.events[@position(number)].finding is not :guess(_) { fail Refusal.already_answered }
+  if @tree.events[@position_to_edit(number)].finding is not :guess(_) {
+    fail Refusal.already_answered
+  }
+
   @correct(number, answer)
 }
 
 // Replaces whatever was known of an event.
 pub fn Review.correct(edit self, number: Int, answer: Answer) {
   var next_number = @next_number
-  @tree = answers.apply(@tree, @position(number), answer, edit next_number)
+  @tree = answers.apply(@tree, @position_to_edit(number), answer, edit next_number)
   @next_number = next_number
 }
 
 pub fn Review.rename(edit self, number: Int, name: Name) {
-  @tree = answers.rename(@tree, @position(number), name)
+  @tree = answers.rename(@tree, @position_to_edit(number), name)
 }
 
-fn Review.position(self, number: Int) -> Size {
+// Records what will be done about an event, or with none, withdraws that.
+pub fn Review.respond(edit self, number: Int, response: Note?) {
+  @tree = answers.respond(@tree, @position_to_edit(number), response)
+}
+
+fn Review.position_to_edit(self, number: Int) -> Size {
+  if @closed is not none { fail Refusal.is_closed }
   @tree.position(number) else fail Refusal.no_such_event
+}
+
+pub fn Review.close(edit self, now: Moment) {
+  claim succeeds == every at, event in @tree.events {
+    if is_single_point(@tree.events, at) { event.response is not none }
+  }
+
+  claim if succeeds { @closed is not none }
+
+  open = @tree.open_single_points()
+  if not open.is_empty() { fail Refusal.needs_responses(open.size) }
+  if @closed is none { @closed = now }
+}
+
+pub fn Review.reopen(edit self) { @closed = none }
+
+pub proof fn closed_review_has_its_responses(review: Review, at: Size) {
+  require review.closed is not none, is_single_point(review.tree.events, at)
+
+  claim review.tree.events[at].response is not none
 }

@@ -16,10 +16,11 @@ pub fn add_routes(edit router: http.Router<Text>) {
   router.write("DELETE /reviews/:id", delete)
 }
 
-data Summary is Json { id: Text, failure: Text, started: Moment }
+data Summary { id: Text, failure: Text, started: Moment, closed: Moment? }
+Summary is Json { writes_null = true }
 
 fn summary(id: Str, review: Review) -> Summary {
-  Summary { id, failure: review.failure(), started: review.started }
+  Summary { id, failure: review.failure(), started: review.started, closed: review.closed }
 }
 
 data NewReview is Json { failure: Name }
@@ -60,6 +61,7 @@ data EventView is Json {
   likelihood: F64? = none,
   evidence: Text? = none,
   causes: List<Int>? = none,
+  response: Text?,
 }
 
 fn event_view(tree: Tree, event: Event) -> EventView {
@@ -68,6 +70,7 @@ fn event_view(tree: Tree, event: Event) -> EventView {
     name: event.name,
     kind: "guess",
     likelihood: event.likelihood(),
+    response: event.response,
   }
 
   match event.finding {

@@ -19,7 +19,12 @@ pub type Finding =
   | caused(Needs, List<Size>)  // These are the positions of its causes, in the list that it's in.
 
 // An event's position changes as the tree grows, so people know it by `number`, which never does.
-pub data Event { number: Int, name: Name, finding: Finding }
+pub data Event {
+  number: Int,
+  name: Name,
+  finding: Finding,
+  response: Note? = none,  // What the team has decided to do about it.
+}
 
 pub fn Event.causes(self) -> [Size] {
   if @finding is :caused(_, causes) { causes } else { [] }
@@ -90,6 +95,7 @@ fn place(events: [Event], at: Size, edit marks: List<Mark>, edit placed: List<Ev
   if events[at].finding is :caused(needs, causes) {
     var positions = List<Size>()
     for cause in causes {
+      // allow(may-not-terminate): each level marks another event, so the list limits the depth.
       positions.push_unique(place(events, cause, edit marks, edit placed))
     }
 
@@ -153,6 +159,66 @@ pub fn Tree.fails_with(self, failed: BitSet) -> Bool {
   }
 
   happened[@top()]
+}
+
+// A single point of failure is an event with no causes of its own that produces the failure by
+// itself, whatever else happens or doesn't.
+pub spec fn is_single_point(events: [Event], at: Int) -> Bool {
+  0 <= at < events.size and events[at].finding is not :caused(_, _) and every failed: BitSet {
+    if failed.has(at) { happens(events, events.size - 1, failed) }
+  }
+}
+
+pub fn Tree.fails_from_just(self, at: Size) -> Bool {
+  claim result == is_single_point(@events, at)
+
+  if at >= @events.size or @events[at].finding is :caused(_, _) { return false }
+  alone = BitSet.of([at])
+  prove every failed: BitSet {
+    if failed.has(at) and happens(@events, @top(), alone) { happens(@events, @top(), failed) }
+  } by {
+    more_failures_never_help(@events, @top(), alone, failed)
+  }
+
+  @fails_with(alone)
+}
+
+proof fn more_failures_never_help(events: [Event], at: Int, fewer: BitSet, more: BitSet) {
+  require every position: Int {
+    if fewer.has(position) { more.has(position) }
+  }
+
+  claim if happens(events, at, fewer) { happens(events, at, more) }
+  decreases at
+
+  if 0 <= at < events.size and events[at].finding is :caused(_, causes) {
+    prove every cause in causes {
+      if cause < at and happens(events, cause, fewer) { happens(events, cause, more) }
+    } by {
+      more_failures_never_help(events, cause, fewer, more)
+    }
+  }
+}
+
+// Returns the positions of the single points of failure that have no response.
+pub fn Tree.open_single_points(self) -> List<Size> {
+  claim every at: Size {
+    result.has(at) == (is_single_point(@events, at) and @events[at].response is none)
+  }
+
+  var open = List<Size>()
+  for at, event in @events {
+    invariant every earlier: Size {
+      open.has(earlier)
+        == (earlier < at
+          and is_single_point(@events, earlier)
+          and @events[earlier].response is none)
+    }
+
+    if event.response is none and @fails_from_just(at) { open.push(at) }
+  }
+
+  open
 }
 
 // A chain of events in which each is directly caused by the next never comes back to its start.
