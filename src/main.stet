@@ -12,6 +12,7 @@ import server/saved_state
 import ./access
 import ./accounts
 import ./answering
+import ./report
 import ./reviews
 import ./state { database }
 
@@ -22,6 +23,7 @@ fn add_routes(edit router: http.Router<Text>) {
   accounts.add_routes(edit router)
   reviews.add_routes(edit router)
   answering.add_routes(edit router)
+  report.add_routes(edit router)
   router.health("/healthz", () => true)
 }
 

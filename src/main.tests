@@ -220,6 +220,57 @@ test "once all is explored, the interview asks for responses, and then the revie
   })
 }
 
+test "the report has the ranked combinations, the single points and the guesses" {
+  with_server(() => {
+    ann = sign_up("ann")
+    review = pump_review(ann)
+    _ = answer(ann, review, 7, rig_tested)
+    _ = respond(ann, review, 7)
+
+    report = ann.get("{review}/report")
+    expect report.int_at("combination_count") == 3
+      and report.json_at("likelihood_at_most") == "0.005104"
+    expect report.json_at("combinations.0")
+      == `{"rank":1,"causes":[{"event":7,"name":"Strainer blocks"}],"likelihood":0.005,"share_of_risk":0.979624}`
+    expect report.int_at("combinations.1.causes.0.event") == 2
+    expect report.json_at("combinations.2.causes")
+      == `[{"event":6,"name":"Main rotor seizes"},{"event":8,"name":"Motor burns out"}]`
+
+    expect report.int_at("single_points.size") == 2
+    expect report.json_at("single_points.0")
+      == `{"event":7,"name":"Strainer blocks","likelihood":0.005,"share_of_risk":0.979624,"is_guess":false,"response":"Redesign it"}`
+    expect report.json_at("single_points.1")
+      == `{"event":2,"name":"Shaft breaks","likelihood":0.0001,"share_of_risk":0.019592,"is_guess":true,"response":null}`
+
+    expect report.int_at("guesses.size") == 3
+    expect [0, 1, 2].map(i => report.int_at("guesses.{i}.event")) == [2, 6, 8]
+
+    page = ann.get("{review}/report?skip=1&limit=1")
+    expect page.int_at("combinations.size") == 1
+      and page.json_at("combinations.0") == report.json_at("combinations.1")
+    expect ann.get("{review}/report?skip=9").int_at("combinations.size") == 0
+  })
+}
+
+// Returns an answer that gives an event this many new causes.
+fn new_causes(kind: Str, event: Int, count: Size) -> Text {
+  causes = List.filled_by(count, i => `{"likelihood":0.1,"name":` + json.quote("{event}.{i}") + "}")
+  `{"kind":"` + kind + `","causes":[` + causes.join(",") + "]}"
+}
+
+test "an answer that makes the tree too large to work out is refused, and the review goes on" {
+  with_server(() => {
+    ann = sign_up("ann")
+    review = new_review(ann)
+    _ = answer(ann, review, 1, new_causes("all", 1, 2))
+    _ = answer(ann, review, 2, new_causes("any", 2, 100))
+    expect answer(ann, review, 3, new_causes("all", 3, 98)).text_at("error") == "too_many_events"
+    expect answer(ann, review, 3, new_causes("any", 3, 51)).text_at("error") == "too_complex"
+    expect ann.get("{review}/report").int_at("combination_count") == 100
+    expect answer(ann, review, 3, new_causes("any", 3, 50)).int_at("combination_count") == 5000
+  })
+}
+
 test "closing can't slip past an answer that makes a new single point" {
   with_server(() => {
     ann = sign_up("ann")

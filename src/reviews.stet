@@ -16,10 +16,10 @@ pub fn add_routes(edit router: http.Router<Text>) {
   router.write("DELETE /reviews/:id", delete)
 }
 
-data Summary { id: Text, failure: Text, started: Moment, closed: Moment? }
-Summary is Json { writes_null = true }
+pub data Summary { id: Text, failure: Text, started: Moment, closed: Moment? }
+pub Summary is Json { writes_null = true }
 
-fn summary(id: Str, review: Review) -> Summary {
+pub fn summary(id: Str, review: Review) -> Summary {
   Summary { id, failure: review.failure(), started: review.started, closed: review.closed }
 }
 
@@ -34,7 +34,7 @@ fn start(caller: SignedIn<Text>, request: Request, new: NewReview) -> Response {
   })
 }
 
-type PageSize = Int where 1 <= it <= 200
+pub type PageSize = Int where 1 <= it <= 200
 data Wanted is http.Query { from: Text = "", limit: PageSize = 50 }
 
 data Page { reviews: List<Summary>, next: Text? }

@@ -143,7 +143,7 @@ pub spec fn happens(events: [Event], at: Int, failed: BitSet) -> Bool {
 }
 
 // Returns whether the unwanted event happens, given the positions of the causes that have failed.
-pub fn Tree.fails_with(self, failed: BitSet) -> Bool {
+fn Tree.fails_with(self, failed: BitSet) -> Bool {
   claim result == happens(@events, @top(), failed)
 
   var happened = List<Bool>()
@@ -169,7 +169,7 @@ pub spec fn is_single_point(events: [Event], at: Int) -> Bool {
   }
 }
 
-pub fn Tree.fails_from_just(self, at: Size) -> Bool {
+fn Tree.fails_from_just(self, at: Size) -> Bool {
   claim result == is_single_point(@events, at)
 
   if at >= @events.size or @events[at].finding is :caused(_, _) { return false }
@@ -200,25 +200,28 @@ proof fn more_failures_never_help(events: [Event], at: Int, fewer: BitSet, more:
   }
 }
 
-// Returns the positions of the single points of failure that have no response.
+pub fn Tree.single_points(self) -> List<Size> {
+  claim every at: Size { result.has(at) == is_single_point(@events, at) }
+
+  var points = List<Size>()
+  for at in 0..@events.size {
+    invariant every earlier: Size {
+      points.has(earlier) == (earlier < at and is_single_point(@events, earlier))
+    }
+
+    if @fails_from_just(at) { points.push(at) }
+  }
+
+  points
+}
+
+// Returns the single points of failure that have no response.
 pub fn Tree.open_single_points(self) -> List<Size> {
   claim every at: Size {
     result.has(at) == (is_single_point(@events, at) and @events[at].response is none)
   }
 
-  var open = List<Size>()
-  for at, event in @events {
-    invariant every earlier: Size {
-      open.has(earlier)
-        == (earlier < at
-          and is_single_point(@events, earlier)
-          and @events[earlier].response is none)
-    }
-
-    if event.response is none and @fails_from_just(at) { open.push(at) }
-  }
-
-  open
+  @single_points().filter(at => @events[at].response is none)
 }
 
 // A chain of events in which each is directly caused by the next never comes back to its start.
