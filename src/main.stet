@@ -13,17 +13,19 @@ import ./access
 import ./accounts
 import ./answering
 import ./report
+import ./reviewers
 import ./reviews
 import ./state { database }
 
 // Only these two can look inside a stored review, and each claims whom it does that for.
-claim never uses private_rows.read_as except [access.open, access.review_to_change]
+claim never uses private_rows.read_as except [access.visible_review, access.review_to_change]
 
 fn add_routes(edit router: http.Router<Text>) {
   accounts.add_routes(edit router)
   reviews.add_routes(edit router)
   answering.add_routes(edit router)
   report.add_routes(edit router)
+  reviewers.add_routes(edit router)
   router.health("/healthz", () => true)
 }
 

@@ -312,6 +312,39 @@ test "whatever fails, an accepted answer is kept, and a retry doesn't apply it t
   })
 }
 
+test "a reviewer reads a review but can't change it, until they're removed or leave" {
+  with_server(() => {
+    (ann, bo) = (sign_up("ann"), sign_up("bo"))
+    (review, other) = (pump_review(ann), new_review(ann))
+    expect bo.put("{review}/reviewers/bo", "").status() == 404
+    expect ann.put("{review}/reviewers/nobody", "").status() == 404
+    expect ann.put("{review}/reviewers/ann", "").status() == 409
+    expect ann.put("{review}/reviewers/bo", "").status() == 204
+    expect ann.get("{review}/reviewers").json_at("reviewers") == `["bo"]`
+
+    expect bo.get("/shared-reviews").int_at("reviews.size") == 1 and bo.get(other).status() == 404
+    for path in [review, "{review}/report", "{review}/question"] {
+      expect bo.get(path).body == ann.get(path).body
+    }
+
+    for refused in [
+      answer(bo, review, 7, rig_tested),
+      respond(bo, review, 7),
+      bo.delete(review),
+      bo.put("{review}/reviewers/ann", ""),
+    ] {
+      expect refused.status() == 403
+    }
+
+    expect ann.delete("{review}/reviewers/bo").status() == 204
+    expect bo.get("{review}/report").status() == 404
+
+    _ = ann.put("{review}/reviewers/bo", "")
+    expect bo.delete(review.replace("/reviews", "/shared-reviews")).status() == 204
+    expect bo.get(review).status() == 404 and ann.get(review).status() == 200
+  })
+}
+
 test "an old session needs the password to delete the account" {
   with_server(() => {
     ann = sign_up("ann")
@@ -323,22 +356,53 @@ test "an old session needs the password to delete the account" {
 
 // The generated tests below find each route by themselves, starting from what this sends.
 fn set_up_customer(name: Str) -> Customer {
-  (engineer, spare) = (sign_up(name), log_in(name))
-  review = pump_review(engineer)
-  _ = answer(
-    engineer,
-    review,
-    7,
-    `{"kind":"any","causes":[{"likelihood":0.1,"name":"` + name + `'s seal"}]}`,
-  )
-  Customer { people: [engineer], leavers: [(spare, spare.new_request("POST", "/logout", ""))] }
+  (engineer, reviewer, spare) = (sign_up(name), sign_up("{name}2"), sign_up("{name}3"))
+  review = "/reviews/{start_review(engineer, "{name} loses drive").text_at("id")}"
+  for member in ["{name}2", "{name}3"] { _ = engineer.put("{review}/reviewers/{member}", "") }
+
+  _ = answer(engineer, review, 1, new_causes("any", 1, 12))
+  answers = [
+    two_ways,
+    two_pumps,
+    rig_tested,
+    `{"kind":"guess","likelihood":0.2}`,
+    `{"kind":"same_as","event":2}`,
+  ]
+  for i, body in answers { _ = answer(engineer, review, 3 + i, body) }
+  for i, body in [main_pump, backup_pump.replace("7", "2").replace("any", "all")] + answers[2..] {
+    _ = engineer.put("{review}/events/{8 + i}/answer", body)
+  }
+
+  _ = respond(engineer, review, 2)
+
+  theirs = start_review(reviewer, "{name} sticks in gear").text_at("id")
+  _ = reviewer.put("/reviews/{theirs}/reviewers/{name}", "")
+
+  small = new_review(engineer)
+  _ = respond(engineer, small, 1)
+  for step in ["close", "reopen"] { _ = engineer.post("{small}/{step}", "") }
+
+  Customer {
+    people: [engineer, reviewer],
+    refused: [(spare, "POST PUT DELETE /reviews/:id/*")],
+    leavers: [(spare, engineer.new_request("DELETE", "{review}/reviewers/{name}3", ""))],
+  }
 }
 
 test "each route keeps customers apart" {
   set_time_limit(5m)
-  access_test.run(with_server, set_up_customer)
+
+  access_test.run(with_server, set_up_customer, [
+    // An engineer may ask any member to review.
+    :shared_input("PUT /reviews/:id/reviewers/:member", "member"),
+    :shared_input("DELETE /reviews/:id/reviewers/:member", "member"),
+    // A cause's name is unique in its review, so the test takes it for an id, but another review
+    // may use the same words.
+    :shared_input("PUT /reviews/:id/events/:event/answer", "name"),
+  ])
 }
 
 test "no sequence of requests breaks a rule" (seed: request_search.Seed) {
+  set_time_limit(5m)
   request_search.run(with_server, seed, set_up_customer)
 }

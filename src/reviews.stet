@@ -35,10 +35,10 @@ fn start(caller: SignedIn<Text>, request: Request, new: NewReview) -> Response {
 }
 
 pub type PageSize = Int where 1 <= it <= 200
-data Wanted is http.Query { from: Text = "", limit: PageSize = 50 }
+pub data Wanted is http.Query { from: Text = "", limit: PageSize = 50 }
 
-data Page { reviews: List<Summary>, next: Text? }
-Page is Json { writes_null = true }
+pub data Page { reviews: List<Summary>, next: Text? }
+pub Page is Json { writes_null = true }
 
 fn list(caller: SignedIn<Text>, request: Request, wanted: Wanted) -> Page {
   database.read(request, state => {
@@ -46,7 +46,7 @@ fn list(caller: SignedIn<Text>, request: Request, wanted: Wanted) -> Page {
     page = rows.page(
       wanted.from,
       wanted.limit,
-      ((_, id), stored) => summary(id, try access.open(stored, caller)),
+      ((_, id), _) => summary(id, try access.visible_review(state, caller, id)),
     )
     Page { reviews: page.items, next: page.next }
   })
@@ -100,7 +100,7 @@ fn show(caller: SignedIn<Text>, request: Request, id: Str) -> WholeTree {
 fn delete(caller: SignedIn<Text>, request: Request, id: Str) -> Response {
   database.write(request, caller, (state, tx) => {
     _ = access.review_to_change(state, tx, id)  // This fails unless the caller has such a review.
-    state.reviews.remove((tx.user_id, id))
+    state.remove_review(tx.user_id, id)
     http.empty(204)
   })
 }

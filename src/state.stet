@@ -5,10 +5,22 @@ import server/store
 import ./review { Review }
 
 const max_reviews = 500
+const max_reviewers = 50
+
+// A reviewer's right to read one of this engineer's reviews.
+pub data Seat { engineer: Text }
+pub data SeatIndexes { review: store.Index<(Text, Text)> }
+
+pub SeatIndexes is store.Indexes<(Text, Text), Seat> {
+  fn add_keys(edit self, key: (Text, Text), seat: Seat) { @review.add((seat.engineer, key.1)) }
+}
 
 pub type State {
   // By the engineer who started it, and its id. Only access.stet can look inside one.
   pub reviews: store.Table<(Text, Text), Private<Review>> = store.Table(),
+
+  // By the reviewer, and the review's id.
+  pub seats: store.Table<(Text, Text), Seat, store.InMemory, SeatIndexes> = store.Table(),
 }
 
 pub State is store.Tables
@@ -17,15 +29,22 @@ pub const database = saved_state.Database<State>.new()
 
 // Deletes what a removed member leaves behind. The library calls it as that member.
 pub fn State.remove_member(edit self, edit tx: Tx, _member_id: Str) {
-  State { reviews: _ } = self  // A new table won't compile until it's listed here.
+  State { reviews: _, seats: _ } = self  // A new table won't compile until it's listed here.
   _ = @reviews.remove_range(:under(tx.user_id))
+  _ = @seats.remove_range_by(it => it.review, :under(tx.user_id))
+  _ = @seats.remove_range(:under(tx.user_id))
+}
+
+pub fn State.remove_review(edit self, engineer: Str, id: Str) {
+  @reviews.remove((engineer, id))
+  for seat in @seats.all_with_key(it => it.review, (engineer, id)).keys() { @seats.remove(seat) }
 }
 
 pub State is saved_state.Stored {
   keeps_members = true
 
   fn rules(before: State, after: State, edit tx: Tx) {
-    State { reviews } = after  // A new table won't compile until it's listed here.
+    State { reviews, seats } = after  // A new table won't compile until it's listed here.
 
     only_own = reviews.all_changes(before.reviews, ((engineer, _), _, _) => engineer == tx.user_id)
     tx.guard_rule("only its engineer changes a review", only_own)
@@ -37,6 +56,27 @@ pub State is saved_state.Stored {
       "an engineer has at most 500 reviews",
       reviews.count_under(tx.user_id) <= max_reviews,
       message: "You have too many reviews. Delete one first.",
+    )
+
+    given_by_engineer = seats.all_changes(before.seats, ((reviewer, id), old_seat, new_seat) => {
+      may_end = old_seat is none or old_seat?.engineer == tx.user_id or reviewer == tx.user_id
+      may_begin =
+        new_seat is none or (new_seat?.engineer == tx.user_id and reviews.has((tx.user_id, id)))
+      may_end and may_begin
+    })
+
+    tx.guard_rule(
+      "only its engineer chooses a review's reviewers, who may leave",
+      given_by_engineer,
+    )
+
+    tx.guard_rule(
+      "a review has at most 50 reviewers",
+      seats.all_changes(
+        before.seats,
+        ((_, id), _, _) => seats.count_by(it => it.review, (tx.user_id, id)) <= max_reviewers,
+      ),
+      message: "This review has too many reviewers.",
     )
   }
 }
