@@ -1,5 +1,5 @@
-// Tries the built server, with real sockets and files. It runs in an empty folder, with the
-// program's path in PROGRAM and its address in URL.
+// Takes the built server through the largest review that its limits allow, and a kill. It runs in
+// an empty folder, with the program's path in PROGRAM and its address in URL.
 import exec
 import json { Json }
 import settings
@@ -8,8 +8,13 @@ import web
 
 data Login is Json { name: Text, password: Text }
 data Joined is Json { token: Text }
-data NewReview is Json { failure: Text }
 data Started is Json { id: Text }
+data Answer is Json { kind: Text, causes: List<Cause> }
+data Cause is Json { name: Text, likelihood: F64 }
+data Progress is Json { combination_count: Int }
+data Named is Json { event: Int }
+data Combination is Json { rank: Int, causes: List<Named> }
+data Report is Json { combinations: List<Combination>, guesses: List<Named> }
 
 // Starts the server, and waits until it says that it's ready.
 fn start() -> exec.Child {
@@ -20,13 +25,34 @@ fn start() -> exec.Child {
   server
 }
 
+// Gives an event new causes with the longest names, and returns the number of combinations.
+fn explore(api: web.Client, id: Str, event: Int, kind: Str, count: Size) -> Int {
+  causes =
+    List.filled_by(count, i => Cause { name: "{event}.{i}".pad_end(200, 'x'), likelihood: 0.001 })
+  answer = json.encode(Answer { kind, causes })
+  api.post_json<Progress>("/reviews/{id}/events/{event}/answer", answer).combination_count
+}
+
 fn main() {
   url = settings.url("URL") else panic("URL isn't set")
   var api = web.Client { site: web.site(url) }, server = start()
   login = Login { name: "ann", password: "a long password" }
   token = api.post_json<Joined>("/join", json.encode(login)).token
   api.auth = web.bearer_from_secret(copy token, url)
-  _ = api.post_json<Started>("/reviews", json.encode(NewReview { failure: "Loss of drive" }))
+  id = api.post_json<Started>("/reviews", `{"failure":"Loss of drive"}`).id
+
+  // That's 200 events, and 5,000 combinations of 144 causes, each far too rare for a float.
+  _ = explore(api, id, 1, "all", 144)
+  _ = explore(api, id, 2, "any", 10)
+  _ = explore(api, id, 3, "any", 20)
+  if explore(api, id, 4, "any", 25) != 5000 { panic("some combinations are missing") }
+
+  _ = exec.stop(server, :kill, 0s)
+  server = start()
+  report = api.get_json<Report>("/reviews/{id}/report?skip=4800&limit=200")
+  last = report.combinations.last() else panic("the review is lost")
+  if last.rank != 5000 or last.causes.size != 144 { panic("the last combination is wrong") }
+  if report.guesses.size != 196 or report.guesses[0].event != 5 { panic("the guesses are wrong") }
 
   // On Windows, :term is a kill.
   stopped = exec.stop(server, :term, 10s)
