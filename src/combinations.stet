@@ -157,34 +157,56 @@ fn both(left: [BitSet], right: [BitSet], edit budget: Budget) -> List<BitSet> {
   budget.spend(steps_to_copy * (left.size + right.size))
   if not causes_in(left).has_any(causes_in(right)) { return every_pair(left, right, edit budget) }
 
-  var combinations = List<BitSet>()
+  // Where branches share causes, many a combination of one side is enough for both, and needs no
+  // partner.
+  budget.spend(4 * left.size * right.size)
+  var combinations = either(
+    left.filter(set => covers(right, set)),
+    right.filter(set => covers(left, set)),
+    edit budget,
+  )
+  (rest_of_left, rest_of_right) =
+    (left.filter(set => not covers(right, set)), right.filter(set => not covers(left, set)))
+  add_pairs(edit combinations, rest_of_left, rest_of_right, edit budget)
+  combinations
+}
+
+fn add_pairs(
+  edit combinations: List<BitSet>,
+  left: [BitSet],
+  right: [BitSet],
+  edit budget: Budget,
+) {
+  proved require none_contains_another(combinations)
+  claim none_contains_another(combinations)
+  claim if succeeds {
+    every failed: BitSet {
+      any_has_failed(combinations, failed)
+        == (any_has_failed(old combinations, failed)
+          or (any_has_failed(left, failed) and any_has_failed(right, failed)))
+    }
+  }
+
   for i, first in left {
     invariant none_contains_another(combinations)
     invariant every failed: BitSet {
       any_has_failed(combinations, failed)
-        == (any_has_failed(left[..i], failed) and any_has_failed(right, failed))
-    }
-
-    // Where branches share causes, one combination is often enough for both.
-    budget.spend(right.size)
-    if covers(right, first) {
-      add(edit combinations, first, edit budget)
-      continue
+        == (any_has_failed(old combinations, failed)
+          or (any_has_failed(left[..i], failed) and any_has_failed(right, failed)))
     }
 
     for j, second in right {
       invariant none_contains_another(combinations)
       invariant every failed: BitSet {
         any_has_failed(combinations, failed)
-          == ((any_has_failed(left[..i], failed) and any_has_failed(right, failed))
+          == (any_has_failed(old combinations, failed)
+            or (any_has_failed(left[..i], failed) and any_has_failed(right, failed))
             or (contains(failed, first) and any_has_failed(right[..j], failed)))
       }
 
       add(edit combinations, union(first, second), edit budget)
     }
   }
-
-  combinations
 }
 
 // The same as `both`, for two sides that share no cause. No pair can then contain another, so none
@@ -258,8 +280,11 @@ fn add(edit combinations: List<BitSet>, take new: BitSet, edit budget: Budget) {
     }
   }
 
+  if combinations.find_where(combination => new.has_all(combination)) is some(compared) {
+    return budget.spend(compared + steps_to_copy)
+  }
+
   budget.spend(2 * combinations.size + steps_to_copy)
-  if covers(combinations, new) { return }
   combinations.retain(combination => not combination.has_all(new))
   combinations.push(new)
   budget.check_room(combinations.size)

@@ -38,3 +38,15 @@ test "branches that share no cause are combined without comparing every pair" {
   expect smallest(one_from_each([10, 20, 25, 1, 1, 1]), Budget { steps: 2_000_000 }).size == 5_000
   expect smallest(one_from_each([10, 20, 26])) fails TooManyCombinations {}
 }
+
+test "a branch that's already part of the other side adds little work" {
+  // The failure needs both of two groups of 30, and also the first of those groups again.
+  var events: List<Event> = [
+    all_of(0, [1, 2]),
+    any_of(1, List.filled_by(30, i => 4 + i)),
+    all_of(2, [1, 3]),
+    any_of(3, List.filled_by(30, i => 34 + i)),
+  ]
+  for number in 4..64 { events.push(guess(number)) }
+  expect smallest(tree_of(events), Budget { steps: 1_000_000 }).size == 900
+}
