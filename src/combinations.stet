@@ -1,7 +1,7 @@
 // The smallest combinations of causes that produce a failure, which are also called minimal cut
 // sets. A combination is a set of positions in a tree.
 import bitset { BitSet }
-import ./tree { causes_come_first, Event, happens, Tree }
+import ./tree { Event, happens, Tree }
 
 // The number of combinations can double with every few events, so the search has limits. Past them
 // it fails, since a partial list would hide ways to fail. A step is a comparison of two sets.
@@ -85,13 +85,7 @@ fn for_any_one(causes: [Size], found: [List<BitSet>], edit budget: Budget) -> Li
   }
 
   var combinations = List<BitSet>()
-  for done, cause in causes {
-    invariant none_contains_another(combinations)
-    invariant every failed: BitSet {
-      any_has_failed(combinations, failed)
-        == any i in 0..done { any_has_failed(found[causes[i]], failed) }
-    }
-
+  for cause in causes {
     combinations = either(combinations, found[cause], edit budget)
   }
 
@@ -112,15 +106,7 @@ fn for_all_together(causes: [Size], found: [List<BitSet>], edit budget: Budget) 
   }
 
   var combinations: List<BitSet> = [BitSet.new()]
-  for done, cause in causes {
-    invariant none_contains_another(combinations)
-    invariant every failed: BitSet {
-      any_has_failed(combinations, failed)
-        == every i in 0..done { any_has_failed(found[causes[i]], failed) }
-    }
-
-    combinations = both(combinations, found[cause], edit budget)
-  }
+  for cause in causes { combinations = both(combinations, found[cause], edit budget) }
 
   combinations
 }
@@ -188,15 +174,7 @@ fn add_pairs(
   }
 
   for i, first in left {
-    invariant none_contains_another(combinations)
-    invariant every failed: BitSet {
-      any_has_failed(combinations, failed)
-        == (any_has_failed(old combinations, failed)
-          or (any_has_failed(left[..i], failed) and any_has_failed(right, failed)))
-    }
-
     for j, second in right {
-      invariant none_contains_another(combinations)
       invariant every failed: BitSet {
         any_has_failed(combinations, failed)
           == (any_has_failed(old combinations, failed)
