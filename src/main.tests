@@ -120,6 +120,21 @@ test "each answer leads to a question about the riskiest unexplored cause" {
   })
 }
 
+test "the whole tree shows what was answered" {
+  with_server(() => {
+    ann = sign_up("ann")
+    review = pump_review(ann)
+    _ = answer(ann, review, 7, rig_tested)
+    tree = ann.get(review)
+    expect tree.json_at("events.2")
+      == `{"event":3,"name":"No oil pressure","kind":"all","causes":[4,5]}`
+    expect tree.json_at("events.4")
+      == `{"event":5,"name":"Backup pump stops","kind":"any","causes":[8,7]}`
+    expect tree.json_at("events.6")
+      == `{"event":7,"name":"Strainer blocks","kind":"root","likelihood":0.005,"evidence":"Rig test 12"}`
+  })
+}
+
 test "a refused answer says why, and changes nothing" {
   with_server(() => {
     ann = sign_up("ann")
