@@ -19,3 +19,34 @@
 5. A review is never closed while a single point of failure has no recorded response.
 6. An answer that was accepted is never lost, and one that was refused changes nothing.
 7. Only its engineer changes a review, and only they and its reviewers see it.
+
+## Other rules
+- A likelihood is a probability above 0 and at most 1. A review's likelihoods should all be over the
+  same span, such as the design life, which the service can't check.
+- The unwanted event starts as a guess of 1, and is its own single point of failure until explored.
+- Once an event has causes, its own guess is dropped, and only events with no causes are in
+  combinations or are single points of failure.
+- `share_of_risk` is a combination's likelihood, or a cause's contribution, over the sum of all the
+  combinations, to six places. Causes' shares overlap, so they can add up to more than 1.
+- `likelihood_at_most` is that sum, or 1 if it's more. It's an upper bound, and is close when
+  failures are rare.
+- Risks are worked out to 18 digits. One below about 1e-324 is shown as 0, but is ranked correctly.
+- Of combinations that tie, the shorter is first. Of causes that tie, the one named earlier is.
+- A guess that's in no smallest combination is still asked about, last.
+- A question's `elsewhere` lists the events that can be linked as causes without making a loop.
+- Two events of a review can't have the same name, ignoring case and outer spaces (409 `name_taken`).
+- `POST` of an answer to an event that's already explored gets 409, so that it can't overwrite one.
+- A correction drops the events that no longer lead to the failure, with their responses. To keep a
+  cause, list it by its `event`. An event's number is never used again.
+- Only an event with no causes can be merged by `same_as`. The other event keeps its own likelihood,
+  and takes the duplicate's response if it has none.
+- Any event may have a response. It stays through corrections and renames, and doesn't cover the
+  causes that are found beneath it.
+- A closed review can't be edited until it's reopened, but can be shared or deleted. Closing it
+  again changes nothing.
+- An answer gets 422 if it would make over 200 events, over 5,000 combinations at any stage of the
+  calculation, or more work than about 0.2 s (counted in steps). No list is ever cut short instead.
+- A name has up to 200 bytes, evidence or a response 2,000, and a request 64 KiB. An engineer has up
+  to 500 reviews, and a review up to 50 reviewers.
+- Anyone who can reach the server can sign up. Deleting an account deletes its reviews.
+- A reviewer's write gets 403, and a review that isn't yours to see gets 404.
