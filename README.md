@@ -73,8 +73,8 @@ Proved, for every tree:
   the question is about an unexplored cause with the largest contribution, if there's any left.
   Working out the likelihoods and contributions is only tested.
 - The single points of failure and the guesses that are found are exactly those of the tree.
-- A closed review has a response for every single point of failure, and closing is refused for no
-  other reason.
+- A closed review has a response for every single point of failure, and nothing else in its tree
+  stops a review from closing.
 - A stored review is only read for its engineer, or for someone who's recorded as its reviewer. That
   trusts the library's sign-in and store.
 

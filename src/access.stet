@@ -2,16 +2,21 @@
 // read it. Handlers look inside a stored review only through these functions.
 import error
 import server/http { SignedIn }
-import server/private_rows
+import server/private_rows { Private }
 import server/saved_state { Tx }
 import ./review { Review }
 import ./state { State }
 
+spec fn is_stored(state: State, engineer: Text, id: Str, review: Review) -> Bool {
+  state.reviews.row((engineer, id)) is some(stored) and identical(stored, Private(engineer, review))
+}
+
 // Returns none if there's no such review, or the caller may not see it.
 pub fn visible_review(state: State, caller: SignedIn<Text>, id: Str) -> Review? {
-  claim if result is not none {
-    state.reviews.row((caller.id, id))?.owner == caller.id
-      or state.seats.row((caller.id, id)) is not none
+  claim if result is some(review) {
+    is_stored(state, caller.id, id, review)
+      or (state.seats.row((caller.id, id)) is some(seat)
+        and is_stored(state, seat.engineer, id, review))
   }
 
   engineer = state.seats.get((caller.id, id))?.engineer else caller.id
@@ -25,7 +30,7 @@ pub fn review_to_read(state: State, caller: SignedIn<Text>, id: Str) -> Review {
 }
 
 pub fn review_to_change(state: State, tx: Tx, id: Str) -> Review {
-  claim if succeeds { state.reviews.row((tx.user_id, id))?.owner == tx.user_id }
+  claim if succeeds { is_stored(state, tx.user_id, id, result) }
 
   if state.seats.has((tx.user_id, id)) {
     fail error.forbidden("only its engineer can change a review", code: "read_only")
