@@ -360,6 +360,35 @@ test "a reviewer reads a review but can't change it, until they're removed or le
   })
 }
 
+test "each kind of answer works for the engineer, and for nobody else" {
+  with_server(() => {
+    (ann, reviewer, removed, stranger) =
+      (sign_up("ann"), sign_up("bo"), sign_up("cy"), sign_up("di"))
+    bodies = [
+      `{"kind":"any","causes":[{"name":"Debris","likelihood":0.1},{"event":2}]}`,
+      `{"kind":"all","causes":[{"name":"Debris","likelihood":0.1},{"event":2}]}`,
+      rig_tested,
+      `{"kind":"guess","likelihood":0.2}`,
+      `{"kind":"same_as","event":2}`,
+    ]
+
+    for method in ["POST", "PUT"] {
+      for body in bodies {
+        review = pump_review(ann)
+        for member in ["bo", "cy"] { _ = ann.put("{review}/reviewers/{member}", "") }
+        _ = ann.delete("{review}/reviewers/cy")
+
+        (path, before) = ("{review}/events/7/answer", ann.get(review).body)
+        expect [reviewer, removed, stranger, anonymous()].map(
+          client => client.call(method, path, body).status()
+        ) == [403, 404, 404, 401]
+        expect ann.get(review).body == before
+        expect ann.call(method, path, body).status() == 200 and ann.get(review).body != before
+      }
+    }
+  })
+}
+
 test "an old session needs the password to delete the account" {
   with_server(() => {
     ann = sign_up("ann")
@@ -369,24 +398,27 @@ test "an old session needs the password to delete the account" {
   })
 }
 
-// The generated tests below find each route by themselves, starting from what this sends.
-fn set_up_customer(name: Str) -> Customer {
+// The generated tests below find each route by themselves, starting from what this sends. Its
+// answers that give causes are of these two kinds, each "any" or "all".
+fn set_up_customer(name: Str, first_kind: Str, second_kind: Str) -> Customer {
   (engineer, reviewer, spare) = (sign_up(name), sign_up("{name}2"), sign_up("{name}3"))
   review = "/reviews/{start_review(engineer, "{name} loses drive").text_at("id")}"
   for member in ["{name}2", "{name}3"] { _ = engineer.put("{review}/reviewers/{member}", "") }
 
-  _ = answer(engineer, review, 1, new_causes("any", 1, 12))
-  answers = [
-    two_ways,
-    two_pumps,
+  _ = answer(engineer, review, 1, new_causes(first_kind, 1, 12))
+  others: List<Text> = [
     rig_tested,
     `{"kind":"guess","likelihood":0.2}`,
     `{"kind":"same_as","event":2}`,
   ]
-  for i, body in answers { _ = answer(engineer, review, 3 + i, body) }
-  for i, body in [main_pump, backup_pump.replace("7", "2").replace("any", "all")] + answers[2..] {
-    _ = engineer.put("{review}/events/{8 + i}/answer", body)
-  }
+  answers: List<Text> = [two_ways.replace("any", first_kind), two_pumps.replace("all", second_kind)]
+  for i, body in answers + others { _ = answer(engineer, review, 3 + i, body) }
+
+  corrections: List<Text> = [
+    main_pump.replace("any", first_kind),
+    backup_pump.replace("7", "2").replace("any", second_kind),
+  ]
+  for i, body in corrections + others { _ = engineer.put("{review}/events/{8 + i}/answer", body) }
 
   _ = respond(engineer, review, 2)
 
@@ -404,10 +436,14 @@ fn set_up_customer(name: Str) -> Customer {
   }
 }
 
+// This copies one list of causes from the set-up for each answer route. For the other kind that has
+// causes it makes up an empty cause, which is refused, and notes that it didn't test that kind. So
+// it runs twice, and each run tests the kind that the other leaves out.
 test "each route keeps customers apart" {
   set_time_limit(5m)
 
-  access_test.run(with_server, set_up_customer, [
+  kind = each("any", "all")
+  access_test.run(with_server, x => set_up_customer(x, kind, kind), [
     // An engineer may ask any member to review.
     :shared_input("PUT /reviews/:id/reviewers/:member", "member"),
     :shared_input("DELETE /reviews/:id/reviewers/:member", "member"),
@@ -419,5 +455,5 @@ test "each route keeps customers apart" {
 
 test "no sequence of requests breaks a rule" (seed: request_search.Seed) {
   set_time_limit(5m)
-  request_search.run(with_server, seed, set_up_customer)
+  request_search.run(with_server, seed, x => set_up_customer(x, "any", "all"))
 }
