@@ -1,6 +1,6 @@
 // What an engineer can say about an event, and the tree that results.
 import unicode
-import ./tree { Event, Flaw, Likelihood, Needs, Tree }
+import ./tree { Event, Flaw, Likelihood, names_differ, numbers_differ, Needs, Tree }
 import ./words { Name, Note }
 
 pub type Answer =
@@ -17,6 +17,10 @@ pub type Mistake = no_causes | unknown_event(Int) | name_taken(Int) | named_twic
 // Returns the tree with this answer for the event at `at`, in place of what was known of it. New
 // causes are numbered from `next_number`. Events that no longer lead to the failure are dropped.
 pub fn apply(tree: Tree, at: Size, answer: Answer, edit next_number: Int) -> Tree {
+  proved require are_numbered_below(tree.events, next_number)
+  claim if succeeds { are_numbered_below(result.events, next_number) }
+  claim if succeeds and names_differ(tree.events) { names_differ(result.events) }
+
   var events = copy tree.events
   match answer {
     :guess(likelihood) => events[at].finding = :guess(likelihood)
@@ -25,18 +29,7 @@ pub fn apply(tree: Tree, at: Size, answer: Answer, edit next_number: Int) -> Tre
     :caused(needs, causes) => {
       if causes.is_empty() { fail Mistake.no_causes }
       check_names(tree, causes)
-      var positions = List<Size>()
-      for cause in causes {
-        match cause {
-          :existing(number) => positions.push(position(tree, number))
-          :new(name, likelihood) => {
-            positions.push(events.size)
-            events.push(Event { number: next_number, name, finding: :guess(likelihood) })
-            next_number += 1
-          }
-        }
-      }
-
+      positions = add_causes(tree, causes, edit events, edit next_number)
       events[at].finding = :caused(needs, positions)
     }
   }
@@ -44,7 +37,58 @@ pub fn apply(tree: Tree, at: Size, answer: Answer, edit next_number: Int) -> Tre
   Tree.arrange(events, tree.top())
 }
 
+pub spec fn are_numbered_below(events: [Event], limit: Int) -> Bool {
+  every event in events { event.number < limit }
+}
+
+// Adds the new causes to `events`, and returns the positions of all of them.
+fn add_causes(
+  tree: Tree,
+  causes: [Cause],
+  edit events: List<Event>,
+  edit next_number: Int,
+) -> List<Size> {
+  proved require identical(events, tree.events), are_numbered_below(events, next_number)
+  proved require have_new_names(causes, tree.events)
+  claim if succeeds {
+    numbers_differ(events) and are_numbered_below(events, next_number)
+  }
+
+  claim if succeeds and names_differ(tree.events) { names_differ(events) }
+
+  var positions = List<Size>()
+  for done, cause in causes {
+    invariant numbers_differ(events) and are_numbered_below(events, next_number)
+    invariant if names_differ(tree.events) { names_differ(events) }
+    invariant have_new_names(causes[done..], events)
+
+    match cause {
+      :existing(number) => positions.push(position(tree, number))
+      :new(name, likelihood) => {
+        positions.push(events.size)
+        events.push(Event { number: next_number, name, finding: :guess(likelihood) })
+        next_number += 1
+      }
+    }
+  }
+
+  positions
+}
+
+spec fn have_new_names(causes: [Cause], events: [Event]) -> Bool {
+  every i, cause in causes {
+    if cause is :new(name, _) {
+      (every event in events { unicode.name_key(event.name) != unicode.name_key(name) })
+        and every j in 0..i {
+          if causes[j] is :new(other, _) { unicode.name_key(other) != unicode.name_key(name) }
+        }
+    }
+  }
+}
+
 pub fn rename(tree: Tree, at: Size, name: Name) -> Tree {
+  claim if succeeds and names_differ(tree.events) { names_differ(result.events) }
+
   if numbers_by_name(tree).get(unicode.name_key(name)) is some(number) {
     if number != tree.events[at].number { fail Mistake.name_taken(number) }
   }
@@ -55,6 +99,8 @@ pub fn rename(tree: Tree, at: Size, name: Name) -> Tree {
 }
 
 pub fn respond(tree: Tree, at: Size, response: Note?) -> Tree {
+  claim if succeeds and names_differ(tree.events) { names_differ(result.events) }
+
   var events = copy tree.events
   events[at].response = response
   Tree.arrange(events, tree.top())
@@ -66,6 +112,11 @@ fn position(tree: Tree, number: Int) -> Size {
 
 // Makes every branch that has `duplicate` as a cause use `into` instead.
 fn merge(edit events: List<Event>, duplicate: Size, into: Size) {
+  claim events.size == (old events).size
+  claim every at, event in events {
+    event.number == (old events)[at].number and event.name == (old events)[at].name
+  }
+
   number = events[duplicate].number
   if duplicate == into { fail Flaw.causes_itself(number) }
 
@@ -84,6 +135,8 @@ fn merge(edit events: List<Event>, duplicate: Size, into: Size) {
 // A cause that was entered twice would count as two independent events, which can hide a single
 // point of failure. So a name that's in use is refused, and the engineer says which was meant.
 fn check_names(tree: Tree, causes: [Cause]) {
+  claim succeeds == have_new_names(causes, tree.events)
+
   taken = numbers_by_name(tree)
   var new_names = Set<Text>()
   for cause in causes {

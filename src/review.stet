@@ -1,7 +1,7 @@
 // One design review, and the ways in which it can change.
 import server/store
 import ./answers { Answer }
-import ./tree { Event, is_single_point, Tree }
+import ./tree { Event, is_single_point, names_differ, Tree }
 import ./words { Name, Note }
 
 pub type Review {
@@ -11,12 +11,18 @@ pub type Review {
   pub readonly closed: Moment? = none,
 }
   claim @closed is none or @tree.open_single_points().is_empty()
+  claim answers.are_numbered_below(@tree.events, @next_number)
+  claim every method {
+    if names_differ((old self).tree.events) { names_differ(@tree.events) }
+  }
 
 pub Review is store.Row
 pub Review is Equal
 
 // Until something is known of it, the unwanted event is taken to be certain.
 pub fn Review.new(failure: Name, now: Moment) -> Review {
+  claim names_differ(result.tree.events)
+
   tree = Tree.of_one(Event { number: 1, name: failure, finding: :guess(1.0) })
   Review { tree, started: now, next_number: 2 }
 }

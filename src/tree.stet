@@ -1,6 +1,7 @@
 // A fault tree: an unwanted event and its causes. A cause that several branches share is stored
 // once, and each of them links to it.
 import bitset { BitSet }
+import unicode
 import server/store
 import ./words { Name, Note }
 
@@ -42,6 +43,9 @@ pub fn Event.likelihood(self) -> Likelihood? {
 pub type Tree { pub readonly events: List<Event> }
   claim @events.size > 0
   claim causes_come_first(@events)
+  // allow(slow-guard): only trees that `arrange` has limited are saved.
+  claim numbers_differ(@events)
+  claim all_lead_to_the_last(@events)
 
 pub Tree is store.Row
 pub Tree is Equal
@@ -51,6 +55,32 @@ pub spec fn causes_come_first(events: [Event]) -> Bool {
     if event.finding is :caused(_, causes) {
       every cause in causes { cause < at }
     }
+  }
+}
+
+pub spec fn numbers_differ(events: [Event]) -> Bool {
+  every i in 0..events.size {
+    every j in 0..i { events[i].number != events[j].number }
+  }
+}
+
+// Each change to a Review claims to keep this. It isn't a claim of Tree, which saved trees are
+// tested against as they're read, since a later version of Unicode could give two saved names one
+// key.
+pub spec fn names_differ(events: [Event]) -> Bool {
+  keys = events.map(event => unicode.name_key(event.name))
+  every i in 0..events.size {
+    every j in 0..i { keys[i] != keys[j] }
+  }
+}
+
+pub spec fn all_lead_to_the_last(events: [Event]) -> Bool {
+  every at in 0..events.size - 1 { is_a_cause(events, at) }
+}
+
+pub spec fn is_a_cause(events: [Event], at: Int) -> Bool {
+  any event in events {
+    event.finding is :caused(_, causes) and any cause in causes { cause == at }
   }
 }
 
@@ -65,10 +95,48 @@ pub type Flaw = causes_itself(Int) | too_many_events
 // Returns the tree of the event at `top`, from events in any order. Those that don't lead to `top`
 // are left out.
 pub fn Tree.arrange(events: [Event], top: Size) -> Tree {
+  proved require numbers_differ(events)
+  claim if succeeds and names_differ(events) { names_differ(result.events) }
+  claim if succeeds { result.events[result.top()].number == events[top].number }
+  claim if succeeds { are_copies(result.events, events) }
+
   var placed = List<Event>(), marks = List.filled(events.size, Mark.unseen)
   _ = place(events, top, edit marks, edit placed)
   if placed.size > max_events { fail Flaw.too_many_events }
   Tree { events: placed }
+}
+
+// Whether each of `copies` is one of `originals`, though it may have moved.
+pub spec fn are_copies(copies: [Event], originals: [Event]) -> Bool {
+  every event in copies {
+    any original in originals { is_same(event, copies, original, originals) }
+  }
+}
+
+// Whether two events say the same, though they're in different lists.
+pub spec fn is_same(a: Event, a_events: [Event], b: Event, b_events: [Event]) -> Bool {
+  a.number == b.number
+    and a.name == b.name
+    and a.response == b.response
+    and has_same_finding(a, a_events, b, b_events)
+}
+
+pub spec fn has_same_finding(a: Event, a_events: [Event], b: Event, b_events: [Event]) -> Bool {
+  match (a.finding, b.finding) {
+    (:caused(a_needs, a_causes), :caused(b_needs, b_causes)) => a_needs == b_needs
+      and (every cause in a_causes {
+        cause < a_events.size and lists(b_causes, b_events, a_events[cause].number)
+      })
+      and (every cause in b_causes {
+        cause < b_events.size and lists(a_causes, a_events, b_events[cause].number)
+      })
+    else => identical(a.finding, b.finding)
+  }
+}
+
+// Whether one of these positions holds the event with this number.
+pub spec fn lists(positions: [Size], events: [Event], number: Int) -> Bool {
+  any at in positions { at < events.size and events[at].number == number }
 }
 
 type Mark = unseen | waiting_for_causes | placed_at(Size)
@@ -79,11 +147,37 @@ spec fn is_in_order(placed: [Event], marks: [Mark]) -> Bool {
   }
 }
 
+spec fn marks_match(events: [Event], marks: [Mark], placed: [Event]) -> Bool {
+  marks.size == events.size
+    and (every at, mark in marks {
+      if mark is :placed_at(position) {
+        position < placed.size and is_same(placed[position], placed, events[at], events)
+      }
+    })
+    and every position in 0..placed.size {
+      any mark in marks { mark is :placed_at(marked) and marked == position }
+    }
+}
+
 // Adds an event to `placed` after its causes, unless it's there already, and returns its position.
 fn place(events: [Event], at: Size, edit marks: List<Mark>, edit placed: List<Event>) -> Size {
-  proved require is_in_order(placed, marks)
-  claim if succeeds { is_in_order(placed, marks) and result < placed.size }
-  claim placed.size >= (old placed).size
+  proved require is_in_order(placed, marks), marks_match(events, marks, placed)
+  claim if succeeds {
+    is_in_order(placed, marks) and marks_match(events, marks, placed)
+  }
+
+  claim if succeeds { at < marks.size and marks[at] == :placed_at(result) }
+  claim if succeeds and (old marks)[at] is :unseen { result == placed.size - 1 }
+  claim if succeeds {
+    every other, mark in old marks {
+      if mark is not :unseen { marks[other] == mark }
+    }
+  }
+
+  claim (old placed).is_prefix_of(placed)
+  claim if succeeds {
+    every added in (old placed).size..placed.size { added == result or is_a_cause(placed, added) }
+  }
 
   match marks[at] {
     :placed_at(position) => return position
@@ -94,7 +188,26 @@ fn place(events: [Event], at: Size, edit marks: List<Mark>, edit placed: List<Ev
   var event = events[at]
   if events[at].finding is :caused(needs, causes) {
     var positions = List<Size>()
-    for cause in causes {
+    for done, cause in causes {
+      invariant is_in_order(placed, marks) and marks_match(events, marks, placed)
+      invariant (old placed).is_prefix_of(placed)
+      invariant every added in (old placed).size..placed.size {
+        positions.has(added) or is_a_cause(placed, added)
+      }
+
+      invariant marks[at] is :waiting_for_causes
+      invariant every other, mark in old marks {
+        if mark is not :unseen { marks[other] == mark }
+      }
+
+      invariant every position in positions {
+        position < placed.size and lists(causes, events, placed[position].number)
+      }
+
+      invariant every earlier in causes[..done] {
+        earlier < events.size and lists(positions, placed, events[earlier].number)
+      }
+
       // allow(may-not-terminate): each level marks another event, so the list limits the depth.
       positions.push_unique(place(events, cause, edit marks, edit placed))
     }
