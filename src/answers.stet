@@ -1,6 +1,11 @@
 // What an engineer can say about an event, and the tree that results.
+part proofs/answers
+
 import unicode
-import ./tree { Event, Flaw, Likelihood, names_differ, numbers_differ, Needs, Tree }
+import ./meaning { is_answered, is_meant, is_rearranged, records }
+import ./tree {
+  are_copies, Event, Finding, Flaw, is_same, Likelihood, names_differ, numbers_differ, Needs, Tree,
+}
 import ./words { Name, Note }
 
 pub type Answer =
@@ -17,7 +22,13 @@ pub type Mistake = no_causes | unknown_event(Int) | name_taken(Int) | named_twic
 // Returns the tree with this answer for the event at `at`, in place of what was known of it. New
 // causes are numbered from `next_number`. Events that no longer lead to the failure are dropped.
 pub fn apply(tree: Tree, at: Size, answer: Answer, edit next_number: Int) -> Tree {
+  require at < tree.events.size
   proved require are_numbered_below(tree.events, next_number)
+  claim if succeeds {
+    is_answered(result.events, tree.events, at, answer, old next_number)
+  }
+
+  claim next_number >= old next_number
   claim if succeeds { are_numbered_below(result.events, next_number) }
   claim if succeeds and names_differ(tree.events) { names_differ(result.events) }
 
@@ -34,7 +45,15 @@ pub fn apply(tree: Tree, at: Size, answer: Answer, edit next_number: Int) -> Tre
     }
   }
 
-  Tree.arrange(events, tree.top())
+  prove if names_differ(tree.events) { names_differ(events) }
+  arranged = Tree.arrange(events, tree.top())
+  prove if answer is not :same_as(_) {
+    is_answered(arranged.events, tree.events, at, answer, old next_number)
+  } by {
+    arranging_keeps_the_answer(tree, events, arranged, at, answer, old next_number)
+  }
+
+  arranged
 }
 
 pub spec fn are_numbered_below(events: [Event], limit: Int) -> Bool {
@@ -55,11 +74,27 @@ fn add_causes(
   }
 
   claim if succeeds and names_differ(tree.events) { names_differ(events) }
+  claim next_number >= old next_number and tree.events.is_prefix_of(events)
+  claim every added in tree.events.size..events.size { events[added].number >= old next_number }
+  claim if succeeds {
+    result.size == causes.size and every i, at in result {
+      at < events.size and is_meant(events[at], causes[i], old next_number)
+    }
+  }
 
   var positions = List<Size>()
   for done, cause in causes {
     invariant numbers_differ(events) and are_numbered_below(events, next_number)
     invariant if names_differ(tree.events) { names_differ(events) }
+    invariant next_number >= old next_number and tree.events.is_prefix_of(events)
+    invariant every added in tree.events.size..events.size {
+      events[added].number >= old next_number
+    }
+
+    invariant positions.size == done and every i, at in positions {
+      at < events.size and is_meant(events[at], causes[i], old next_number)
+    }
+
     invariant have_new_names(causes[done..], events)
 
     match cause {
@@ -87,6 +122,10 @@ spec fn have_new_names(causes: [Cause], events: [Event]) -> Bool {
 }
 
 pub fn rename(tree: Tree, at: Size, name: Name) -> Tree {
+  claim if succeeds {
+    is_rearranged(result.events, tree.events.with_item_at(at, Event { ..tree.events[at], name }))
+  }
+
   claim if succeeds and names_differ(tree.events) { names_differ(result.events) }
 
   if numbers_by_name(tree).get(unicode.name_key(name)) is some(number) {
@@ -95,15 +134,42 @@ pub fn rename(tree: Tree, at: Size, name: Name) -> Tree {
 
   var events = copy tree.events
   events[at].name = name
-  Tree.arrange(events, tree.top())
+  rearrange(tree, events)
 }
 
 pub fn respond(tree: Tree, at: Size, response: Note?) -> Tree {
+  claim if succeeds {
+    is_rearranged(result.events, tree.events.with_item_at(at, Event {
+      ..tree.events[at],
+      response,
+    }))
+  }
+
   claim if succeeds and names_differ(tree.events) { names_differ(result.events) }
 
   var events = copy tree.events
   events[at].response = response
-  Tree.arrange(events, tree.top())
+  rearrange(tree, events)
+}
+
+// Returns the tree of `events`, which have the same numbers and findings as those of `tree`.
+fn rearrange(tree: Tree, events: [Event]) -> Tree {
+  proved require events.size == tree.events.size,
+    every at, event in tree.events {
+      events[at].number == event.number and identical(events[at].finding, event.finding)
+    }
+
+  claim if succeeds { is_rearranged(result.events, events) }
+  claim if succeeds and names_differ(events) { names_differ(result.events) }
+
+  arranged = Tree.arrange(events, tree.top())
+  prove every at, original in events {
+    any event in arranged.events { event.number == original.number }
+  } by {
+    keeps_those_above(tree, events, arranged, 0, at)
+  }
+
+  arranged
 }
 
 fn position(tree: Tree, number: Int) -> Size {
@@ -113,8 +179,19 @@ fn position(tree: Tree, number: Int) -> Size {
 // Makes every branch that has `duplicate` as a cause use `into` instead.
 fn merge(edit events: List<Event>, duplicate: Size, into: Size) {
   claim events.size == (old events).size
-  claim every at, event in events {
-    event.number == (old events)[at].number and event.name == (old events)[at].name
+  claim if succeeds {
+    every at, event in events {
+      was = (old events)[at]
+      event.number == was.number
+        and event.name == was.name
+        and event.response
+          == (if at == into and was.response is none {
+            (old events)[duplicate].response
+          } else {
+            was.response
+          })
+        and is_swapped(event.finding, was.finding, duplicate, into)
+    }
   }
 
   number = events[duplicate].number
@@ -124,11 +201,24 @@ fn merge(edit events: List<Event>, duplicate: Size, into: Size) {
   if not events[duplicate].causes().is_empty() { fail Mistake.has_causes(number) }
 
   if events[into].response is none { events[into].response = events[duplicate].response }
-  for edit event in events {
-    :caused(_, causes) = edit event.finding else continue
-    for edit cause in causes {
-      if cause == duplicate { cause = into }
-    }
+  for edit event in events { event.finding = swapped(event.finding, duplicate, into) }
+}
+
+fn swapped(finding: Finding, duplicate: Size, into: Size) -> Finding {
+  claim is_swapped(result, finding, duplicate, into)
+
+  :caused(needs, causes) = finding else return finding
+  :caused(needs, causes.map(cause => if cause == duplicate { into } else { cause }))
+}
+
+spec fn is_swapped(finding: Finding, was: Finding, duplicate: Size, into: Size) -> Bool {
+  match (finding, was) {
+    (:caused(needs, causes), :caused(old_needs, old_causes)) => needs == old_needs
+      and causes.size == old_causes.size
+      and every i, cause in old_causes {
+        causes[i] == if cause == duplicate { into } else { cause }
+      }
+    else => identical(finding, was)
   }
 }
 

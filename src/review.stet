@@ -1,6 +1,7 @@
 // One design review, and the ways in which it can change.
 import server/store
 import ./answers { Answer }
+import ./meaning { is_answered, is_rearranged }
 import ./tree { Event, is_single_point, names_differ, Tree }
 import ./words { Name, Note }
 
@@ -15,6 +16,7 @@ pub type Review {
   claim every method {
     if names_differ((old self).tree.events) { names_differ(@tree.events) }
   }
+  claim every method { @next_number >= (old self).next_number }
 
 pub Review is store.Row
 pub Review is Equal
@@ -33,6 +35,13 @@ pub type Refusal = no_such_event | already_answered | is_closed | needs_response
 
 // Takes the first answer for an unexplored event, which needn't be the one that was asked about.
 pub fn Review.answer(edit self, number: Int, answer: Answer) {
+  spec before = (old self).tree
+  claim if succeeds {
+    before.position(number) is some(at)
+      and before.events[at].finding is :guess(_)
+      and is_answered(@tree.events, before.events, at, answer, (old self).next_number)
+  }
+
   if @tree.events[@position_to_edit(number)].finding is not :guess(_) {
     fail Refusal.already_answered
   }
@@ -42,17 +51,41 @@ pub fn Review.answer(edit self, number: Int, answer: Answer) {
 
 // Replaces whatever was known of an event.
 pub fn Review.correct(edit self, number: Int, answer: Answer) {
+  spec before = (old self).tree
+  claim if succeeds {
+    before.position(number) is some(at)
+      and is_answered(@tree.events, before.events, at, answer, (old self).next_number)
+  }
+
   var next_number = @next_number
   @tree = answers.apply(@tree, @position_to_edit(number), answer, edit next_number)
   @next_number = next_number
 }
 
 pub fn Review.rename(edit self, number: Int, name: Name) {
+  spec before = (old self).tree
+  claim if succeeds {
+    before.position(number) is some(at)
+      and is_rearranged(@tree.events, before.events.with_item_at(at, Event {
+        ..before.events[at],
+        name,
+      }))
+  }
+
   @tree = answers.rename(@tree, @position_to_edit(number), name)
 }
 
 // Records what will be done about an event, or with none, withdraws that.
 pub fn Review.respond(edit self, number: Int, response: Note?) {
+  spec before = (old self).tree
+  claim if succeeds {
+    before.position(number) is some(at)
+      and is_rearranged(@tree.events, before.events.with_item_at(at, Event {
+        ..before.events[at],
+        response,
+      }))
+  }
+
   @tree = answers.respond(@tree, @position_to_edit(number), response)
 }
 

@@ -225,6 +225,8 @@ fn place(events: [Event], at: Size, edit marks: List<Mark>, edit placed: List<Ev
 pub fn Tree.top(self) -> Size { @events.size - 1 }
 
 pub fn Tree.position(self, number: Int) -> Size? {
+  claim every at, event in @events { (event.number == number) == (result == at) }
+
   @events.find_where(event => event.number == number)
 }
 

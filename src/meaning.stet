@@ -1,0 +1,123 @@
+// What each kind of edit has to do to a tree, for the claims in answers.stet and review.stet.
+// Positions change with every edit, so events are matched by their numbers.
+//
+// These only have to describe the events that are left. A Tree has just those that lead to its
+// last event, so that event and the causes of each settle which those are.
+import ./answers { Answer, Cause }
+import ./tree { are_copies, Event, is_same }
+
+// Whether `after` is `before` with this answer for the event at `at`, and no other change. New
+// events are numbered from `first_new`.
+pub spec fn is_answered(
+  after: [Event],
+  before: [Event],
+  at: Int,
+  answer: Answer,
+  first_new: Int,
+) -> Bool {
+  if not 0 <= at < before.size or not has_same_failure(after, before) { return false }
+  asked = before[at]
+  if answer is :same_as(into) { return is_merged(after, before, asked, into) }
+
+  (any event in after { event.number == asked.number }) and every event in after {
+    if event.number == asked.number {
+      event.name == asked.name
+        and event.response == asked.response
+        and records(event, after, answer, first_new)
+    } else {
+      event.number >= first_new
+        or any original in before { is_same(event, after, original, before) }
+    }
+  }
+}
+
+// Whether the two lists have the same events, and end in the same one.
+pub spec fn is_rearranged(after: [Event], before: [Event]) -> Bool {
+  has_same_failure(after, before) and are_copies(after, before) and every original in before {
+    any event in after { event.number == original.number }
+  }
+}
+
+spec fn has_same_failure(after: [Event], before: [Event]) -> Bool {
+  after.size > 0
+    and before.size > 0
+    and after[after.size - 1].number == before[before.size - 1].number
+}
+
+pub spec fn records(event: Event, events: [Event], answer: Answer, first_new: Int) -> Bool {
+  match answer {
+    :guess(likelihood) => identical(event.finding, :guess(likelihood))
+    :root(likelihood, evidence) => identical(event.finding, :root(likelihood, evidence))
+    :caused(needs, causes) => event.finding is :caused(recorded, positions)
+      and recorded == needs
+      and (every cause in causes {
+        any at in positions { at < events.size and is_meant(events[at], cause, first_new) }
+      })
+      and every at in positions {
+        at < events.size and any cause in causes { is_meant(events[at], cause, first_new) }
+      }
+    :same_as(_) => false
+  }
+}
+
+pub spec fn is_meant(event: Event, cause: Cause, first_new: Int) -> Bool {
+  match cause {
+    :existing(number) => event.number == number and number < first_new
+    :new(name, likelihood) => event.number >= first_new
+      and event.name == name
+      and identical(event.finding, :guess(likelihood))
+      and event.response is none
+  }
+}
+
+// Whether the event numbered `into` has taken the place of `duplicate` in every branch, and has
+// taken its response if it had none.
+pub spec fn is_merged(after: [Event], before: [Event], duplicate: Event, into: Int) -> Bool {
+  every event in after {
+    any original in before {
+      event.number == original.number
+        and event.name == original.name
+        and event.response
+          == (if event.number == into and original.response is none {
+            duplicate.response
+          } else {
+            original.response
+          })
+        and is_redirected(event, after, original, before, duplicate.number, into)
+    }
+  }
+}
+
+pub spec fn is_redirected(
+  event: Event,
+  after: [Event],
+  original: Event,
+  before: [Event],
+  duplicate: Int,
+  into: Int,
+) -> Bool {
+  match (event.finding, original.finding) {
+    (:caused(needs, causes), :caused(old_needs, old_causes)) => needs == old_needs
+      and (every at in causes {
+        any old_at in old_causes { stands_for(after, at, before, old_at, duplicate, into) }
+      })
+      and every old_at in old_causes {
+        any at in causes { stands_for(after, at, before, old_at, duplicate, into) }
+      }
+    else => identical(event.finding, original.finding)
+  }
+}
+
+spec fn stands_for(
+  after: [Event],
+  at: Size,
+  before: [Event],
+  old_at: Size,
+  duplicate: Int,
+  into: Int,
+) -> Bool {
+  at < after.size
+    and old_at < before.size
+    and after[at].number
+      == if before[old_at].number == duplicate { into } else { before[old_at].number }
+}
