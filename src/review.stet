@@ -17,6 +17,14 @@ pub type Review {
     if names_differ((old self).tree.events) { names_differ(@tree.events) }
   }
   claim every method { @next_number >= (old self).next_number }
+  // A refusal changes nothing.
+  claim every method {
+    if fails { identical(self, old self) }
+  }
+  // A closed review refuses every edit.
+  claim every method except [close, reopen] {
+    if (old self).closed is not none { identical(self, old self) and fails }
+  }
 
 pub Review is store.Row
 pub Review is Equal
@@ -99,14 +107,20 @@ pub fn Review.close(edit self, now: Moment) {
     if is_single_point(@tree.events, at) { event.response is not none }
   }
 
-  claim if succeeds { @closed is not none }
+  claim if succeeds {
+    identical(self, Review { ..old self, closed: (old self).closed else now })
+  }
 
   open = @tree.open_single_points()
   if not open.is_empty() { fail Refusal.needs_responses(open.size) }
   if @closed is none { @closed = now }
 }
 
-pub fn Review.reopen(edit self) { @closed = none }
+pub fn Review.reopen(edit self) {
+  claim identical(self, Review { ..old self, closed: none })
+
+  @closed = none
+}
 
 pub proof fn closed_review_has_its_responses(review: Review, at: Size) {
   require review.closed is not none, is_single_point(review.tree.events, at)

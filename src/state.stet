@@ -47,10 +47,12 @@ pub State is saved_state.Stored {
     State { reviews, seats } = after  // A new table won't compile until it's listed here.
 
     only_own = reviews.all_changes(before.reviews, ((engineer, _), _, _) => engineer == tx.user_id)
-    tx.guard_rule("only its engineer changes a review", only_own)
+    kept_only_own = tx.keeps_rule("only its engineer changes a review", only_own)
+    proved require kept_only_own
 
     true_owner = reviews.all_new_values(before.reviews, row => row.owner, id => id == tx.user_id)
-    tx.guard_rule("a review belongs to the engineer who started it", true_owner)
+    kept_true_owner = tx.keeps_rule("a review belongs to the engineer who started it", true_owner)
+    proved require kept_true_owner
 
     tx.guard_rule(
       "an engineer has at most 500 reviews",
@@ -78,5 +80,24 @@ pub State is saved_state.Stored {
       ),
       message: "This review has too many reviewers.",
     )
+
+    // Code can't look inside a review here, so this rule is only proved, and never runs.
+    if not tx.skips_proof {
+      proved require keeps_closed_trees(before, after)
+    }
   }
+}
+
+// A change may reopen a closed review or delete it, but can't also edit its tree.
+spec fn keeps_closed_trees(before: State, after: State) -> Bool {
+  every key: (Text, Text) {
+    if review_at(before, key) is some(was) and review_at(after, key) is some(now) {
+      was.closed is none or identical(now.tree, was.tree)
+    }
+  }
+}
+
+spec fn review_at(state: State, key: (Text, Text)) -> Review? {
+  row = try state.reviews.row(key)
+  row.read(private_rows.read_as(row.owner))
 }
