@@ -9,27 +9,57 @@ const smallest_digits = 100_000_000_000_000_000
 // It's `digits` times ten to the `exponent`. Apart from `zero`, there are always 18 digits, so
 // comparing the fields in order compares the values.
 pub type Risk { exponent: Int, digits: Int }
+  claim (@digits == 0 and @exponent == zero_exponent)
+    or smallest_digits <= @digits < 10 * smallest_digits
+
 pub Risk is Equal
 pub Risk is Ordered
 
-// Its exponent is below that of any product of a tree's likelihoods.
-pub const zero = Risk { exponent: -1_000_000, digits: 0 }
+const zero_exponent = -1_000_000  // It's below that of any product of a tree's likelihoods.
+
+pub const zero = Risk { exponent: zero_exponent, digits: 0 }
 pub const certain = Risk { exponent: -17, digits: smallest_digits }
 
+// Whether this is `digits` times ten to the `exponent`, with any digits past the 18th dropped.
+spec fn Risk.is_cut_from(self, digits: Int, exponent: Int) -> Bool {
+  if digits == 0 { return @digits == 0 }
+  @digits > 0
+    and if @exponent <= exponent {
+      @digits == digits * Int(10).power(exponent - @exponent)
+    } else {
+      @digits == digits / Int(10).power(@exponent - exponent)
+    }
+}
+
 pub fn Risk.of(likelihood: Likelihood) -> Risk {
+  claim likelihood.decimal_digits() is some((digits, exponent))
+    and result.is_cut_from(digits, exponent)
+
   (digits, exponent) = likelihood.decimal_digits() else panic("a likelihood is finite")
   normalized(digits, exponent)
 }
 
 fn normalized(exact_digits: i128, exact_exponent: Int) -> Risk {
+  require 0 <= exact_digits < 100 * smallest_digits
+  claim result.is_cut_from(exact_digits, exact_exponent)
+  claim if exact_digits >= smallest_digits {
+    result.exponent == exact_exponent + if exact_digits < 10 * smallest_digits { 0 } else { 1 }
+  }
+
   if exact_digits == 0 { return zero }
   var digits = exact_digits, exponent = exact_exponent
   while digits < smallest_digits {
+    invariant exponent <= exact_exponent
+      and digits == exact_digits * Int(10).power(exact_exponent - exponent)
+    invariant digits > 0
+      and (exponent == exact_exponent
+        or (digits < 10 * smallest_digits and exact_digits < smallest_digits))
+
     digits *= 10
     exponent -= 1
   }
 
-  while digits >= 10 * smallest_digits {
+  if digits >= 10 * smallest_digits {
     digits /= 10
     exponent += 1
   }
@@ -38,16 +68,45 @@ fn normalized(exact_digits: i128, exact_exponent: Int) -> Risk {
 }
 
 pub fn Risk.times(self, other: Risk) -> Risk {
+  claim result.is_cut_from(@digits * other.digits, @exponent + other.exponent)
+
   // Most of the digits to drop go in one division, since this runs for each cause of each
   // combination.
   normalized(i128(@digits) * other.digits / smallest_digits, @exponent + other.exponent + 17)
 }
 
 pub fn Risk.plus(self, other: Risk) -> Risk {
+  spec unit = min(@exponent, other.exponent)
+  claim if unit >= zero_exponent {
+    result.is_cut_from(@in_units_of(unit) + other.in_units_of(unit), unit)
+  }
+
   (larger, smaller) = if self < other { (other, self) } else { (self, other) }
   gap = larger.exponent - smaller.exponent
+  proof division_of_sum(larger.digits, smaller.digits, Int(10).power(gap))
+  prove if gap >= 18 { smaller.digits < Int(10).power(gap) } by {
+    power_grows_with_exponent(10, 18, gap)
+  }
+
   if gap >= 18 { return larger }
   normalized(larger.digits + smaller.digits / Int(10).pow(gap), larger.exponent)
+}
+
+proof fn division_of_sum(whole: Int, part: Int, divisor: Int) {
+  require whole >= 0, part >= 0, divisor > 0
+  claim (whole * divisor + part) / divisor == whole + part / divisor
+}
+
+// This risk as a whole number of units, where a unit is ten to the power `unit`.
+spec fn Risk.in_units_of(self, unit: Int) -> Int { @digits * Int(10).power(@exponent - unit) }
+
+// Risks compare as their values do. Like the claim of `plus`, this leaves out any that's too small
+// for a tree to make.
+pub proof fn order_follows_value(a: Risk, b: Risk) {
+  require a.exponent >= zero_exponent, b.exponent >= zero_exponent
+
+  spec unit = min(a.exponent, b.exponent)
+  claim (a < b) == (a.in_units_of(unit) < b.in_units_of(unit))
 }
 
 // Returns the nearest float, which is 0 below about 1e-324.
