@@ -12,6 +12,42 @@ pub data Ranking {
   total: Risk,                      // The sum over all the combinations.
 }
 
+// The product of the likelihoods of the events at these positions.
+spec fn product_of(positions: [Size], likelihoods: [Risk?]) -> Risk? {
+  last = positions.last() else return risk.certain
+  times(try product_of(positions[..positions.size - 1], likelihoods), try try likelihoods.get(last))
+}
+
+// The sum of these combinations' likelihoods.
+spec fn sum_of(ranked: [Combination]) -> Risk? {
+  last = ranked.last() else return risk.zero
+  plus(try sum_of(ranked[..ranked.size - 1]), last.likelihood)
+}
+
+// The same, for those that have the event at `at`.
+spec fn sum_of_those_with(ranked: [Combination], at: Int) -> Risk? {
+  last = ranked.last() else return risk.zero
+  so_far = try sum_of_those_with(ranked[..ranked.size - 1], at)
+  if last.causes.has(at) { plus(so_far, last.likelihood) } else { so_far }
+}
+
+// A recursive spec can only call code whose result is optional.
+fn times(a: Risk, b: Risk) -> Risk? { a.times(b) }
+fn plus(a: Risk, b: Risk) -> Risk? { a.plus(b) }
+
+// Returns each event's likelihood, or none if it has causes.
+fn likelihoods_in(tree: Tree) -> List<Risk?> {
+  claim result.size == tree.events.size
+  claim every at, event in tree.events {
+    match event.finding {
+      :guess(given) | :root(given, _) => result[at] == Risk.of(given)
+      :caused(_, _) => result[at] is none
+    }
+  }
+
+  tree.events.map(event => event.likelihood().map(each_one => Risk.of(each_one)))
+}
+
 pub fn Ranking.of(tree: Tree) -> Ranking {
   claim if succeeds {
     every i in 1..result.combinations.size {
@@ -24,28 +60,102 @@ pub fn Ranking.of(tree: Tree) -> Ranking {
     combinations.explain(sets, tree.events, tree.top()) and combinations.none_contains_another(sets)
   }
 
-  likelihoods = tree.events.map(event => event.likelihood().map(each_one => Risk.of(each_one)))
+  claim if succeeds {
+    every combination in result.combinations {
+      product_of(combination.causes.list(), likelihoods_in(tree)) == combination.likelihood
+    }
+  }
+
+  claim if succeeds {
+    sum_of(result.combinations) == result.total
+      and result.contributions.size == tree.events.size
+      and every at, contribution in result.contributions {
+        sum_of_those_with(result.combinations, at) == contribution
+      }
+  }
+
+  ranked = ranked_combinations(tree)
+  (contributions, total) = add_up(ranked, tree.events.size)
+  Ranking { combinations: ranked, contributions, total }
+}
+
+fn ranked_combinations(tree: Tree) -> List<Combination> {
+  claim if succeeds {
+    every i in 1..result.size { result[i - 1].likelihood >= result[i].likelihood }
+  }
+
+  claim if succeeds {
+    sets = result.map(combination => combination.causes)
+    combinations.explain(sets, tree.events, tree.top()) and combinations.none_contains_another(sets)
+  }
+
+  claim if succeeds {
+    every combination in result {
+      product_of(combination.causes.list(), likelihoods_in(tree)) == combination.likelihood
+    }
+  }
+
+  likelihoods = likelihoods_in(tree)
   var ranked = combinations.smallest(tree)
-    .map(causes => Combination { causes, likelihood: product(causes, likelihoods) })
+    .map(causes => Combination { causes, likelihood: product(causes.list(), likelihoods) })
+  spec unsorted = ranked
   ranked.sort_with(
     (a, b) => a.likelihood > b.likelihood
       or (a.likelihood == b.likelihood and a.causes.count() < b.causes.count())
   )
 
-  var contributions = List.filled(tree.events.size, risk.zero), total = risk.zero
-  for combination in ranked {
+  proof order_is_ignored(
+    ranked.map(each_one => each_one.causes),
+    unsorted.map(each_one => each_one.causes),
+  )
+  ranked
+}
+
+proof fn order_is_ignored(a: [BitSet], b: [BitSet]) {
+  require is_permutation(a, b)
+  claim if combinations.none_contains_another(b) { combinations.none_contains_another(a) }
+  claim every failed: BitSet {
+    combinations.any_has_failed(a, failed) == combinations.any_has_failed(b, failed)
+  }
+
+  permutation_all_pairs(a, b, (x, y) => not combinations.contains(x, y))
+}
+
+fn add_up(ranked: [Combination], event_count: Size) -> (List<Risk>, Risk) {
+  claim sum_of(ranked) == result.1 and result.0.size == event_count
+  claim every at, contribution in result.0 { sum_of_those_with(ranked, at) == contribution }
+
+  var contributions = List.filled(event_count, risk.zero), total = risk.zero
+  for done, combination in ranked {
+    invariant sum_of(ranked[..done]) == total and contributions.size == event_count
+    invariant every at, contribution in contributions {
+      sum_of_those_with(ranked[..done], at) == contribution
+    }
+
     total = total.plus(combination.likelihood)
-    for at in combination.causes.iter() {
-      contributions[at] = contributions[at].plus(combination.likelihood)
+    causes = combination.causes.list()
+    for i, cause in causes {
+      invariant contributions.size == event_count
+      invariant every at, contribution in contributions {
+        counted = if causes[..i].has(at) { done + 1 } else { done }
+        sum_of_those_with(ranked[..counted], at) == contribution
+      }
+
+      prove not causes[..i].has(cause)
+      contributions[cause] = contributions[cause].plus(combination.likelihood)
     }
   }
 
-  Ranking { combinations: ranked, contributions, total }
+  (contributions, total)
 }
 
-fn product(causes: BitSet, likelihoods: [Risk?]) -> Risk {
+fn product(causes: [Size], likelihoods: [Risk?]) -> Risk {
+  claim product_of(causes, likelihoods) == result
+
   var so_far = risk.certain
-  for at in causes.iter() {
+  for done, at in causes {
+    invariant product_of(causes[..done], likelihoods) == so_far
+
     so_far =
       so_far.times(likelihoods[at] else panic("a combination only has events with no causes"))
   }
@@ -70,9 +180,24 @@ pub fn Ranking.guesses(self, tree: Tree) -> List<Size> {
 
 // Of two events that tie, the one that was named earlier is first.
 pub fn Ranking.riskiest_first(self, tree: Tree, positions: [Size]) -> List<Size> {
+  proved require every at in positions { at < tree.events.size and at < @contributions.size }
+  claim is_permutation(result, positions)
+  claim every later in 0..result.size {
+    every i in 0..later { @goes_before(tree, result[i], result[later]) }
+  }
+
   var sorted = positions.sorted_by(at => tree.events[at].number)
   sorted.sort_with((a, b) => @contributions[a] > @contributions[b])
   sorted
+}
+
+// Whether the event at `a` contributes more than the one at `b`, or as much and was named no later.
+pub spec fn Ranking.goes_before(self, tree: Tree, a: Int, b: Int) -> Bool {
+  @contributions.get(a) is some(risk_of_a)
+    and @contributions.get(b) is some(risk_of_b)
+    and tree.events.get(a) is some(event_a)
+    and tree.events.get(b) is some(event_b)
+    and (risk_of_a > risk_of_b or (risk_of_a == risk_of_b and event_a.number <= event_b.number))
 }
 
 pub fn Ranking.share(self, at: Size) -> F64 { @contributions[at].share_of(@total) }
