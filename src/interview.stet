@@ -1,7 +1,7 @@
 // What to ask next.
 import ./ranking { Ranking }
 import ./review { Review }
-import ./tree { Tree }
+import ./tree { Event, is_single_point, Tree }
 
 // The first two hold the position of the event that they're about.
 pub type Question = explore(Size) | respond(Size) | close | nothing_more
@@ -9,11 +9,25 @@ pub type Question = explore(Size) | respond(Size) | close | nothing_more
 pub fn next_question(review: Review, ranking: Ranking) -> Question {
   require ranking.contributions.size == review.tree.events.size
   spec events = review.tree.events
-  claim (result is :explore(_))
-    == (review.closed is none and any event in events { event.finding is :guess(_) })
+  spec is_open = review.closed is none
+  spec has_guess = any event in events { event.finding is :guess(_) }
+  spec has_gap = any at in 0..events.size { needs_response(events, at) }
+  claim (result is :explore(_)) == (is_open and has_guess)
+  claim (result is :respond(_)) == (is_open and not has_guess and has_gap)
+  claim (result is :close) == (is_open and not has_guess and not has_gap)
+  claim (result is :nothing_more) == not is_open
   claim if result is :explore(chosen) {
     events[chosen].finding is :guess(_) and every at, event in events {
-      if event.finding is :guess(_) { ranking.contributions[at] <= ranking.contributions[chosen] }
+      if event.finding is :guess(_) {
+        ranking.contributions[at] <= ranking.contributions[chosen]
+          and ranking.goes_before(review.tree, chosen, at)
+      }
+    }
+  }
+
+  claim if result is :respond(chosen) {
+    needs_response(events, chosen) and every at in 0..events.size {
+      if needs_response(events, at) { ranking.goes_before(review.tree, chosen, at) }
     }
   }
 
@@ -26,11 +40,39 @@ pub fn next_question(review: Review, ranking: Ranking) -> Question {
   :close
 }
 
+spec fn needs_response(events: [Event], at: Int) -> Bool {
+  is_single_point(events, at) and events[at].response is none
+}
+
+// Whether the event at `at` is the one at `effect`, or one of its causes, or one of theirs, and so
+// on.
+pub spec fn leads_to(events: [Event], at: Int, effect: Int) -> Bool {
+  decreases effect
+
+  0 <= effect < events.size
+    and (at == effect
+      or (events[effect].finding is :caused(_, causes)
+        and any cause in causes { cause < effect and leads_to(events, at, cause) }))
+}
+
 // Returns the positions of the events that may be given as causes of the one at `at`. That's all
 // but itself and those that it leads to.
 pub fn possible_causes(tree: Tree, at: Size) -> List<Size> {
+  claim every other: Size {
+    result.has(other) == (other < tree.events.size and not leads_to(tree.events, at, other))
+  }
+
   var follows = List<Bool>(), possible = List<Size>()
   for other, event in tree.events {
+    invariant follows.size == other
+    invariant every earlier, does_follow in follows {
+      does_follow == leads_to(tree.events, at, earlier)
+    }
+
+    invariant every earlier: Size {
+      possible.has(earlier) == (earlier < other and not follows[earlier])
+    }
+
     follows.push(other == at or event.causes().any(cause => follows[cause]))
     if not follows[other] { possible.push(other) }
   }

@@ -175,6 +175,8 @@ pub fn Ranking.guesses(self, tree: Tree) -> List<Size> {
     every later in i..result.size { @contributions[result[i]] >= @contributions[result[later]] }
   }
 
+  claim @is_riskiest_first(tree, result)
+
   @riskiest_first(tree, tree.positions_where(event => event.finding is :guess(_)))
 }
 
@@ -182,13 +184,17 @@ pub fn Ranking.guesses(self, tree: Tree) -> List<Size> {
 pub fn Ranking.riskiest_first(self, tree: Tree, positions: [Size]) -> List<Size> {
   proved require every at in positions { at < tree.events.size and at < @contributions.size }
   claim is_permutation(result, positions)
-  claim every later in 0..result.size {
-    every i in 0..later { @goes_before(tree, result[i], result[later]) }
-  }
+  claim @is_riskiest_first(tree, result)
 
   var sorted = positions.sorted_by(at => tree.events[at].number)
   sorted.sort_with((a, b) => @contributions[a] > @contributions[b])
   sorted
+}
+
+pub spec fn Ranking.is_riskiest_first(self, tree: Tree, positions: [Size]) -> Bool {
+  every later in 0..positions.size {
+    every i in 0..later { @goes_before(tree, positions[i], positions[later]) }
+  }
 }
 
 // Whether the event at `a` contributes more than the one at `b`, or as much and was named no later.
