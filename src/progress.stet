@@ -26,7 +26,24 @@ pub data AboutClosing { text: Text }
 
 pub data Named is Json { event: Int, name: Text }
 
+// Whether `listed` has the number and name of each event at these positions, and nothing else.
+pub spec fn names_just(listed: [Named], tree: Tree, positions: [Size]) -> Bool {
+  listed.size == positions.size
+    and (every at in positions {
+      any entry in listed { entry.is_for(tree, at) }
+    })
+    and every entry in listed {
+      any at in positions { entry.is_for(tree, at) }
+    }
+}
+
+spec fn Named.is_for(self, tree: Tree, at: Size) -> Bool {
+  tree.events.get(at) is some(event) and @event == event.number and @name == event.name
+}
+
 pub fn named(tree: Tree, positions: [Size]) -> List<Named> {
+  claim names_just(result, tree, positions)
+
   positions
     .map(at => Named { event: tree.events[at].number, name: tree.events[at].name })
     .sorted_by(each_one => each_one.event)
@@ -34,6 +51,9 @@ pub fn named(tree: Tree, positions: [Size]) -> List<Named> {
 
 // Fails if the tree is past what can be worked out in full.
 pub fn rank(tree: Tree) -> Ranking {
+  claim if Ranking.of(tree) returns ranking { succeeds and identical(result, ranking) }
+  claim if succeeds { Ranking.of(tree) succeeds }
+
   Ranking.of(tree) catch _ {
     fail error.new(
       422,
@@ -44,6 +64,25 @@ pub fn rank(tree: Tree) -> Ranking {
 }
 
 pub fn Progress.of(review: Review) -> Progress {
+  claim if succeeds { Ranking.of(review.tree) succeeds }
+  claim if Ranking.of(review.tree) returns ranking {
+    succeeds
+      and result.combination_count == ranking.combinations.size
+      and identical(result.likelihood_at_most, ranking.upper_bound().to_float())
+      and match (interview.next_question(review, ranking), result.question) {
+        (:explore(at), some(:causes(asked))) => asked.event == review.tree.events[at].number
+          and review.tree.events[at].finding is :guess(guessed)
+          and identical(asked.likelihood, guessed)
+          and identical(asked.share_of_risk, ranking.share(at))
+          and names_just(asked.leads_to, review.tree, review.tree.direct_effects(at))
+          and names_just(asked.elsewhere, review.tree, interview.possible_causes(review.tree, at))
+        (:respond(at), some(:response(asked))) => asked.event == review.tree.events[at].number
+          and identical(asked.share_of_risk, ranking.share(at))
+        (:close, some(:close(_))) | (:nothing_more, none) => true
+        else => false
+      }
+  }
+
   ranking = rank(review.tree)
   Progress {
     combination_count: ranking.combinations.size,
@@ -67,7 +106,7 @@ fn about_causes(tree: Tree, ranking: Ranking, at: Size) -> AboutCauses {
       + "How likely is each, and does it already appear elsewhere?",
     likelihood: event.likelihood() else panic("an unexplored event has a likelihood"),
     share_of_risk: ranking.share(at),
-    leads_to: named(tree, tree.positions_where(other => other.causes().has(at))),
+    leads_to: named(tree, tree.direct_effects(at)),
     elsewhere: named(tree, interview.possible_causes(tree, at)),
   }
 }

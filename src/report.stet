@@ -3,11 +3,12 @@ import json { Json }
 import server/http { Request, SignedIn }
 import server/verbs { Verbs }
 import ./access
-import ./progress { Named }
+import ./progress { Named, names_just }
 import ./ranking { Ranking }
+import ./review { Review }
 import ./reviews { Summary }
 import ./state { database }
-import ./tree { Tree }
+import ./tree { is_single_point, Tree }
 
 pub fn add_routes(edit router: http.Router<Text>) { router.read("GET /reviews/:id/report", show) }
 
@@ -37,22 +38,68 @@ RankedCause is Json { writes_null = true }
 data Wanted is http.Query { skip: Size = 0, limit: reviews.PageSize = 50 }
 
 fn show(caller: SignedIn<Text>, request: Request, id: Str, wanted: Wanted) -> Report {
-  database.read(request, state => {
-    review = access.review_to_read(state, caller, id)
-    ranking = progress.rank(review.tree)
-    single_points = ranking.riskiest_first(review.tree, review.tree.single_points())
-    Report {
-      review: reviews.summary(id, review),
-      likelihood_at_most: ranking.upper_bound().to_float(),
-      combination_count: ranking.combinations.size,
-      combinations: page_of_combinations(review.tree, ranking, wanted),
-      single_points: single_points.map(at => ranked_cause(review.tree, ranking, at)),
-      guesses: ranking.guesses(review.tree).map(at => ranked_cause(review.tree, ranking, at)),
+  database.read(request, state => Report.of(id, access.review_to_read(state, caller, id), wanted))
+}
+
+fn Report.of(id: Str, review: Review, wanted: Wanted) -> Report {
+  spec tree = review.tree
+  claim if Ranking.of(tree) returns ranking {
+    succeeds
+      and result.combination_count == ranking.combinations.size
+      and identical(result.likelihood_at_most, ranking.upper_bound().to_float())
+      and is_page(result.combinations, tree, ranking, wanted)
+      and describe(result.single_points, tree, ranking, ranked_single_points(tree, ranking))
+      and describe(result.guesses, tree, ranking, ranking.guesses(tree))
+  }
+
+  ranking = progress.rank(review.tree)
+  Report {
+    review: reviews.summary(id, review),
+    likelihood_at_most: ranking.upper_bound().to_float(),
+    combination_count: ranking.combinations.size,
+    combinations: page_of_combinations(review.tree, ranking, wanted),
+    single_points: ranked_causes(review.tree, ranking, ranked_single_points(review.tree, ranking)),
+    guesses: ranked_causes(review.tree, ranking, ranking.guesses(review.tree)),
+  }
+}
+
+// Whether the page has the combinations from `skip` on, in order, and is only short if they run
+// out.
+spec fn is_page(page: [RankedCombination], tree: Tree, ranking: Ranking, wanted: Wanted) -> Bool {
+  page.size == min(wanted.limit, max(ranking.combinations.size - wanted.skip, 0))
+    and every i, shown in page {
+      combination = ranking.combinations[wanted.skip + i]
+      shown.rank == wanted.skip + i + 1
+        and names_just(shown.causes, tree, combination.causes.list())
+        and identical(shown.likelihood, combination.likelihood.to_float())
+        and identical(shown.share_of_risk, combination.likelihood.share_of(ranking.total))
     }
-  })
+}
+
+// Whether these entries are for the events at these positions, in the same order.
+spec fn describe(entries: [RankedCause], tree: Tree, ranking: Ranking, positions: [Size]) -> Bool {
+  entries.size == positions.size and every i, entry in entries {
+    tree.events.get(positions[i]) is some(event)
+      and entry.event == event.number
+      and entry.name == event.name
+      and entry.response == event.response
+      and entry.is_guess == (event.finding is :guess(_))
+      and (event.finding is :guess(given) | :root(given, _) and identical(entry.likelihood, given))
+      and identical(entry.share_of_risk, ranking.share(positions[i]))
+  }
+}
+
+fn ranked_single_points(tree: Tree, ranking: Ranking) -> List<Size> {
+  require ranking.contributions.size == tree.events.size
+  claim every at: Size { result.has(at) == is_single_point(tree.events, at) }
+  claim ranking.is_riskiest_first(tree, result)
+
+  ranking.riskiest_first(tree, tree.single_points())
 }
 
 fn page_of_combinations(tree: Tree, ranking: Ranking, wanted: Wanted) -> List<RankedCombination> {
+  claim is_page(result, tree, ranking, wanted)
+
   var page = List<RankedCombination>()
   for index, combination in ranking.combinations {
     if index < wanted.skip or page.size == wanted.limit { continue }
@@ -65,6 +112,12 @@ fn page_of_combinations(tree: Tree, ranking: Ranking, wanted: Wanted) -> List<Ra
   }
 
   page
+}
+
+fn ranked_causes(tree: Tree, ranking: Ranking, positions: [Size]) -> List<RankedCause> {
+  claim describe(result, tree, ranking, positions)
+
+  positions.map(at => ranked_cause(tree, ranking, at))
 }
 
 fn ranked_cause(tree: Tree, ranking: Ranking, at: Size) -> RankedCause {

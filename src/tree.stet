@@ -239,6 +239,18 @@ pub fn Tree.positions_where(self, matches: fn(Event) -> Bool) -> List<Size> {
   positions
 }
 
+// Returns the positions of the events that have the one at `at` as a cause.
+pub fn Tree.direct_effects(self, at: Size) -> List<Size> {
+  claim every effect: Size {
+    result.has(effect)
+      == (effect < @events.size
+        and @events[effect].finding is :caused(_, causes)
+        and causes.has(at))
+  }
+
+  @positions_where(event => event.causes().has(at))
+}
+
 // What a tree means: whether the event at `at` happens, if the events with no causes that happen
 // are those at the positions in `failed`. A shared cause has one position, so it happens in all of
 // its branches or in none.
