@@ -122,6 +122,7 @@ spec fn have_new_names(causes: [Cause], events: [Event]) -> Bool {
 }
 
 pub fn rename(tree: Tree, at: Size, name: Name) -> Tree {
+  require at < tree.events.size
   claim if succeeds {
     is_rearranged(result.events, tree.events.with_item_at(at, Event { ..tree.events[at], name }))
   }
@@ -138,6 +139,7 @@ pub fn rename(tree: Tree, at: Size, name: Name) -> Tree {
 }
 
 pub fn respond(tree: Tree, at: Size, response: Note?) -> Tree {
+  require at < tree.events.size
   claim if succeeds {
     is_rearranged(result.events, tree.events.with_item_at(at, Event {
       ..tree.events[at],

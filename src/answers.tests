@@ -6,7 +6,7 @@ fn two_paths() -> Tree {
 }
 
 fn answered(tree: Tree, number: Int, answer: Answer) -> Tree {
-  var next_number = 10
+  var next_number = max(10, (tree.events.map(event => event.number).max() else 0) + 1)
   apply(tree, position(tree, number), answer, edit next_number)
 }
 

@@ -4,6 +4,7 @@ import tasks
 import server/access_test { Customer }
 import server/request_search
 import server/scenarios { Reply, TestClient, anonymous, as_user, day, kill, start, wait }
+import ./random_interview
 
 with scenarios
 
@@ -283,6 +284,14 @@ test "an answer that makes the tree too large to work out is refused, and the re
     expect answer(ann, review, 3, new_causes("any", 3, 51)).text_at("error") == "too_complex"
     expect ann.get("{review}/report").int_at("combination_count") == 100
     expect answer(ann, review, 3, new_causes("any", 3, 50)).int_at("combination_count") == 5000
+  })
+}
+
+test "a random interview gets the replies of a plain, exact model" (seed: u64) {
+  set_time_limit(2m)
+  with_server(() => {
+    ann = sign_up("ann")
+    random_interview.run(ann, new_review(ann), seed)
   })
 }
 

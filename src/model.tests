@@ -1,0 +1,198 @@
+// A slow, plain review, written from README.md and NOTES.md. It shares no code with the server: it
+// knows events only by number, and its arithmetic is exact.
+import big { Nat }
+
+// It's `digits` over ten to the power `places`.
+pub data Exact { digits: Nat, places: Size }
+
+pub fn Exact.of(digits: Int, places: Size) -> Exact {
+  Exact { digits: Nat.from_u64(u64(digits)), places }
+}
+
+fn Exact.scaled_to(self, places: Size) -> Nat {
+  @digits.mul(Nat.from_u64(10).pow(places - @places))
+}
+
+fn Exact.times(self, other: Exact) -> Exact {
+  Exact { digits: @digits.mul(other.digits), places: @places + other.places }
+}
+
+fn Exact.plus(self, other: Exact) -> Exact {
+  places = max(@places, other.places)
+  Exact { digits: @scaled_to(places).add(other.scaled_to(places)), places }
+}
+
+pub fn Exact.over(self, other: Exact) -> F64 {
+  places = max(@places, other.places)
+  @scaled_to(places).to_integer().divide_to_float(other.scaled_to(places).to_integer())
+    else panic("the ratio is too large")
+}
+
+pub fn Exact.to_float(self) -> F64 { @over(Exact.of(1, 0)) }
+
+// This allows one part in a trillion, since the server keeps 18 digits at each of many steps.
+pub fn Exact.is_at_most(self, other: Exact) -> Bool {
+  bound = other.times(Exact.of(1_000_000_000_001, 12))
+  places = max(@places, bound.places)
+  @scaled_to(places).compare(bound.scaled_to(places)) <= 0
+}
+
+pub type Kind = any | all | root | guess
+
+pub data Node {
+  name: Text,
+  kind: Kind,
+  likelihood: Exact? = none,
+  causes: List<Int> = [],
+  response: Text? = none,
+}
+
+pub type Given = new(Text, Exact) | existing(Int)
+pub type Said = causes(Kind, List<Given>) | likelihood(Kind, Exact) | same_as(Int)
+pub type Edit = answer(Said) | correct(Said) | rename(Text) | respond(Text?)
+
+pub data Refused { code: Text }
+
+pub data Model { nodes: Map<Int, Node>, next: Int = 2, is_closed: Bool = false }
+
+pub fn Model.new(name: Str) -> Model {
+  Model { nodes: Map.of_pairs([(1, Node { name, kind: :guess, likelihood: Exact.of(1, 0) })]) }
+}
+
+pub fn Model.after_edit(self, event: Int, change: Edit) -> Model {
+  if @is_closed { fail Refused { code: "closed" } }
+  node = @nodes.get(event) else fail Refused { code: "not_found" }
+  var after = copy self
+  match change {
+    :answer(_) if node.kind is not :guess => fail Refused { code: "already_answered" }
+    :answer(said) | :correct(said) => after.record(event, said)
+    :rename(name) => {
+      if @has_name(name, except: event) { fail Refused { code: "name_taken" } }
+      after.nodes[event] = Node { ..node, name }
+    }
+    :respond(response) => after.nodes[event] = Node { ..node, response }
+  }
+
+  if after.nodes.any((number, each_one) => after.below(each_one.causes).has(number)) {
+    fail Refused { code: "circular" }
+  }
+
+  needed = after.below([1])
+  after.nodes.retain((number, _) => needed.has(number))
+  after
+}
+
+pub fn Model.after_closing(self) -> Model {
+  if not @needing_responses().is_empty() { fail Refused { code: "needs_responses" } }
+  Model { ..self, is_closed: true }
+}
+
+fn Model.record(edit self, event: Int, said: Said) {
+  node = @nodes[event]
+  match said {
+    :likelihood(kind, likelihood) => @nodes[event] = Node { ..node, kind, likelihood, causes: [] }
+    :causes(kind, given) => {
+      if given.any(cause => cause is :new(name, _) and @has_name(name)) {
+        fail Refused { code: "name_taken" }
+      }
+
+      if given.any(cause => cause is :existing(number) and not @nodes.has(number)) {
+        fail Refused { code: "unknown_event" }
+      }
+
+      var causes = List<Int>()
+      for cause in given {
+        match cause {
+          :existing(number) => causes.push_unique(number)
+          :new(name, likelihood) => {
+            @nodes[@next] = Node { name, kind: :guess, likelihood }
+            causes.push(@next)
+            @next += 1
+          }
+        }
+      }
+
+      @nodes[event] = Node { ..node, kind, likelihood: none, causes }
+    }
+    :same_as(other) => {
+      kept = @nodes.get(other) else fail Refused { code: "unknown_event" }
+      if other == event { fail Refused { code: "circular" } }
+      if not node.causes.is_empty() { fail Refused { code: "has_causes" } }
+      @nodes[other] = Node { ..kept, response: kept.response else node.response }
+      for number in @nodes.keys() {
+        causes = @nodes[number].causes.map(cause => if cause == event { other } else { cause })
+        @nodes[number] = Node { ..@nodes[number], causes: Set.of(causes).keys() }
+      }
+    }
+  }
+}
+
+fn Model.has_name(self, name: Str, except: Int? = none) -> Bool {
+  key = name.trim().lower_ascii()
+  @nodes.any((number, node) => except != number and node.name.trim().lower_ascii() == key)
+}
+
+// Returns these events, their causes, and so on down.
+pub fn Model.below(self, starts: [Int]) -> Set<Int> {
+  var seen = Set<Int>(), todo = copy starts
+  while todo.pop() is some(number) {
+    if seen.add(number) { todo.extend(@nodes[number].causes) }
+  }
+
+  seen
+}
+
+// Returns the smallest ways for an event to happen, each as a sorted list of events.
+pub fn Model.combinations(self, event: Int = 1) -> List<List<Int>> {
+  node = @nodes[event]
+  if node.causes.is_empty() { return [[event]] }
+  var ways: List<List<Int>> = if node.kind is :all { [[]] } else { [] }
+  for cause in node.causes {
+    more = @combinations(cause)
+    ways = smallest(
+      if node.kind is :all {
+        ways.flat_map(way => more.map(other => Set.of(way + other).keys().sorted()))
+      } else {
+        ways + more
+      }
+    )
+  }
+
+  ways
+}
+
+fn smallest(ways: [List<Int>]) -> List<List<Int>> {
+  var kept = List<List<Int>>()
+  for way in ways.sorted_by(each_one => each_one.size) {
+    if not kept.any(smaller => smaller.all(event => way.has(event))) { kept.push(way) }
+  }
+
+  kept
+}
+
+pub fn Model.likelihood_of(self, combination: [Int]) -> Exact {
+  var product = Exact.of(1, 0)
+  for event in combination {
+    product = product.times(@nodes[event].likelihood else panic("it has no causes"))
+  }
+
+  product
+}
+
+pub fn sum(terms: [Exact]) -> Exact {
+  var total = Exact.of(0, 0)
+  for term in terms { total = total.plus(term) }
+  total
+}
+
+pub fn Model.guesses(self) -> List<Int> {
+  @nodes.keys().filter(event => @nodes[event].kind is :guess)
+}
+
+pub fn Model.single_points(self) -> List<Int> {
+  @combinations().filter(way => way.size == 1).map(way => way[0])
+}
+
+pub fn Model.needing_responses(self) -> List<Int> {
+  @single_points().filter(event => @nodes[event].response is none)
+}

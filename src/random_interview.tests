@@ -1,0 +1,300 @@
+// Sends random edits to a server and to the model in model.tests, and compares all that they show.
+import json { Json }
+import random { Rng }
+import server/scenarios { kill, Reply, start, TestClient }
+import ./model { Edit, Exact, Given, Kind, Model, Node, Refused, Said }
+
+// `review` is the path of a new review of "Loss of drive".
+pub fn run(engineer: TestClient, review: Str, seed: u64) {
+  var rng = random.new(seed), expected = Model("Loss of drive")
+  for _ in 0..40 {
+    (event, change) = draw_edit(edit rng, expected)
+    reply = send(engineer, "{review}/events/{event}", change)
+    follow(edit expected, reply, before => before.after_edit(event, change))
+  }
+
+  check_review(engineer, review, expected, edit rng)
+
+  // Finish the interview, trying to close it too early and to edit it too late.
+  for event in expected.guesses() {
+    change = Edit.answer(:likelihood(:root, draw_likelihood(edit rng)))
+    reply = send(engineer, "{review}/events/{event}", change)
+    follow(edit expected, reply, before => before.after_edit(event, change))
+  }
+
+  for event in expected.needing_responses() + [1] {
+    follow(edit expected, engineer.post("{review}/close", ""), before => before.after_closing())
+    reply = send(engineer, "{review}/events/{event}", :respond("Redesign it"))
+    follow(edit expected, reply, before => before.after_edit(event, :respond("Redesign it")))
+  }
+
+  kill()
+  start([])
+  expect expected.is_closed
+  check_review(engineer, review, expected, edit rng)
+}
+
+// Takes a step in the model, and expects the server to have taken or refused the same one.
+fn follow(edit expected: Model, reply: Reply, step: fn(Model) -> Model fails Refused) {
+  expected = step(expected) catch refused {
+    expect reply.text_at("error") == refused.code
+    return
+  }
+
+  expect reply.status() == 200
+  check_progress(json.decode<Progress>(reply.body), expected)
+}
+
+// A likelihood has up to 15 digits, which a float keeps exactly. Some are so small that a product
+// of two is too small for a float.
+fn draw_likelihood(edit rng: Rng) -> Exact {
+  length = 1 + rng.below(15)
+  zeros = if rng.below(12) == 0 { 170 } else { rng.below(6) }
+  Exact.of(1 + rng.below(Int(10).pow(length)), length + zeros)
+}
+
+// Now and then it's an event that has been dropped, or that never was.
+fn draw_event(edit rng: Rng, expected: Model) -> Int {
+  if rng.below(10) == 0 {
+    rng.below(expected.next + 1)
+  } else {
+    rng.choice(expected.nodes.keys()) else 1
+  }
+}
+
+fn draw_name(edit rng: Rng, expected: Model, fresh: Str) -> Text {
+  if rng.below(20) > 0 { return fresh }
+  " " + (rng.choice(expected.nodes.values())?.name else fresh).upper_ascii()
+}
+
+fn draw_edit(edit rng: Rng, expected: Model) -> (Int, Edit) {
+  any_event = draw_event(edit rng, expected)
+  match rng.below(10) {
+    0 => (any_event, :rename(draw_name(edit rng, expected, "Name {rng.below(3)}")))
+    1 => (any_event, :respond(if rng.below(4) == 0 { none } else { "Plan {rng.below(99)}" }))
+    2 => (any_event, :correct(draw_answer(edit rng, expected)))
+    3 => (any_event, :answer(draw_answer(edit rng, expected)))
+    else => (rng.choice(expected.guesses()) else 1, :answer(draw_answer(edit rng, expected)))
+  }
+}
+
+fn draw_answer(edit rng: Rng, expected: Model) -> Said {
+  match rng.below(12) {
+    0 => return :likelihood(:root, draw_likelihood(edit rng))
+    1 => return :likelihood(:guess, draw_likelihood(edit rng))
+    2 | 3 => return :same_as(draw_event(edit rng, expected))
+    else => {}
+  }
+
+  var causes = List<Given>()
+  for i in 0..2 + rng.below(3) {
+    causes.push(
+      if rng.below(5) == 0 {
+        :existing(draw_event(edit rng, expected))
+      } else {
+        fresh = "Cause {expected.next + i}.{expected.next}"
+        :new(
+          if i == 0 { draw_name(edit rng, expected, fresh) } else { fresh },
+          draw_likelihood(edit rng),
+        )
+      }
+    )
+  }
+
+  :causes(if rng.below(5) < 2 { :all } else { :any }, causes)
+}
+
+fn send(engineer: TestClient, event_path: Str, change: Edit) -> Reply {
+  match change {
+    :answer(said) => engineer.post("{event_path}/answer", body_of(said))
+    :correct(said) => engineer.put("{event_path}/answer", body_of(said))
+    :rename(name) => engineer.put("{event_path}/name", json.object().put("name", name).finish())
+    :respond(some(text)) =>
+      engineer.put("{event_path}/response", json.object().put("response", text).finish())
+    :respond(none) => engineer.delete("{event_path}/response")
+  }
+}
+
+data SentAnswer is Json {
+  kind: Text,
+  causes: List<SentCause>? = none,
+  likelihood: F64? = none,
+  evidence: Text? = none,
+  event: Int? = none,
+}
+
+data SentCause { name: Text? = none, likelihood: F64? = none, event: Int? = none }
+
+fn body_of(said: Said) -> Text {
+  json.encode(match said {
+    :same_as(event) => SentAnswer { kind: "same_as", event }
+    :likelihood(kind, likelihood) => SentAnswer {
+      kind: kind.name,
+      likelihood: likelihood.to_float(),
+      evidence: if kind is :root { "Rig test" } else { none },
+    }
+    :causes(kind, given) => SentAnswer {
+      kind: kind.name,
+      causes: given.map(cause => match cause {
+        :new(name, likelihood) => SentCause { name, likelihood: likelihood.to_float() }
+        :existing(event) => SentCause { event }
+      }),
+    }
+  })
+}
+
+// The model's combinations, and the risk in them.
+data Risks { of_combinations: Map<List<Int>, Exact>, total: Exact }
+
+fn Risks.of(expected: Model) -> Risks {
+  of_combinations = Map.of(expected.combinations(), way => (way, expected.likelihood_of(way)))
+  Risks { of_combinations, total: model.sum(of_combinations.values()) }
+}
+
+fn Risks.of_cause(self, event: Int) -> Exact {
+  model.sum(@of_combinations.filter_map((way, likelihood) => if way.has(event) {
+    likelihood
+  } else {
+    none
+  }))
+}
+
+fn Risks.has_share(self, part: Exact, share: F64) -> Bool {
+  (share - part.over(@total)).abs() <= 0.5000001e-6
+}
+
+fn is_about(shown: F64, exact: F64) -> Bool { (shown - exact).abs() <= exact * 1e-12 + 5e-324 }
+
+fn is_descending(risks: [Exact]) -> Bool {
+  every i in 1..risks.size { risks[i].is_at_most(risks[i - 1]) }
+}
+
+data Named { event: Int, name: Text }
+
+fn named(expected: Model, events: [Int]) -> List<Named> {
+  events.sorted().map(event => Named { event, name: expected.nodes[event].name })
+}
+
+data Progress is Json { combination_count: Int, likelihood_at_most: F64, question: Question? }
+
+data Question {
+  ask: Text,
+  event: Int = 0,
+  text: Text,
+  share_of_risk: F64 = 0.0,
+  leads_to: List<Named> = [],
+  elsewhere: List<Named> = [],
+}
+
+fn check_progress(progress: Progress, expected: Model) {
+  risks = Risks.of(expected)
+  expect progress.combination_count == risks.of_combinations.size
+  expect is_about(progress.likelihood_at_most, min(risks.total.to_float(), 1.0))
+  expect (progress.question is none) == expected.is_closed
+  question = progress.question else return
+
+  (ask, candidates) = if expected.guesses().is_empty() {
+    ("response", expected.needing_responses())
+  } else {
+    ("causes", expected.guesses())
+  }
+
+  expect question.ask == if candidates.is_empty() { "close" } else { ask }
+  if candidates.is_empty() { return }
+
+  risk = risks.of_cause(question.event)
+  expect candidates.has(question.event)
+    and question.text.contains(expected.nodes[question.event].name)
+  expect candidates.all(other => risks.of_cause(other).is_at_most(risk))
+  expect risks.has_share(risk, question.share_of_risk)
+  if ask != "causes" { return }
+
+  events = expected.nodes.keys()
+  expect question.leads_to
+    == named(expected, events.filter(other => expected.nodes[other].causes.has(question.event)))
+  expect question.elsewhere
+    == named(expected, events.filter(other => not expected.below([other]).has(question.event)))
+}
+
+data WholeTree is Json { events: List<ShownEvent> }
+
+data ShownEvent {
+  event: Int,
+  name: Text,
+  kind: Kind,
+  likelihood: F64?,
+  causes: List<Int> = [],
+  response: Text?,
+}
+
+data Report is Json {
+  combination_count: Int,
+  likelihood_at_most: F64,
+  combinations: List<ShownCombination>,
+  single_points: List<ShownCause>,
+  guesses: List<ShownCause>,
+}
+
+data ShownCombination { rank: Int, causes: List<Named>, likelihood: F64, share_of_risk: F64 }
+
+data ShownCause {
+  event: Int,
+  name: Text,
+  likelihood: F64,
+  share_of_risk: F64,
+  is_guess: Bool,
+  response: Text?,
+}
+
+fn check_review(engineer: TestClient, review: Str, expected: Model, edit rng: Rng) {
+  check_progress(json.decode<Progress>(engineer.get("{review}/question").body), expected)
+  expect json.decode<WholeTree>(engineer.get(review).body).events
+    == expected.nodes.keys().sorted().map(event => {
+      Node { name, kind, likelihood, causes, response } = expected.nodes[event]
+      ShownEvent {
+        event,
+        name,
+        kind,
+        likelihood: likelihood.map(exact => exact.to_float()),
+        causes,
+        response,
+      }
+    })
+
+  risks = Risks.of(expected)
+  report = json.decode<Report>(engineer.get("{review}/report").body)
+  expect report.combination_count == risks.of_combinations.size
+  expect is_about(report.likelihood_at_most, min(risks.total.to_float(), 1.0))
+  check_causes(report.single_points, expected.single_points(), expected, risks)
+  check_causes(report.guesses, expected.guesses(), expected, risks)
+
+  // Read the combinations in a few pages, and then one that's past the end.
+  limit = min(1 + rng.below(3) + report.combination_count / 4, 200)
+  var listed = List<ShownCombination>()
+  for skip in 0..report.combination_count + limit by limit {
+    page = engineer.get("{review}/report?skip={skip}&limit={limit}")
+    listed.append(json.decode<Report>(page.body).combinations)
+  }
+
+  ways = listed.map(shown => shown.causes.map(cause => cause.event))
+  expect ways.sorted() == risks.of_combinations.keys().sorted()
+  expect is_descending(ways.map(way => risks.of_combinations[way]))
+  for i, shown in listed {
+    exact = risks.of_combinations[ways[i]]
+    expect shown.rank == i + 1 and shown.causes == named(expected, ways[i])
+    expect is_about(shown.likelihood, exact.to_float())
+      and risks.has_share(exact, shown.share_of_risk)
+  }
+}
+
+fn check_causes(listed: [ShownCause], events: [Int], expected: Model, risks: Risks) {
+  expect listed.map(shown => shown.event).sorted() == events.sorted()
+  expect is_descending(listed.map(shown => risks.of_cause(shown.event)))
+  for shown in listed {
+    node = expected.nodes[shown.event]
+    expect shown.name == node.name and shown.response == node.response
+    expect shown.is_guess == (node.kind is :guess)
+    expect node.likelihood?.to_float() == shown.likelihood
+    expect risks.has_share(risks.of_cause(shown.event), shown.share_of_risk)
+  }
+}
