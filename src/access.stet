@@ -19,6 +19,10 @@ pub fn visible_review(state: State, caller: SignedIn<Text>, id: Str) -> Review? 
         and is_stored(state, seat.engineer, id, review))
   }
 
+  // Its engineer and its reviewers are never turned away.
+  spec holder = state.seats.row((caller.id, id))?.engineer else caller.id
+  claim if state.reviews.row((holder, id))?.owner == holder { result is not none }
+
   engineer = state.seats.get((caller.id, id))?.engineer else caller.id
   stored = try state.reviews.get((engineer, id))
   stored.read(private_rows.read_as(engineer))
@@ -31,6 +35,10 @@ pub fn review_to_read(state: State, caller: SignedIn<Text>, id: Str) -> Review {
 
 pub fn review_to_change(state: State, tx: Tx, id: Str) -> Review {
   claim if succeeds { is_stored(state, tx.user_id, id, result) }
+  claim if state.reviews.row((tx.user_id, id))?.owner == tx.user_id
+      and state.seats.row((tx.user_id, id)) is none {
+    succeeds
+  }
 
   if state.seats.has((tx.user_id, id)) {
     fail error.forbidden("only its engineer can change a review", code: "read_only")

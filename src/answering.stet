@@ -8,7 +8,7 @@ import ./access
 import ./answers { Answer, Cause, Mistake }
 import ./progress { Progress }
 import ./review { Refusal, Review }
-import ./state { database }
+import ./state { database, State }
 import ./tree { Flaw, Likelihood, max_events }
 import ./words { Name, Note }
 
@@ -28,7 +28,11 @@ pub fn add_routes(edit router: http.Router<Text>) {
 }
 
 fn show_question(caller: SignedIn<Text>, request: Request, id: Str) -> Progress {
-  database.read(request, state => Progress.of(access.review_to_read(state, caller, id)))
+  database.read(request, state => question_for(state, caller, id))
+}
+
+pub fn question_for(state: State, caller: SignedIn<Text>, id: Str) -> Progress {
+  Progress.of(access.review_to_read(state, caller, id))
 }
 
 type SentAnswer =

@@ -12,6 +12,7 @@ import server/saved_state
 import ./access
 import ./accounts
 import ./answering
+import ./privacy
 import ./report
 import ./reviewers
 import ./reviews

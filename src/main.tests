@@ -4,6 +4,7 @@ import tasks
 import server/access_test { Customer }
 import server/request_search
 import server/scenarios { Reply, TestClient, anonymous, as_user, day, kill, start, wait }
+import server/two_worlds
 import ./random_interview
 
 with scenarios
@@ -404,6 +405,59 @@ test "an old session needs the password to delete the account" {
     wait(day)
     expect ann.delete("/me").status() == 403
     expect ann.call("DELETE", "/me", `{"password":"ann password"}`).status() == 204
+  })
+}
+
+test "a deleted account's reviews are gone, even for someone who takes its name" {
+  with_server(() => {
+    (ann, bo) = (sign_up("ann"), sign_up("bo"))
+    (review, other) = (new_review(ann), new_review(bo))
+    _ = ann.put("{review}/reviewers/bo", "")
+    _ = bo.put("{other}/reviewers/ann", "")
+    expect bo.get(review).status() == 200 and ann.get(other).status() == 200
+
+    expect ann.delete("/me").status() == 204
+    wait(1m)
+    expect bo.get(review).status() == 404 and bo.get("/shared-reviews").int_at("reviews.size") == 0
+    expect bo.get("{other}/reviewers").json_at("reviewers") == "[]"
+
+    newcomer = sign_up("ann")
+    expect newcomer.get(review).status() == 404 and newcomer.get(other).status() == 404
+  })
+}
+
+type Secret = a_review | an_answer | a_closing
+
+test "nothing tells of a review to someone who isn't its reviewer" {
+  set_time_limit(5m)
+
+  secret = each(Secret.all)
+  two_worlds.run(with_server, worlds => {
+    // Bo reviews something else for Ann, Cy used to review this, and Di has a review of her own.
+    (ann, bo, cy, di) = (sign_up("ann"), sign_up("bo"), sign_up("cy"), sign_up("di"))
+    (review, other) = (new_review(ann), new_review(ann))
+    _ = ann.put("{other}/reviewers/bo", "")
+    _ = ann.put("{review}/reviewers/cy", "")
+    _ = ann.delete("{review}/reviewers/cy")
+    _ = respond(ann, review, 1)
+    _ = new_review(di)
+
+    made = worlds.secretly(owner: ann, outsiders: [bo, cy, di, anonymous()], () => match secret {
+      :a_review => start_review(ann, "Stuck in gear")
+      :an_answer => answer(ann, review, 1, two_ways)
+      :a_closing => ann.post("{review}/close", "")
+    })
+
+    expect made.status() == if secret is :a_review { 201 } else { 200 }
+
+    // The test can't make up these two writes by itself.
+    hidden = if secret is :a_review { "/reviews/{made.text_at("id")}" } else { review }
+    for outsider in [bo, cy, di, anonymous()] {
+      _ = outsider.put("{hidden}/events/1/answer", rig_tested)
+      _ = outsider.post("{hidden}/close", "")
+    }
+
+    worlds.also_get(["/reviews?limit=1", "/shared-reviews?limit=1"])
   })
 }
 

@@ -7,12 +7,12 @@ import ./progress { Named, names_just }
 import ./ranking { Ranking }
 import ./review { Review }
 import ./reviews { Summary }
-import ./state { database }
+import ./state { database, State }
 import ./tree { is_single_point, Tree }
 
 pub fn add_routes(edit router: http.Router<Text>) { router.read("GET /reviews/:id/report", show) }
 
-data Report is Json {
+pub data Report is Json {
   review: Summary,
   likelihood_at_most: F64,
   combination_count: Int,
@@ -21,9 +21,9 @@ data Report is Json {
   guesses: List<RankedCause>,
 }
 
-data RankedCombination { rank: Int, causes: List<Named>, likelihood: F64, share_of_risk: F64 }
+pub data RankedCombination { rank: Int, causes: List<Named>, likelihood: F64, share_of_risk: F64 }
 
-data RankedCause {
+pub data RankedCause {
   event: Int,
   name: Text,
   likelihood: F64,
@@ -32,13 +32,17 @@ data RankedCause {
   response: Text?,
 }
 
-RankedCause is Json { writes_null = true }
+pub RankedCause is Json { writes_null = true }
 
 // Which of the combinations to show. The other lists are always whole.
-data Wanted is http.Query { skip: Size = 0, limit: reviews.PageSize = 50 }
+pub data Wanted is http.Query { skip: Size = 0, limit: reviews.PageSize = 50 }
 
 fn show(caller: SignedIn<Text>, request: Request, id: Str, wanted: Wanted) -> Report {
-  database.read(request, state => Report.of(id, access.review_to_read(state, caller, id), wanted))
+  database.read(request, state => report_for(state, caller, id, wanted))
+}
+
+pub fn report_for(state: State, caller: SignedIn<Text>, id: Str, wanted: Wanted) -> Report {
+  Report.of(id, access.review_to_read(state, caller, id), wanted)
 }
 
 fn Report.of(id: Str, review: Review, wanted: Wanted) -> Report {

@@ -5,7 +5,7 @@ import server/private_rows { Private }
 import server/verbs { Verbs }
 import ./access
 import ./review { Review }
-import ./state { database }
+import ./state { database, State }
 import ./tree { Event, Tree }
 import ./words { Name }
 
@@ -52,9 +52,9 @@ fn list(caller: SignedIn<Text>, request: Request, wanted: Wanted) -> Page {
   })
 }
 
-data WholeTree is Json { review: Summary, events: List<EventView> }
+pub data WholeTree is Json { review: Summary, events: List<EventView> }
 
-data EventView is Json {
+pub data EventView is Json {
   event: Int,
   name: Text,
   kind: Literal,
@@ -89,12 +89,14 @@ fn event_view(tree: Tree, event: Event) -> EventView {
 }
 
 fn show(caller: SignedIn<Text>, request: Request, id: Str) -> WholeTree {
-  database.read(request, state => {
-    review = access.review_to_read(state, caller, id)
-    var events = review.tree.events.map(event => event_view(review.tree, event))
-    events.sort_by(view => view.event)
-    WholeTree { review: summary(id, review), events }
-  })
+  database.read(request, state => tree_for(state, caller, id))
+}
+
+pub fn tree_for(state: State, caller: SignedIn<Text>, id: Str) -> WholeTree {
+  review = access.review_to_read(state, caller, id)
+  var events = review.tree.events.map(event => event_view(review.tree, event))
+  events.sort_by(view => view.event)
+  WholeTree { review: summary(id, review), events }
 }
 
 fn delete(caller: SignedIn<Text>, request: Request, id: Str) -> Response {
