@@ -2,7 +2,6 @@
 import error
 import json { Json }
 import server/http { Request, Response, SignedIn }
-import server/private_rows { Private }
 import server/verbs { Verbs }
 import ./access
 import ./answers { Answer, Cause, Mistake }
@@ -148,7 +147,7 @@ fn change(
     }
 
     progress = Progress.of(review)
-    state.reviews.put((tx.user_id, id), Private(tx.user_id, review))
+    state.replace_review(tx.user_id, id, review)
     http.json_of(200, progress)
   })
 }

@@ -35,6 +35,13 @@ pub fn State.remove_member(edit self, edit tx: Tx, _member_id: Str) {
   _ = @seats.remove_range(:under(tx.user_id))
 }
 
+pub fn State.replace_review(edit self, engineer: Text, id: Text, take review: Review) {
+  proved require review_at(self, (engineer, id)) is some(was) and may_become(was, review)
+  claim keeps_closed_trees(old self, self)
+
+  @reviews.put((engineer, id), Private(engineer, review))
+}
+
 pub fn State.remove_review(edit self, engineer: Str, id: Str) {
   @reviews.remove((engineer, id))
   for seat in @seats.all_with_key(it => it.review, (engineer, id)).keys() { @seats.remove(seat) }
@@ -92,9 +99,13 @@ pub State is saved_state.Stored {
 spec fn keeps_closed_trees(before: State, after: State) -> Bool {
   every key: (Text, Text) {
     if review_at(before, key) is some(was) and review_at(after, key) is some(now) {
-      was.closed is none or identical(now.tree, was.tree)
+      may_become(was, now)
     }
   }
+}
+
+spec fn may_become(was: Review, now: Review) -> Bool {
+  was.closed is none or identical(now.tree, was.tree)
 }
 
 spec fn review_at(state: State, key: (Text, Text)) -> Review? {
