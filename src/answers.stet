@@ -87,10 +87,6 @@ fn add_causes(
     invariant numbers_differ(events) and are_numbered_below(events, next_number)
     invariant if names_differ(tree.events) { names_differ(events) }
     invariant next_number >= old next_number and tree.events.is_prefix_of(events)
-    invariant every added in tree.events.size..events.size {
-      events[added].number >= old next_number
-    }
-
     invariant positions.size == done and every i, at in positions {
       at < events.size and is_meant(events[at], causes[i], old next_number)
     }

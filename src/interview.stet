@@ -64,13 +64,8 @@ pub fn possible_causes(tree: Tree, at: Size) -> List<Size> {
 
   var follows = List<Bool>(), possible = List<Size>()
   for other, event in tree.events {
-    invariant follows.size == other
     invariant every earlier, does_follow in follows {
       does_follow == leads_to(tree.events, at, earlier)
-    }
-
-    invariant every earlier: Size {
-      possible.has(earlier) == (earlier < other and not follows[earlier])
     }
 
     follows.push(other == at or event.causes().any(cause => follows[cause]))

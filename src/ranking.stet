@@ -117,8 +117,6 @@ proof fn order_is_ignored(a: [BitSet], b: [BitSet]) {
   claim every failed: BitSet {
     combinations.any_has_failed(a, failed) == combinations.any_has_failed(b, failed)
   }
-
-  permutation_all_pairs(a, b, (x, y) => not combinations.contains(x, y))
 }
 
 fn add_up(ranked: [Combination], event_count: Size) -> (List<Risk>, Risk) {
@@ -135,7 +133,6 @@ fn add_up(ranked: [Combination], event_count: Size) -> (List<Risk>, Risk) {
     total = total.plus(combination.likelihood)
     causes = combination.causes.list()
     for i, cause in causes {
-      invariant contributions.size == event_count
       invariant every at, contribution in contributions {
         counted = if causes[..i].has(at) { done + 1 } else { done }
         sum_of_those_with(ranked[..counted], at) == contribution

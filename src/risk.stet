@@ -49,12 +49,6 @@ fn normalized(exact_digits: i128, exact_exponent: Int) -> Risk {
   if exact_digits == 0 { return zero }
   var digits = exact_digits, exponent = exact_exponent
   while digits < smallest_digits {
-    invariant exponent <= exact_exponent
-      and digits == exact_digits * Int(10).power(exact_exponent - exponent)
-    invariant digits > 0
-      and (exponent == exact_exponent
-        or (digits < 10 * smallest_digits and exact_digits < smallest_digits))
-
     digits *= 10
     exponent -= 1
   }

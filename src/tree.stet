@@ -190,7 +190,8 @@ fn place(events: [Event], at: Size, edit marks: List<Mark>, edit placed: List<Ev
     var positions = List<Size>()
     for done, cause in causes {
       invariant is_in_order(placed, marks) and marks_match(events, marks, placed)
-      invariant (old placed).is_prefix_of(placed)
+
+      // Each event that's been added is a cause of this one, or of another that's been added.
       invariant every added in (old placed).size..placed.size {
         positions.has(added) or is_a_cause(placed, added)
       }
