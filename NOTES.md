@@ -31,13 +31,14 @@
 - `likelihood_at_most` is that sum, or 1 if it's more. It's an upper bound, and is close when
   failures are rare.
 - Risks are worked out to 18 digits. One below about 1e-324 is shown as 0, but is ranked correctly.
-- Of combinations that tie, the shorter is first. Of causes that tie, the one named earlier is.
+- Of combinations that tie, the shorter is first. Of causes that tie, the one named earlier is. A tie
+  is between the risks as they're worked out, so rounding in the last digits can break one.
 - A guess that's in no smallest combination is still asked about, last.
 - A question's `elsewhere` lists the events that can be linked as causes without making a loop.
 - Two events of a review can't have the same name, ignoring case and outer spaces (409 `name_taken`).
 - `POST` of an answer to an event that's already explored gets 409, so that it can't overwrite one.
 - A correction drops the events that no longer lead to the failure, with their responses. To keep a
-  cause, list it by its `event`. An event's number is never used again.
+  cause, list it by its `event`, since its name is still taken. An event's number is never used again.
 - Only an event with no causes can be merged by `same_as`. The other event keeps its own likelihood,
   and takes the duplicate's response if it has none.
 - Any event may have a response. It stays through corrections and renames, and doesn't cover the
@@ -50,3 +51,4 @@
   to 500 reviews, and a review up to 50 reviewers.
 - Anyone who can reach the server can sign up. Deleting an account deletes its reviews.
 - A reviewer's write gets 403, and a review that isn't yours to see gets 404.
+- Only its engineer can list a review's reviewers. A reviewer who tries gets 404.

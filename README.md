@@ -65,21 +65,64 @@ A refusal has an `error` code and a `message`. A write that repeats an `Idempote
 its first reply again.
 
 ## What's proved, and what's tested
-Proved, for every tree:
-- No event causes itself.
+The proofs cover every tree, for calls that don't panic. They trust the library's store, sign-in and
+JSON, and its rule for when two names are the same.
+
+### Proved
+**The tree**
+- No event causes itself, and every event leads to the failure.
+- No two events of a review have the same number or the same name, and a number is never used again.
+- An answer, correction, merge, rename or response that's accepted is recorded as it was given. The
+  other events that still lead to the failure keep their names, causes, likelihoods and responses,
+  except as a merge requires. An edit that's refused changes nothing. Which edits are accepted, and
+  with what error the others are refused, is only tested.
+
+**The combinations and their risk**
 - Whenever combinations are worked out, each one produces the failure and has no cause to spare,
   none contains another, and no way to fail is missing. A shared cause counts as one event in that.
-- The combinations are in order of the likelihoods worked out for them, and while a review is open,
-  the question is about an unexplored cause with the largest contribution, if there's any left.
-  Working out the likelihoods and contributions is only tested.
-- The single points of failure and the guesses that are found are exactly those of the tree.
+  That the search finishes within its limits is only tested.
+- A combination's likelihood is the product of its causes', and a cause's contribution is the sum
+  over the combinations that it's in. Each product and sum is exact to 18 digits, for anything above
+  1e-999000. How far those roundings add up is only tested, and so is working out the
+  `likelihood`, `likelihood_at_most` and `share_of_risk` that are shown from them.
+
+**The question and the report**
+- While a review is open, the question is about the unexplored cause with the largest contribution.
+  If there's none, it asks for a response to the riskiest single point of failure that lacks one, and
+  if there's none of those, whether to close. Ties go to the event that was named first. A closed
+  review has no question.
+- The question has that event's number, and `leads_to` and `elsewhere` have just the right events.
+  Its wording is only tested.
+- A page of the report has the combinations from `skip` on, likeliest first, each with the numbers
+  and names of just its causes. That the shorter of two that tie is first is only tested.
+- The report's single points of failure and guesses are exactly those of the tree, riskiest first.
+
+**Closing**
 - A closed review has a response for every single point of failure, and nothing else in its tree
   stops a review from closing.
-- A stored review is only read for its engineer, or for someone who's recorded as its reviewer. That
-  trusts the library's sign-in and store.
+- A closed review refuses every edit, and no route changes the tree of one that's stored. Closing
+  and reopening leave the tree as it is.
 
-Checked on every change: only its engineer changes a review or chooses its reviewers.
+**Who may do what**
+- No route changes a review for anyone but its engineer. That's also checked on every change.
+- A stored review is only read for its engineer, or for someone who's recorded as its reviewer, and
+  the lookup finds it for them.
+- For anyone else, whether a review exists and what's in it make no difference to any tree, question
+  or report that they ask for, or to its refusal. Nor do they to the lookup that a write begins with.
+  That leaves out timing, and the lists of reviews and reviewers.
 
-Only tested: that answers build the tree that they describe, that the search finishes within its
-limits at the largest size, the routes and their JSON, and that accepted answers survive crashes,
-disk faults and races.
+The proofs about edits and replies stop at the handlers. That each one passes on the caller and the
+answer that it was sent, and saves or replies with the result, is only tested.
+
+### Checked on every change
+Only its engineer chooses a review's reviewers, who may leave. An engineer has at most 500 reviews,
+and a review at most 50 reviewers.
+
+### Only tested
+- Random interviews get the same replies, refusals, whole tree and report from the server as from a
+  plain model with exact arithmetic (src/model.tests). They reach about 50 events.
+- No list or other reply tells an outsider of a review, and each route keeps customers apart. That
+  generated test notes a kind of answer that it couldn't send, so it runs twice, and each run sends
+  the kind that the other can't.
+- Accepted answers survive crashes, disk faults and races.
+- The built server works out the largest review that's allowed (test/run.stet).
