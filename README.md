@@ -83,8 +83,8 @@ JSON, and its rule for when two names are the same.
   That the search finishes within its limits is only tested.
 - A combination's likelihood is the product of its causes', and a cause's contribution is the sum
   over the combinations that it's in. Each product and sum is exact to 18 digits, for anything above
-  1e-999000. How far those roundings add up is only tested, and so is working out the
-  `likelihood`, `likelihood_at_most` and `share_of_risk` that are shown from them.
+  1e-999000, which is far below what a tree can make. How far those roundings add up is only tested,
+  and so is working out the `likelihood`, `likelihood_at_most` and `share_of_risk` that are shown.
 
 **The question and the report**
 - While a review is open, the question is about the unexplored cause with the largest contribution.
