@@ -288,6 +288,22 @@ test "an answer that makes the tree too large to work out is refused, and the re
   })
 }
 
+test "two redundant paths can share a branch that has thousands of combinations" {
+  with_server(() => {
+    ann = sign_up("ann")
+    review = new_review(ann)
+    _ = answer(ann, review, 1, two_pumps)
+    _ = answer(ann, review, 2, main_pump)
+    _ = answer(ann, review, 3, backup_pump.replace("7", "5"))
+
+    // Event 5 stops both pumps, and gets 70 times 70 combinations.
+    _ = answer(ann, review, 5, new_causes("all", 5, 2))
+    _ = answer(ann, review, 7, new_causes("any", 7, 70))
+    reply = answer(ann, review, 8, new_causes("any", 8, 70))
+    expect reply.status() == 200 and reply.int_at("combination_count") == 4901
+  })
+}
+
 test "a random interview gets the replies of a plain, exact model" (seed: u64) {
   set_time_limit(2m)
   with_server(() => {
