@@ -50,3 +50,37 @@ test "a branch that's already part of the other side adds little work" {
   for number in 4..64 { events.push(guess(number)) }
   expect smallest(tree_of(events), Budget { steps: 1_000_000 }).size == 900
 }
+
+type GroupSize = Int where 1 <= it <= 22
+type FewCauses = Int where 0 <= it <= 2
+
+// One of two paths to the failure. Any of its causes is enough, and one is the shared branch.
+data Path { causes_before: FewCauses, causes_after: FewCauses }
+
+test "a branch that's within the limits still is when two paths share it" (
+  first_group: GroupSize,
+  second_group: GroupSize,
+  paths: [Path; 2],
+  needs_both: Bool,
+) {
+  var events = copy one_from_each([first_group, second_group]).events, path_positions = List<Size>()
+  branch = events.size - 1
+  for path in paths {
+    var causes: List<Size> =
+      List.filled_by(path.causes_before + path.causes_after, i => events.size + i)
+    for cause in causes { events.push(guess(cause)) }
+    causes.insert(path.causes_before, branch)
+    path_positions.push(events.size)
+    events.push(any_of(events.size, causes))
+  }
+
+  top = events.size
+  events.push(if needs_both { all_of(top, path_positions) } else { any_of(top, path_positions) })
+
+  // The real limits, scaled down: a tenth of the combinations makes a hundredth of the pairs.
+  real = Budget {}
+  limits = Budget { max_combinations: real.max_combinations / 10, steps: real.steps / 100 }
+  own = paths.map(path => path.causes_before + path.causes_after)
+  expect smallest(Tree.arrange(events, top), limits).size
+    == first_group * second_group + if needs_both { own[0] * own[1] } else { own[0] + own[1] }
+}
