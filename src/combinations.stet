@@ -5,6 +5,7 @@ import ./tree { Event, happens, Tree }
 
 // The number of combinations can double with every few events, so the search has limits. Past them
 // it fails, since a partial list would hide ways to fail. A step is a comparison of two sets.
+// Each report searches again, so a stored tree must never come to need more steps or room.
 pub data Budget { max_combinations: Int = 5_000, steps: Int = 60_000_000 }
 pub data TooManyCombinations {}
 
@@ -122,9 +123,9 @@ fn either(left: [BitSet], right: [BitSet], edit budget: Budget) -> List<BitSet> 
     }
   }
 
-  budget.spend(2 * left.size * right.size + steps_to_copy * (left.size + right.size))
-  new = right.filter(combination => not covers(left, combination))
-  kept = left.filter(combination => not covers(new, combination))
+  budget.spend(steps_to_copy * (left.size + right.size))
+  new = split(right, by: left, edit budget).rest
+  kept = split(left, by: new, edit budget).rest
   budget.check_room(kept.size + new.size)
   kept + new
 }
@@ -145,15 +146,9 @@ fn both(left: [BitSet], right: [BitSet], edit budget: Budget) -> List<BitSet> {
 
   // Where branches share causes, many a combination of one side is enough for both, and needs no
   // partner.
-  budget.spend(4 * left.size * right.size)
-  var combinations = either(
-    left.filter(set => covers(right, set)),
-    right.filter(set => covers(left, set)),
-    edit budget,
-  )
-  (rest_of_left, rest_of_right) =
-    (left.filter(set => not covers(right, set)), right.filter(set => not covers(left, set)))
-  add_pairs(edit combinations, rest_of_left, rest_of_right, edit budget)
+  (of_left, of_right) = (split(left, by: right, edit budget), split(right, by: left, edit budget))
+  var combinations = either(of_left.covered, of_right.covered, edit budget)
+  add_pairs(edit combinations, of_left.rest, of_right.rest, edit budget)
   combinations
 }
 
@@ -258,21 +253,56 @@ fn add(edit combinations: List<BitSet>, take new: BitSet, edit budget: Budget) {
     }
   }
 
-  if combinations.find_where(combination => new.has_all(combination)) is some(compared) {
-    return budget.spend(compared + steps_to_copy)
-  }
+  budget.spend(steps_to_copy)
+  if covers(combinations, new, edit budget) { return }
 
-  budget.spend(2 * combinations.size + steps_to_copy)
+  budget.spend(combinations.size)
   combinations.retain(combination => not combination.has_all(new))
   combinations.push(new)
   budget.check_room(combinations.size)
 }
 
-// Returns whether `candidate` contains one of the combinations.
-fn covers(combinations: [BitSet], candidate: BitSet) -> Bool {
-  claim result == any_has_failed(combinations, candidate)
+data Split { covered: List<BitSet> = [], rest: List<BitSet> = [] }
 
-  combinations.any(combination => candidate.has_all(combination))
+// Separates the candidates that contain one of `by` from the rest.
+fn split(candidates: [BitSet], by: [BitSet], edit budget: Budget) -> Split {
+  proved require none_contains_another(candidates)
+  claim if succeeds { result.is_of(candidates, by) }
+
+  var parts = Split {}
+  for done, candidate in candidates {
+    invariant parts.is_of(candidates[..done], by)
+
+    if covers(by, candidate, edit budget) {
+      parts.covered.push(candidate)
+    } else {
+      parts.rest.push(candidate)
+    }
+  }
+
+  parts
+}
+
+spec fn Split.is_of(self, candidates: [BitSet], by: [BitSet]) -> Bool {
+  none_contains_another(@covered)
+    and none_contains_another(@rest)
+    and (every set in @covered { is_among(set, candidates) and any_has_failed(by, set) })
+    and (every set in @rest { is_among(set, candidates) and not any_has_failed(by, set) })
+    and every set in candidates { is_among(set, @covered) or is_among(set, @rest) }
+}
+
+spec fn is_among(set: BitSet, sets: [BitSet]) -> Bool {
+  any other in sets { identical(other, set) }
+}
+
+// Returns whether `candidate` contains one of the combinations. It stops at the first, and spends a
+// step for each one that it passes.
+fn covers(combinations: [BitSet], candidate: BitSet, edit budget: Budget) -> Bool {
+  claim if succeeds { result == any_has_failed(combinations, candidate) }
+
+  found = combinations.find_where(combination => candidate.has_all(combination))
+  budget.spend(found else combinations.size)
+  found is not none
 }
 
 fn union(first: BitSet, second: BitSet) -> BitSet {
