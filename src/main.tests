@@ -208,6 +208,26 @@ test "an event can be renamed, but not to another's name" {
   })
 }
 
+test "a cause can't be entered twice by spacing its name differently" {
+  with_server(() => {
+    ann = sign_up("ann")
+    review = new_review(ann)
+    _ = answer(ann, review, 1, two_pumps)
+    _ = answer(ann, review, 2, main_pump)
+
+    // The second has a no-break space, and the third a soft hyphen, as in text from a document.
+    for name in ["Strainer  blocks", "Strainer\u{a0}blocks", "Strai\u{ad}ner blocks"] {
+      reply = answer(
+        ann,
+        review,
+        3,
+        `{"kind":"any","causes":[{"likelihood":0.005,"name":` + json.quote(name) + "}]}",
+      )
+      expect reply.status() == 409 and reply.text_at("error") == "name_taken"
+    }
+  })
+}
+
 fn respond(engineer: TestClient, review: Str, event: Int) -> Reply {
   engineer.put("{review}/events/{event}/response", `{"response":"Redesign it"}`)
 }
