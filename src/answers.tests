@@ -64,6 +64,48 @@ test "a name can't be used for two events" {
   expect rename(two_paths(), 0, "Event 3").events[0].name == "Event 3"
 }
 
+// How someone might write a name: its case, the space between its words, and something that can't
+// be seen, at any place in it.
+data Spelling { is_upper: Bool, gap: Gap, unseen: Unseen, unseen_at: u8 }
+
+table Gap     | typed: Str {
+  space       | " "
+  spaces      | "  "
+  tab         | "\t"
+  line_break  | " \r\n"
+  no_break    | "\u{a0}"
+  thin        | "\u{2009}"
+  ideographic | "\u{3000}"
+}
+
+table Unseen         | typed: Str {
+  nothing            | ""
+  soft_hyphen        | "\u{ad}"
+  zero_width_space   | "\u{200b}"
+  left_to_right_mark | "\u{200e}"
+  byte_order_mark    | "\u{feff}"
+  null               | "\u{0}"
+}
+
+fn Spelling.of(self, plain: Str) -> Name {
+  var name = if @is_upper { plain.upper_ascii() } else { copy plain }
+  name.insert(Int(@unseen_at) % (name.size + 1), @unseen.typed)
+  name.replace(" ", @gap.typed)
+}
+
+test "names clash just when they read the same" (first: Spelling, second: Spelling) {
+  tree = rename(two_paths(), position(two_paths(), 4), first.of("oil seal leaks"))
+  (same, other) = (second.of("oil seal leaks"), second.of("oil seals leak"))
+  expect answered(tree, 3, :caused(:any_one, [:new(same, 0.1)])) fails Mistake.name_taken(4)
+  expect rename(tree, position(tree, 3), same) fails Mistake.name_taken(4)
+
+  both: List<Cause> = [:new(first.of("oil seals leak"), 0.1), :new(other, 0.1)]
+  expect answered(tree, 3, :caused(:any_one, both)) fails Mistake.named_twice
+
+  added = answered(tree, 3, :caused(:any_one, [:new(other, 0.1)]))
+  expect added.events[position(added, 10)].name == other
+}
+
 test "an answer needs causes that exist" {
   expect answered(two_paths(), 3, :caused(:all_together, [])) fails Mistake.no_causes
   expect answered(two_paths(), 3, :caused(:any_one, [:existing(10)])) fails Mistake.unknown_event(
