@@ -35,7 +35,8 @@
   is between the risks as they're worked out, so rounding in the last digits can break one.
 - A guess that's in no smallest combination is still asked about, last.
 - A question's `elsewhere` lists the events that can be linked as causes without making a loop.
-- Two events of a review can't have the same name, ignoring case and outer spaces (409 `name_taken`).
+- Two events of a review can't have the same name (409 `name_taken`), ignoring case, invisible
+  characters, outer spaces, and the kind and number of spaces between words.
 - `POST` of an answer to an event that's already explored gets 409, so that it can't overwrite one.
 - A correction drops the events that no longer lead to the failure, with their responses. To keep a
   cause, list it by its `event`, since its name is still taken. An event's number is never used again.

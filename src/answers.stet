@@ -1,7 +1,6 @@
 // What an engineer can say about an event, and the tree that results.
 part proofs/answers
 
-import unicode
 import ./meaning { is_answered, is_meant, is_rearranged, records }
 import ./tree {
   are_copies, Event, Finding, Flaw, is_same, Likelihood, names_differ, numbers_differ, Needs, Tree,
@@ -109,9 +108,9 @@ fn add_causes(
 spec fn have_new_names(causes: [Cause], events: [Event]) -> Bool {
   every i, cause in causes {
     if cause is :new(name, _) {
-      (every event in events { unicode.name_key(event.name) != unicode.name_key(name) })
+      (every event in events { words.name_key(event.name) != words.name_key(name) })
         and every j in 0..i {
-          if causes[j] is :new(other, _) { unicode.name_key(other) != unicode.name_key(name) }
+          if causes[j] is :new(other, _) { words.name_key(other) != words.name_key(name) }
         }
     }
   }
@@ -125,7 +124,7 @@ pub fn rename(tree: Tree, at: Size, name: Name) -> Tree {
 
   claim if succeeds and names_differ(tree.events) { names_differ(result.events) }
 
-  if numbers_by_name(tree).get(unicode.name_key(name)) is some(number) {
+  if numbers_by_name(tree).get(words.name_key(name)) is some(number) {
     if number != tree.events[at].number { fail Mistake.name_taken(number) }
   }
 
@@ -229,12 +228,12 @@ fn check_names(tree: Tree, causes: [Cause]) {
   var new_names = Set<Text>()
   for cause in causes {
     :new(name, _) = cause else continue
-    key = unicode.name_key(name)
+    key = words.name_key(name)
     if taken.get(key) is some(number) { fail Mistake.name_taken(number) }
     if not new_names.add(key) { fail Mistake.named_twice }
   }
 }
 
 fn numbers_by_name(tree: Tree) -> Map<Text, Int> {
-  Map.of(tree.events, event => (unicode.name_key(event.name), event.number))
+  Map.of(tree.events, event => (words.name_key(event.name), event.number))
 }

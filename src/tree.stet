@@ -1,7 +1,6 @@
 // A fault tree: an unwanted event and its causes. A cause that several branches share is stored
 // once, and each of them links to it.
 import bitset { BitSet }
-import unicode
 import server/store
 import ./words { Name, Note }
 
@@ -68,7 +67,7 @@ pub spec fn numbers_differ(events: [Event]) -> Bool {
 // tested against as they're read, since a later version of Unicode could give two saved names one
 // key.
 pub spec fn names_differ(events: [Event]) -> Bool {
-  keys = events.map(event => unicode.name_key(event.name))
+  keys = events.map(event => words.name_key(event.name))
   every i in 0..events.size {
     every j in 0..i { keys[i] != keys[j] }
   }

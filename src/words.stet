@@ -10,3 +10,18 @@ pub type Name = Text
 pub type Note = Text
   where it.size <= 2000 and not unicode.trim(it).is_empty(),
     "must have 1 to 2,000 bytes, and not be blank"
+
+// Two names have the same key if they read the same, apart from case.
+pub fn name_key(name: Str) -> Text { unicode.name_key(as_read(name)) }
+
+// Returns the words that a reader sees, with one space between each. Text that's pasted from a
+// document often has other spaces, and characters that show as nothing.
+fn as_read(text: Str) -> Text {
+  var shown = ""
+  for c in text.chars {
+    is_unseen = unicode.is_default_ignorable(c) or unicode.category(c) is :control
+    if c.is_space() or not is_unseen { shown.push_char(c) }
+  }
+
+  unicode.words(shown).join(" ")
+}
