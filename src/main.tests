@@ -257,6 +257,17 @@ test "once all is explored, the interview asks for responses, and then the revie
   })
 }
 
+test "a response that shows as nothing doesn't let a review close" {
+  with_server(() => {
+    ann = sign_up("ann")
+    review = new_review(ann)
+
+    // That's a zero-width space, which some editors leave in an empty box.
+    reply = ann.put("{review}/events/1/response", `{"response":"\u200b"}`)
+    expect ann.post("{review}/close", "").status() == 409 and reply.status() == 400
+  })
+}
+
 test "the report has the ranked combinations, the single points and the guesses" {
   with_server(() => {
     ann = sign_up("ann")
