@@ -268,6 +268,36 @@ test "a response that shows as nothing doesn't let a review close" {
   })
 }
 
+// Spaces, control characters, and others that show as nothing.
+const blanks =
+  " \t\n\u{a0}\u{3000}\u{0}\u{1f}\u{7f}\u{ad}\u{200b}\u{200e}\u{2060}\u{3164}\u{fe0f}\u{feff}"
+
+test "a name, evidence or a response is accepted just if it shows something" (
+  picks: List<u8>,
+  has_letter: Bool,
+) {
+  choices = blanks.char_list()
+  var text = ""
+  for pick in picks.first_items(20) { text.push_char(choices[Int(pick) % choices.size]) }
+  if has_letter { text = "{text}é{text}" }
+
+  with_server(() => {
+    ann = sign_up("ann")
+    for (method, path, body) in [
+      ("POST", "/reviews", `{"failure":TEXT}`),
+      ("PUT", "EVENT/name", `{"name":TEXT}`),
+      ("PUT", "EVENT/response", `{"response":TEXT}`),
+      ("POST", "EVENT/answer", `{"kind":"root","likelihood":0.1,"evidence":TEXT}`),
+      ("PUT", "EVENT/answer", `{"kind":"any","causes":[{"name":TEXT,"likelihood":0.1}]}`),
+    ] {
+      event = "{new_review(ann)}/events/1"
+      reply = ann.call(method, path.replace("EVENT", event), body.replace("TEXT", json.quote(text)))
+      expect reply.status()
+        == if not has_letter { 400 } else if path == "/reviews" { 201 } else { 200 }
+    }
+  })
+}
+
 test "the report has the ranked combinations, the single points and the guesses" {
   with_server(() => {
     ann = sign_up("ann")
