@@ -48,6 +48,7 @@
   again changes nothing.
 - An answer gets 422 if it would make over 200 events, over 5,000 combinations at any stage of the
   calculation, or more work than about 0.2 s (counted in steps). No list is ever cut short instead.
+- A name, evidence or a response gets 400 if it has only spaces and invisible characters.
 - A name has up to 200 bytes, evidence or a response 2,000, and a request 64 KiB. An engineer has up
   to 500 reviews, and a review up to 50 reviewers.
 - Anyone who can reach the server can sign up. Deleting an account deletes its reviews.

@@ -106,6 +106,16 @@ test "names clash just when they read the same" (first: Spelling, second: Spelli
   expect added.events[position(added, 10)].name == other
 }
 
+test "a saved tree with names that would now be refused can still be edited" {
+  tree = tree_of([
+    Event { ..all_of(0, [1, 2]), name: "\u{200b}", response: "\u{200b}" },
+    Event { ..guess(1), name: "Oil leak" },
+    Event { ..guess(2), name: "Oil  leak" },
+  ])
+  expect causes_of(answered(tree, 2, :same_as(1)), 0) == [1]
+  expect rename(tree, position(tree, 2), "Seal leak").events[1].name == "Seal leak"
+}
+
 test "an answer needs causes that exist" {
   expect answered(two_paths(), 3, :caused(:all_together, [])) fails Mistake.no_causes
   expect answered(two_paths(), 3, :caused(:any_one, [:existing(10)])) fails Mistake.unknown_event(

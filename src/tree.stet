@@ -2,7 +2,7 @@
 // once, and each of them links to it.
 import bitset { BitSet }
 import server/store
-import ./words { Name, Note }
+import ./words { SavedName, SavedNote }
 
 pub const max_events = 200
 
@@ -14,16 +14,16 @@ pub type Needs = any_one | all_together
 
 // What the interview has found out about an event.
 pub type Finding =
-  | guess(Likelihood)          // It's unexplored.
-  | root(Likelihood, Note)     // It needs no more digging, and the note has the evidence.
-  | caused(Needs, List<Size>)  // These are the positions of its causes, in the list that it's in.
+  | guess(Likelihood)            // It's unexplored.
+  | root(Likelihood, SavedNote)  // It needs no more digging, and the note has the evidence.
+  | caused(Needs, List<Size>)    // These are the positions of its causes, in the list that it's in.
 
 // An event's position changes as the tree grows, so people know it by `number`, which never does.
 pub data Event {
   number: Int,
-  name: Name,
+  name: SavedName,
   finding: Finding,
-  response: Note? = none,  // What the team has decided to do about it.
+  response: SavedNote? = none,  // What the team has decided to do about it.
 }
 
 pub fn Event.causes(self) -> [Size] {

@@ -2,12 +2,18 @@
 import unicode
 
 // What an event is called, such as "Input shaft breaks".
-pub type Name = Text
+pub type Name = SavedName where not as_read(it).is_empty(), "must not be blank"
+
+// A few sentences, such as the evidence for a likelihood.
+pub type Note = SavedNote where not as_read(it).is_empty(), "must not be blank"
+
+// A saved review is tested against these as it's read, so they must never get stricter. A new rule
+// about what people may write goes in Name or Note.
+pub type SavedName = Text
   where it.size <= 200 and not unicode.trim(it).is_empty(),
     "must have 1 to 200 bytes, and not be blank"
 
-// A few sentences, such as the evidence for a likelihood.
-pub type Note = Text
+pub type SavedNote = Text
   where it.size <= 2000 and not unicode.trim(it).is_empty(),
     "must have 1 to 2,000 bytes, and not be blank"
 
