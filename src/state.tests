@@ -66,3 +66,15 @@ test "a removed member's reviews and seats are deleted, and nobody else's are" {
   state.remove_review("bo", "0")
   expect state.reviews.size() == 0 and state.seats.size() == 0
 }
+
+test "a removed member's reviews go at once, however many others were shared with them" {
+  var state = State {}, tx = saved_state.fake_tx("ann", Moment.epoch())
+  add_review(edit state, "ann", 0)
+  for i in 0..12_000 {
+    state.seats.put(("ann", "{i}"), Seat { engineer: "stranger {i / 500}" })
+  }
+
+  // Other writers wait for a change, so the store asks that it has at most about 10,000 rows.
+  state.remove_member(edit tx, "ann")
+  expect state.reviews.size() == 0 and 12_000 - state.seats.size() <= 10_000
+}
