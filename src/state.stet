@@ -6,6 +6,7 @@ import ./review { Review }
 
 const max_reviews = 500
 const max_reviewers = 50
+const seats_per_change = 1_000
 
 // A reviewer's right to read one of this engineer's reviews.
 pub data Seat { engineer: Text }
@@ -27,12 +28,14 @@ pub State is store.Tables
 
 pub const database = saved_state.Database<State>.new()
 
-// Deletes what a removed member leaves behind. The library calls it as that member.
-pub fn State.remove_member(edit self, edit tx: Tx, _member_id: Str) {
+// Deletes some of what a removed member leaves behind, and returns whether there may be more. Their
+// reviews all go at the first call. Seats go in batches, since others can give them any number.
+pub fn State.remove_member(edit self, edit tx: Tx, _member_id: Str) -> Bool {
   State { reviews: _, seats: _ } = self  // A new table won't compile until it's listed here.
   _ = @reviews.remove_range(:under(tx.user_id))
-  _ = @seats.remove_range_by(it => it.review, :under(tx.user_id))
-  _ = @seats.remove_range(:under(tx.user_id))
+  given = @seats.remove_range_by(it => it.review, :under(tx.user_id), limit: seats_per_change)
+  held = @seats.remove_range(:under(tx.user_id), limit: seats_per_change)
+  given.size == seats_per_change or held.size == seats_per_change
 }
 
 pub fn State.replace_review(edit self, engineer: Text, id: Text, take review: Review) {

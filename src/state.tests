@@ -60,7 +60,7 @@ test "a removed member's reviews and seats are deleted, and nobody else's are" {
     add_seat(edit state, reviewer, engineer)
   }
 
-  state.remove_member(edit tx, "ann")
+  expect not state.remove_member(edit tx, "ann")
   expect state.reviews.all().keys() == [("bo", "0")] and state.seats.all().keys() == [("di", "0")]
 
   state.remove_review("bo", "0")
@@ -75,6 +75,21 @@ test "a removed member's reviews go at once, however many others were shared wit
   }
 
   // Other writers wait for a change, so the store asks that it has at most about 10,000 rows.
-  state.remove_member(edit tx, "ann")
+  expect state.remove_member(edit tx, "ann")
   expect state.reviews.size() == 0 and 12_000 - state.seats.size() <= 10_000
+}
+
+test "no seat that a removed member gave or held is left after the last batch" {
+  (given, held) = (each(0, 1_000, 2_500), each(0, 1_000, 2_500))
+  var state = State {}, tx = saved_state.fake_tx("ann", Moment.epoch())
+  for i in 0..given {
+    state.seats.put(("{i % 50}", "{i / 50}"), Seat { engineer: "ann" })
+  }
+
+  for i in 0..held {
+    state.seats.put(("ann", "{i}"), Seat { engineer: "stranger {i / 500}" })
+  }
+
+  while state.remove_member(edit tx, "ann") {}
+  expect state.seats.size() == 0
 }
