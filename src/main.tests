@@ -447,6 +447,13 @@ test "a reviewer reads a review but can't change it, until they're removed or le
   })
 }
 
+test "nobody signs up with an email address, since they could never be named as a reviewer" {
+  with_server(() => {
+    reply = anonymous().post("/join", `{"name":"cy@example.com","password":"a long password"}`)
+    expect reply.status() == 400 and reply.text_at("error") == "bad_name"
+  })
+}
+
 test "each kind of answer works for the engineer, and for nobody else" {
   with_server(() => {
     (ann, reviewer, removed, stranger) =
