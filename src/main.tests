@@ -454,6 +454,35 @@ test "nobody signs up with an email address, since they could never be named as 
   })
 }
 
+const name_parts: List<Text> = [
+  "Cy",
+  "example.com",
+  "@",
+  " ",
+  ".",
+  "/",
+  "%41",
+  "+",
+  "?",
+  "é",
+  "e\u{301}",
+]
+
+test "whoever can sign up can be named as a reviewer, and removed" (picks: List<u8>) {
+  name = picks.first_items(4).map(pick => name_parts[Int(pick) % name_parts.size]).join("")
+  with_server(() => {
+    login = json.object().put("name", name).put("password", "a long password").finish()
+    joined = anonymous().post("/join", login)
+    if joined.status() == 400 { return }
+
+    (ann, reviewer) = (sign_up("ann"), as_user("reviewer").with_login(joined))
+    review = new_review(ann)
+    seat = "{review}/reviewers/{name.percent_encode()}"
+    expect ann.put(seat, "").status() == 204 and reviewer.get(review).status() == 200
+    expect ann.delete(seat).status() == 204 and reviewer.get(review).status() == 404
+  })
+}
+
 test "each kind of answer works for the engineer, and for nobody else" {
   with_server(() => {
     (ann, reviewer, removed, stranger) =
