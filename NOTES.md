@@ -51,6 +51,8 @@
 - A name, evidence or a response gets 400 if it has only spaces and invisible characters.
 - A name has up to 200 bytes, evidence or a response 2,000, and a request 64 KiB. An engineer has up
   to 500 reviews, and a review up to 50 reviewers.
-- Anyone who can reach the server can sign up. Deleting an account deletes its reviews.
+- Anyone who can reach the server can sign up, but not with an @ after the name's first character
+  (400 `bad_name`), since it can't confirm an email address.
+- Deleting an account deletes its reviews, a moment after the reply.
 - A reviewer's write gets 403, and a review that isn't yours to see gets 404.
 - Only its engineer can list a review's reviewers. A reviewer who tries gets 404.
