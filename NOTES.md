@@ -3,12 +3,29 @@
 ## Open questions about the spec
 - **What does "contributes the most risk" mean?** We take a cause's contribution to be the summed
   likelihood of the smallest combinations that it's in (the Fussell-Vesely measure), with causes
-  independent of each other unless they're the same event.
+  independent of each other unless they're the same event. That overstates a cause whose partners are
+  likely: one of 0.0001 that needs any of ten others of 0.9 counts as 0.0009, and so is asked about
+  before a single point of 0.0005. Exact probabilities would put it second.
 - **May a review close with unexamined guesses?** Yes. The spec only names single points of failure,
   so guesses stay in the report for the reviewers to see.
-- **How large is "modest-sized"?** Up to 200 events, and 5,000 combinations for any one of them.
+- **Is a cause a single point if all its partners are certain?** Not here. If a leak needs "Gearbox is
+  running", with a likelihood of 1, the review closes with no response to the leak.
+- **How large is "modest-sized"?** Up to 200 events, 5,000 combinations at each stage of the
+  calculation, and about 0.2 s of work. That refuses some trees with a short answer. A failure that
+  needs two paths, which each need one shared branch of 625 combinations, is too much work. Another,
+  with one combination, is accepted only if its shared cause is listed early. Accepting all of those
+  would take another method, such as a decision diagram.
+- **Should an edit that drops work be refused, or be undoable?** A correction drops the branches that
+  it leaves out, and a merge drops the duplicate's likelihood and evidence, and its response if both
+  have one. Neither warns. Sending a correction's causes again by name gets 409, which guards against
+  that, but also meets anyone who only changes `any` to `all`, or retries with no `Idempotency-Key`.
 - **Who may see a review?** The spec doesn't say. Weaknesses of a design are confidential, so there
   are accounts: the engineer who starts a review answers, and the reviewers they name can read.
+- **Can everyone who reaches the server be trusted?** Anyone can sign up, under any free name. They
+  can put a review in anyone's shared list, which doesn't say whose it is. One account can store about
+  500 MB, and once memory is full, everyone's answers get 507. Invitations would close all three.
+- **Should an email address be allowed as a name?** It isn't, since a stranger could take a
+  colleague's. Someone who already has one needs a new account to be a reviewer.
 
 ## Rules that must always hold
 1. A cause shared by several branches counts as one event.
@@ -17,8 +34,10 @@
    combination contains another.
 4. The next question is about the unexplored cause that contributes the most risk.
 5. A review is never closed while a single point of failure has no recorded response.
-6. An answer that was accepted is never lost, and one that was refused changes nothing.
+6. An answer that was accepted is never lost, unless its engineer's later edit replaces or drops it.
+   One that was refused changes nothing.
 7. Only its engineer changes a review, and only they and its reviewers see it.
+8. Every stored review has a report, so no new version may need more steps or room for a tree.
 
 ## Other rules
 - A likelihood is a probability above 0 and at most 1. A review's likelihoods should all be over the
@@ -29,14 +48,15 @@
 - `share_of_risk` is a combination's likelihood, or a cause's contribution, over the sum of all the
   combinations, to six places. Causes' shares overlap, so they can add up to more than 1.
 - `likelihood_at_most` is that sum, or 1 if it's more. It's an upper bound, and is close when
-  failures are rare.
+  every cause is rare.
 - Risks are worked out to 18 digits. One below about 1e-324 is shown as 0, but is ranked correctly.
 - Of combinations that tie, the shorter is first. Of causes that tie, the one named earlier is. A tie
   is between the risks as they're worked out, so rounding in the last digits can break one.
 - A guess that's in no smallest combination is still asked about, last.
 - A question's `elsewhere` lists the events that can be linked as causes without making a loop.
 - Two events of a review can't have the same name (409 `name_taken`), ignoring case, invisible
-  characters, outer spaces, and the kind and number of spaces between words.
+  characters, outer spaces, and the kind and number of spaces between words. Two such names that are
+  already stored stay until they're merged or renamed.
 - `POST` of an answer to an event that's already explored gets 409, so that it can't overwrite one.
 - A correction drops the events that no longer lead to the failure, with their responses. To keep a
   cause, list it by its `event`, since its name is still taken. An event's number is never used again.

@@ -34,7 +34,7 @@ api $review/close -X POST
 ## Routes
 | Route | What it does |
 |-|-|
-| `POST /join`, `/login` | Take `{name, password}`, and return a `token`. `POST /logout` ends it, and `DELETE /me` deletes the account |
+| `POST /join`, `/login` | Take `{name, password}`, and return a `token`. The name can't be an email address. `POST /logout` ends it, and `DELETE /me` deletes the account |
 | `POST /reviews` | Starts a review of `{failure}`, which is event 1 |
 | `GET /reviews`, `/shared-reviews` | List your own reviews, and those you review. Take `limit`, and the last page's `next` as `from` |
 | `GET`, `DELETE /reviews/:id` | Show the whole tree, or delete the review |
@@ -66,12 +66,13 @@ its first reply again.
 
 ## What's proved, and what's tested
 The proofs cover every tree, for calls that don't panic. They trust the library's store, sign-in and
-JSON, and its rule for when two names are the same.
+JSON. Which names count as the same, and which text counts as blank, is only tested.
 
 ### Proved
 **The tree**
 - No event causes itself, and every event leads to the failure.
-- No two events of a review have the same number or the same name, and a number is never used again.
+- No two events of a review have the same number, and a number is never used again.
+- No edit gives two events the same name, in a review whose names all differ.
 - An answer, correction, merge, rename or response that's accepted is recorded as it was given. The
   other events that still lead to the failure keep their names, causes, likelihoods and responses,
   except as a merge requires. An edit that's refused changes nothing. Which edits are accepted, and
@@ -80,7 +81,7 @@ JSON, and its rule for when two names are the same.
 **The combinations and their risk**
 - Whenever combinations are worked out, each one produces the failure and has no cause to spare,
   none contains another, and no way to fail is missing. A shared cause counts as one event in that.
-  That the search finishes within its limits is only tested.
+  Which trees are refused as too complex is only tested (NOTES.md has the limits).
 - A combination's likelihood is the product of its causes', and a cause's contribution is the sum
   over the combinations that it's in. Each product and sum is exact to 18 digits, for anything above
   1e-999000, which is far below what a tree can make. How far those roundings add up is only tested,
@@ -125,4 +126,5 @@ and a review at most 50 reviewers.
   generated test notes a kind of answer that it couldn't send, so it runs twice, and each run sends
   the kind that the other can't.
 - Accepted answers survive crashes, disk faults and races.
+- Whoever can sign up can be named as a reviewer, and a deleted account's reviews are deleted.
 - The built server works out the largest review that's allowed (test/run.stet).

@@ -206,7 +206,7 @@ pub spec fn Ranking.goes_before(self, tree: Tree, a: Int, b: Int) -> Bool {
 pub fn Ranking.share(self, at: Size) -> F64 { @contributions[at].share_of(@total) }
 
 // The combinations can overlap, so their sum is only an upper bound on the unwanted event's
-// likelihood. It's a close one when failures are rare.
+// likelihood. It's a close one when every cause is rare.
 pub fn Ranking.upper_bound(self) -> Risk {
   if @total < risk.certain { @total } else { risk.certain }
 }
