@@ -270,9 +270,7 @@ fn split(candidates: [BitSet], by: [BitSet], edit budget: Budget) -> Split {
   claim if succeeds { result.is_of(candidates, by) }
 
   var parts = Split {}
-  for done, candidate in candidates {
-    invariant parts.is_of(candidates[..done], by)
-
+  for candidate in candidates {
     if covers(by, candidate, edit budget) {
       parts.covered.push(candidate)
     } else {
