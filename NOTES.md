@@ -1,31 +1,11 @@
 # Notes
 
 ## Open questions about the spec
-- **What does "contributes the most risk" mean?** We take a cause's contribution to be the summed
-  likelihood of the smallest combinations that it's in (the Fussell-Vesely measure), with causes
-  independent of each other unless they're the same event. That overstates a cause whose partners are
-  likely: one of 0.0001 that needs any of ten others of 0.9 counts as 0.0009, and so is asked about
-  before a single point of 0.0005. Exact probabilities would put it second.
-- **May a review close with unexamined guesses?** Yes. The spec only names single points of failure,
-  so guesses stay in the report for the reviewers to see.
 - **Is a cause a single point if all its partners are certain?** Not here. If a leak needs "Gearbox is
   running", with a likelihood of 1, the review closes with no response to the leak.
-- **How large is "modest-sized"?** Up to 200 events, 5,000 combinations at each stage of the
-  calculation, and about 0.2 s of work. That refuses some trees with a short answer. A failure that
-  needs two paths, which each need one shared branch of 625 combinations, is too much work. Another,
-  with one combination, is accepted only if its shared cause is listed early. Accepting all of those
-  would take another method, such as a decision diagram.
 - **Should an edit that drops work be refused, or be undoable?** A correction drops the branches that
   it leaves out, and a merge drops the duplicate's likelihood and evidence, and its response if both
-  have one. Neither warns. Sending a correction's causes again by name gets 409, which guards against
-  that, but also meets anyone who only changes `any` to `all`, or retries with no `Idempotency-Key`.
-- **Who may see a review?** The spec doesn't say. Weaknesses of a design are confidential, so there
-  are accounts: the engineer who starts a review answers, and the reviewers they name can read.
-- **Can everyone who reaches the server be trusted?** Anyone can sign up, under any free name. They
-  can put a review in anyone's shared list, which doesn't say whose it is. One account can store about
-  500 MB, and once memory is full, everyone's answers get 507. Invitations would close all three.
-- **Should an email address be allowed as a name?** It isn't, since a stranger could take a
-  colleague's. Someone who already has one needs a new account to be a reviewer.
+  have one. Neither warns.
 
 ## Rules that must always hold
 1. A cause shared by several branches counts as one event.
@@ -45,6 +25,8 @@
 - The unwanted event starts as a guess of 1, and is its own single point of failure until explored.
 - Once an event has causes, its own guess is dropped, and only events with no causes are in
   combinations or are single points of failure.
+- A cause's contribution is the summed likelihood of the smallest combinations that it's in, with
+  causes independent of each other unless they're the same event.
 - `share_of_risk` is a combination's likelihood, or a cause's contribution, over the sum of all the
   combinations, to six places. Causes' shares overlap, so they can add up to more than 1.
 - `likelihood_at_most` is that sum, or 1 if it's more. It's an upper bound, and is close when
@@ -64,6 +46,7 @@
   and takes the duplicate's response if it has none.
 - Any event may have a response. It stays through corrections and renames, and doesn't cover the
   causes that are found beneath it.
+- A review may close with unexamined guesses, which stay in its report.
 - A closed review can't be edited until it's reopened, but can be shared or deleted. Closing it
   again changes nothing.
 - An answer gets 422 if it would make over 200 events, over 5,000 combinations at any stage of the
@@ -72,7 +55,8 @@
 - A name has up to 200 bytes, evidence or a response 2,000, and a request 64 KiB. An engineer has up
   to 500 reviews, and a review up to 50 reviewers.
 - Anyone who can reach the server can sign up, but not with an @ after the name's first character
-  (400 `bad_name`), since it can't confirm an email address.
+  (400 `bad_name`), since it can't confirm an email address. Someone who already has such a name can
+  log in, but needs a new account to be a reviewer.
 - Deleting an account deletes its reviews, a moment after the reply.
 - A reviewer's write gets 403, and a review that isn't yours to see gets 404.
 - Only its engineer can list a review's reviewers. A reviewer who tries gets 404.

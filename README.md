@@ -11,6 +11,10 @@ ranked combinations, the single points of failure and the guesses that nobody ha
 
 It listens on 127.0.0.1:8080 and keeps its data in data/. Set HOST, PORT or DATA to change those.
 
+**Run it only on a network where everyone is trusted.** Anyone who can reach it can sign up, under any
+name that's free, including a colleague's. They can then put reviews in anyone's shared list, or fill
+the server's memory, after which everyone's answers get 507. One account can store about 500 MB.
+
 ```sh
 field() { python3 -c "import json, sys; print(json.load(sys.stdin)['$1'])"; }
 api() { path=$1; shift; curl -sS "127.0.0.1:8080$path" -H "Authorization: Bearer $token" "$@"; echo; }
@@ -63,6 +67,10 @@ Each answer, rename, response, close and reopen replies with `combination_count`
 `response` for each single point of failure, and then `close`. A closed review's question is null.
 A refusal has an `error` code and a `message`. A write that repeats an `Idempotency-Key` header gets
 its first reply again.
+
+An answer gets 422 if the tree would have over 200 events, or would take over 5,000 combinations or
+about 0.2 s to work out. Those limits apply at every stage of the calculation, so they can refuse a
+tree whose final list of combinations is short, and the order of an event's causes can decide that.
 
 ## What's proved, and what's tested
 The proofs cover every tree, for calls that don't panic. They trust the library's store, sign-in and
