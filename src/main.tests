@@ -257,6 +257,72 @@ test "once all is explored, the interview asks for responses, and then the revie
   })
 }
 
+const leak_while_running = `{"kind":"all","causes":[{"name":"Oil leak","likelihood":0.001},{"name":"Gearbox is running","likelihood":1}]}`
+
+fn single_points(engineer: TestClient, review: Str) -> List<Int> {
+  report = engineer.get("{review}/report")
+  List.filled_by(report.int_at("single_points.size"), i => report.int_at("single_points.{i}.event"))
+}
+
+test "a cause whose partner is certain is a single point, and needs a response" {
+  with_server(() => {
+    ann = sign_up("ann")
+    review = new_review(ann)
+    _ = answer(ann, review, 1, leak_while_running)
+    report = ann.get("{review}/report")
+    expect report.int_at("combination_count") == 1
+      and report.int_at("combinations.0.causes.size") == 2
+      and report.json_at("combinations.0.likelihood") == "0.001"
+
+    expect single_points(ann, review) == [2]
+    refused = ann.post("{review}/close", "")
+    expect refused.status() == 409 and refused.text_at("error") == "needs_responses"
+    _ = respond(ann, review, 2)
+    expect ann.post("{review}/close", "").status() == 200
+
+    (nearly, both) = (new_review(ann), new_review(ann))
+    _ = answer(ann, nearly, 1, leak_while_running.replace(":1}", ":0.999}"))
+    expect single_points(ann, nearly) == [] and ann.post("{nearly}/close", "").status() == 200
+    _ = answer(ann, both, 1, leak_while_running.replace("0.001", "1"))
+    expect single_points(ann, both) == [2, 3]
+  })
+}
+
+test "a single point with a certain partner is ranked by all of its combinations" {
+  with_server(() => {
+    ann = sign_up("ann")
+    review = new_review(ann)
+    for (event, body) in [
+      (
+        1,
+        `{"kind":"any","causes":[{"name":"Shaft breaks","likelihood":0.002},{"name":"No oil","likelihood":0.1}]}`,
+      ),
+      (
+        3,
+        `{"kind":"all","causes":[{"name":"Oil leak","likelihood":0.001},{"name":"No top-up","likelihood":0.1}]}`,
+      ),
+      (
+        5,
+        `{"kind":"any","causes":[{"name":"Gauge isn't read","likelihood":1},{"name":"Tank is empty","likelihood":0.5}]}`,
+      ),
+    ] {
+      _ = answer(ann, review, event, body)
+    }
+
+    report = ann.get("{review}/report")
+    expect report.int_at("combination_count") == 3
+    expect ["0.causes.0", "1.causes.0", "1.causes.1", "2.causes.0", "2.causes.1"].map(
+      path => report.int_at("combinations.{path}.event")
+    ) == [2, 4, 6, 4, 7]
+    expect single_points(ann, review) == [2, 4]
+    expect report.json_at("single_points.0.share_of_risk") == "0.571429"
+      and report.json_at("single_points.1.share_of_risk") == "0.428571"
+
+    _ = ann.put("{review}/events/6/answer", `{"kind":"guess","likelihood":0.9}`)
+    expect single_points(ann, review) == [2]
+  })
+}
+
 test "a response that shows as nothing doesn't let a review close" {
   with_server(() => {
     ann = sign_up("ann")
