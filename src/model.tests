@@ -190,7 +190,15 @@ pub fn Model.guesses(self) -> List<Int> {
 }
 
 pub fn Model.single_points(self) -> List<Int> {
-  @combinations().filter(way => way.size == 1).map(way => way[0])
+  ways = @combinations()
+  @nodes.keys().filter(event => {
+    ways.any(way => way.has(event) and way.all(other => other == event or @is_certain(other)))
+  })
+}
+
+fn Model.is_certain(self, event: Int) -> Bool {
+  @nodes[event].likelihood is some(given)
+    and given.digits.compare(Exact.of(1, 0).scaled_to(given.places)) == 0
 }
 
 pub fn Model.needing_responses(self) -> List<Int> {

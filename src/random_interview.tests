@@ -46,8 +46,9 @@ fn follow(edit expected: Model, reply: Reply, step: fn(Model) -> Model fails Ref
 }
 
 // A likelihood has up to 15 digits, which a float keeps exactly. Some are so small that a product
-// of two is too small for a float.
+// of two is too small for a float, and some are certain.
 fn draw_likelihood(edit rng: Rng) -> Exact {
+  if rng.below(5) == 0 { return Exact.of(1, 0) }
   length = 1 + rng.below(15)
   zeros = if rng.below(12) == 0 { 170 } else { rng.below(6) }
   Exact.of(1 + rng.below(Int(10).pow(length)), length + zeros)

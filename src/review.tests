@@ -1,3 +1,5 @@
+import ./sample { Sketch, tree_of }
+
 const now = Moment.epoch()
 
 // The shaft (2) is enough by itself, and the pumps (4 and 5) only together (3).
@@ -48,4 +50,29 @@ test "a merge can make a single point, and keeps the duplicate's response" {
   with_response.respond(5, "Inspect it")
   with_response.answer(5, :same_as(4))
   with_response.close(now)
+}
+
+// Returns the sketch's tree, with a response for every event but one.
+fn with_one_gap(sketch: Sketch, gap: Int) -> Tree {
+  tree_of(sketch.events().map(event => if event.number == gap {
+    event
+  } else {
+    Event { ..event, response: "Redesign it" }
+  }))
+}
+
+test "a review closes just when no cause without a response can tip it into failure" (
+  drawn: Sketch,
+  certain: [Bool; 7],
+) {
+  sketch = drawn.with_certain(certain)
+  points = sketch.single_points()
+  for event in sketch.events() {
+    var review = Review { tree: with_one_gap(sketch, event.number), started: now, next_number: 100 }
+    if points.has(event.number) {
+      expect review.close(now) fails Refusal.needs_responses(1)
+    } else {
+      review.close(now)
+    }
+  }
 }

@@ -54,15 +54,38 @@ pub fn Sketch.events(self) -> List<Event> {
 // guesses, and keeps those that produce the failure but wouldn't with one cause fewer.
 pub fn Sketch.smallest_combinations(self) -> List<List<Int>> {
   events = @events()
-  var sets: List<List<Int>> = [[]]
-  for number in @gates.size..events.size { sets = sets + sets.map(set => set + [number]) }
-
-  sets
+  subsets(List.filled_by(@guesses.size, i => @gates.size + i))
     .filter(set => {
       occurs(events, 0, set)
         and set.all(spared => not occurs(events, 0, set.filter(n => n != spared)))
     })
     .sorted()
+}
+
+// Returns the sketch with a likelihood of 1 for each guess that's flagged.
+pub fn Sketch.with_certain(self, flags: [Bool; 7]) -> Sketch {
+  var sketch = self
+  for i, is_certain in flags {
+    if is_certain { sketch.guesses[i] = 10 }
+  }
+
+  sketch
+}
+
+// A slow model of the single points, which doesn't look at combinations. A guess is one if adding
+// it to some of the certain ones, which are harmless together, produces the failure.
+pub fn Sketch.single_points(self) -> List<Int> {
+  events = @events()
+  guessed = List.filled_by(@guesses.size, i => @gates.size + i)
+  certain = guessed.filter(number => @guesses[number - @gates.size] == 10)
+  harmless = subsets(certain).filter(set => not occurs(events, 0, set))
+  guessed.filter(number => harmless.any(set => occurs(events, 0, set + [number])))
+}
+
+fn subsets(numbers: [Int]) -> List<List<Int>> {
+  var sets: List<List<Int>> = [[]]
+  for number in numbers { sets = sets + sets.map(set => set + [number]) }
+  sets
 }
 
 fn occurs(events: [Event], number: Int, failed: [Int]) -> Bool {
