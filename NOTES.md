@@ -1,8 +1,6 @@
 # Notes
 
 ## Open questions about the spec
-- **Is a cause a single point if all its partners are certain?** Not here. If a leak needs "Gearbox is
-  running", with a likelihood of 1, the review closes with no response to the leak.
 - **Should an edit that drops work be refused, or be undoable?** A correction drops the branches that
   it leaves out, and a merge drops the duplicate's likelihood and evidence, and its response if both
   have one. Neither warns.
@@ -13,7 +11,8 @@
 3. Every listed combination produces the failure, no way to fail is left out, and no listed
    combination contains another.
 4. The next question is about the unexplored cause that contributes the most risk.
-5. A review is never closed while a single point of failure has no recorded response.
+5. A review is never closed while a single point of failure has no recorded response, including one
+   whose partners are certain.
 6. An answer that was accepted is never lost, unless its engineer's later edit replaces or drops it.
    One that was refused changes nothing.
 7. Only its engineer changes a review, and only they and its reviewers see it.
@@ -22,6 +21,11 @@
 ## Other rules
 - A likelihood is a probability above 0 and at most 1. A review's likelihoods should all be over the
   same span, such as the design life, which the service can't check.
+- A cause is a single point of failure if it's in a listed combination whose other causes, if any,
+  all have a likelihood of exactly 1, whether guessed or examined. It's listed once, and is ranked by
+  its whole contribution. A certain cause is one too, if its whole combination is certain.
+- A review that an earlier version closed is open again if it has a single point with no response.
+  Any other keeps its closing time.
 - The unwanted event starts as a guess of 1, and is its own single point of failure until explored.
 - Once an event has causes, its own guess is dropped, and only events with no causes are in
   combinations or are single points of failure.

@@ -4,12 +4,15 @@ An HTTP service that interviews an engineer about an unwanted event, such as los
 a tree of its causes. After each answer it works out the smallest combinations of causes that produce
 the failure, and asks about the unexplored cause that contributes the most risk. Reviewers get the
 ranked combinations, the single points of failure and the guesses that nobody has examined.
+A single point of failure is a cause that's in a combination by itself, or only with causes that have
+a likelihood of 1.
 
 ## Running it
     stet build
     tmp/main
 
 It listens on 127.0.0.1:8080 and keeps its data in data/. Set HOST, PORT or DATA to change those.
+Back that folder up before you upgrade, since an earlier version may refuse what this one has written.
 
 **Run it only on a network where everyone is trusted.** Anyone who can reach it can sign up, under any
 name that's free, including a colleague's. They can then put reviews in anyone's shared list, or fill
@@ -105,10 +108,14 @@ JSON. Which names count as the same, and which text counts as blank, is only tes
 - A page of the report has the combinations from `skip` on, likeliest first, each with the numbers
   and names of just its causes. That the shorter of two that tie is first is only tested.
 - The report's single points of failure and guesses are exactly those of the tree, riskiest first.
+  Any cause that's all that stands between some certain causes and the failure is a single point.
+  That none is listed twice is only tested.
 
 **Closing**
-- A closed review has a response for every single point of failure, and nothing else in its tree
-  stops a review from closing.
+- A review only closes with a response for every single point of failure, and keeps those while it's
+  closed. Nothing else stops it from closing, so long as its combinations can be worked out.
+- Upgrading a stored review keeps its tree, and opens it if a single point has no response. Otherwise
+  it keeps its closing time, on the same condition. That the store runs the upgrade is only tested.
 - A closed review refuses every edit, and no route changes the tree of one that's stored. Closing
   and reopening leave the tree as it is.
 
@@ -135,4 +142,5 @@ and a review at most 50 reviewers.
   the kind that the other can't.
 - Accepted answers survive crashes, disk faults and races.
 - Whoever can sign up can be named as a reviewer, and a deleted account's reviews are deleted.
-- The built server works out the largest review that's allowed (test/run.stet).
+- The built server works out the largest review that's allowed (test/run.stet), and opens a store
+  that the version before wrote (test/upgrade.stet).

@@ -5,6 +5,7 @@ import server/http { Request, Response, SignedIn }
 import server/verbs { Verbs }
 import ./access
 import ./answers { Answer, Cause, Mistake }
+import ./combinations { TooManyCombinations }
 import ./progress { Progress }
 import ./review { Refusal, Review }
 import ./state { database, State }
@@ -134,7 +135,7 @@ fn change(
   caller: SignedIn<Text>,
   request: Request,
   id: Str,
-  make_edit: pure fn(edit Review, Moment) fails Refusal | Mistake | Flaw,
+  make_edit: pure fn(edit Review, Moment) fails Refusal | Mistake | Flaw | TooManyCombinations,
 ) -> Response {
   database.write(request, caller, (state, tx) => {
     var review = access.review_to_change(state, tx, id)
@@ -143,12 +144,13 @@ fn change(
         Refusal(refusal) => refusal_error(refusal)
         Mistake(mistake) => mistake_error(mistake)
         Flaw(flaw) => flaw_error(flaw)
+        TooManyCombinations(_) => progress.too_complex()
       }
     }
 
-    progress = Progress.of(review)
+    next = Progress.of(review)
     state.replace_review(tx.user_id, id, review)
-    http.json_of(200, progress)
+    http.json_of(200, next)
   })
 }
 

@@ -198,8 +198,9 @@ fn every_pair(left: [BitSet], right: [BitSet], edit budget: Budget) -> List<BitS
     }
   }
 
-  budget.check_room(left.size * right.size)
-  budget.spend(steps_to_copy * left.size * right.size)
+  count = Size.of(i128(left.size) * right.size) else fail TooManyCombinations {}
+  budget.check_room(count)
+  budget.spend(steps_to_copy * count)
   var pairs = List<BitSet>()
   for i, first in left {
     invariant none_contains_another(pairs)

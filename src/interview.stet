@@ -1,13 +1,15 @@
 // What to ask next.
 import ./ranking { Ranking }
 import ./review { Review }
-import ./tree { Event, is_single_point, Tree }
+import ./single_points { is_single_point }
+import ./tree { Event, Tree }
 
 // The first two hold the position of the event that they're about.
 pub type Question = explore(Size) | respond(Size) | close | nothing_more
 
 pub fn next_question(review: Review, ranking: Ranking) -> Question {
   require ranking.contributions.size == review.tree.events.size
+  proved require ranking.has_single_points_of(review.tree)
   spec events = review.tree.events
   spec is_open = review.closed is none
   spec has_guess = any event in events { event.finding is :guess(_) }
@@ -33,9 +35,8 @@ pub fn next_question(review: Review, ranking: Ranking) -> Question {
 
   if review.closed is not none { return :nothing_more }
   if ranking.guesses(review.tree).first() is some(at) { return :explore(at) }
-  if ranking.riskiest_first(review.tree, review.tree.open_single_points()).first() is some(at) {
-    return :respond(at)
-  }
+  open = ranking.single_points.filter(at => review.tree.events[at].response is none)
+  if ranking.riskiest_first(review.tree, open).first() is some(at) { return :respond(at) }
 
   :close
 }

@@ -2,6 +2,7 @@
 import bitset { BitSet }
 import ./combinations
 import ./risk { Risk }
+import ./single_points { is_single_point }
 import ./tree { Tree }
 
 pub data Combination { causes: BitSet, likelihood: Risk }
@@ -9,6 +10,7 @@ pub data Combination { causes: BitSet, likelihood: Risk }
 pub data Ranking {
   combinations: List<Combination>,  // The likeliest is first.
   contributions: List<Risk>,        // For each event, the sum over the combinations that it's in.
+  single_points: List<Size>,        // The positions of the single points of failure.
   total: Risk,                      // The sum over all the combinations.
 }
 
@@ -74,9 +76,16 @@ pub fn Ranking.of(tree: Tree) -> Ranking {
       }
   }
 
+  claim if succeeds { result.has_single_points_of(tree) }
+
   ranked = ranked_combinations(tree)
   (contributions, total) = add_up(ranked, tree.events.size)
-  Ranking { combinations: ranked, contributions, total }
+  points = single_points.among(tree, ranked.map(combination => combination.causes))
+  Ranking { combinations: ranked, contributions, single_points: points, total }
+}
+
+pub spec fn Ranking.has_single_points_of(self, tree: Tree) -> Bool {
+  every at: Size { @single_points.has(at) == is_single_point(tree.events, at) }
 }
 
 fn ranked_combinations(tree: Tree) -> List<Combination> {

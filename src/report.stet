@@ -7,8 +7,9 @@ import ./progress { Named, names_just }
 import ./ranking { Ranking }
 import ./review { Review }
 import ./reviews { Summary }
+import ./single_points { is_single_point }
 import ./state { database, State }
-import ./tree { is_single_point, Tree }
+import ./tree { Tree }
 
 pub fn add_routes(edit router: http.Router<Text>) { router.read("GET /reviews/:id/report", show) }
 
@@ -95,10 +96,11 @@ spec fn describe(entries: [RankedCause], tree: Tree, ranking: Ranking, positions
 
 fn ranked_single_points(tree: Tree, ranking: Ranking) -> List<Size> {
   require ranking.contributions.size == tree.events.size
+  proved require ranking.has_single_points_of(tree)
   claim every at: Size { result.has(at) == is_single_point(tree.events, at) }
   claim ranking.is_riskiest_first(tree, result)
 
-  ranking.riskiest_first(tree, tree.single_points())
+  ranking.riskiest_first(tree, ranking.single_points)
 }
 
 fn page_of_combinations(tree: Tree, ranking: Ranking, wanted: Wanted) -> List<RankedCombination> {

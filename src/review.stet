@@ -1,8 +1,10 @@
 // One design review, and the ways in which it can change.
 import server/store
 import ./answers { Answer }
+import ./combinations
 import ./meaning { is_answered, is_rearranged }
-import ./tree { Event, is_single_point, names_differ, Tree }
+import ./single_points { all_have_responses }
+import ./tree { Event, names_differ, Tree }
 import ./words { Name, Note }
 
 pub type Review {
@@ -11,8 +13,10 @@ pub type Review {
   next_number: Int,  // Numbers aren't used again, so a late answer can't land on another event.
   pub readonly closed: Moment? = none,
 }
-  claim @closed is none or @tree.open_single_points().is_empty()
   claim answers.are_numbered_below(@tree.events, @next_number)
+  claim every method {
+    if (old self).is_open_or_covered() { @is_open_or_covered() }
+  }
   claim every method {
     if names_differ((old self).tree.events) { names_differ(@tree.events) }
   }
@@ -26,12 +30,47 @@ pub type Review {
     if (old self).closed is not none { identical(self, old self) and fails }
   }
 
-pub Review is store.Row
+// Each function that makes or changes a Review claims this. As a claim of the type, it would be
+// tested as each saved review is read, and those searches could hold up every start of the server.
+spec fn Review.is_open_or_covered(self) -> Bool {
+  @closed is none or all_have_responses(@tree.events)
+}
+
 pub Review is Equal
+
+pub Review is store.Row {
+  version = 2
+
+  fn upgrade(take old: ReviewV1) -> Review { Review.of_v1(old) }
+}
+
+// In version 1, a review could close over a single point of failure whose partners were certain.
+type ReviewV1 { tree: Tree, started: Moment, next_number: Int, closed: Moment? = none }
+  claim answers.are_numbered_below(@tree.events, @next_number)
+
+pub ReviewV1 is store.Row
+
+// Opens such a review again, and changes nothing else.
+fn Review.of_v1(take saved: ReviewV1) -> Review {
+  claim identical(result.tree, saved.tree)
+    and result.started == saved.started
+    and result.next_number == saved.next_number
+  claim result.is_open_or_covered() and (result.closed is none or result.closed == saved.closed)
+  claim if all_have_responses(saved.tree.events) and combinations.smallest(saved.tree) succeeds {
+    result.closed == saved.closed
+  }
+
+  var review = Review { tree: saved.tree, started: saved.started, next_number: saved.next_number }
+  if saved.closed is some(when) {
+    review.close(when) catch _ {}  // If today's rule refuses that, it stays open.
+  }
+
+  review
+}
 
 // Until something is known of it, the unwanted event is taken to be certain.
 pub fn Review.new(failure: Name, now: Moment) -> Review {
-  claim names_differ(result.tree.events)
+  claim names_differ(result.tree.events) and result.closed is none
 
   tree = Tree.of_one(Event { number: 1, name: failure, finding: :guess(1.0) })
   Review { tree, started: now, next_number: 2 }
@@ -103,15 +142,13 @@ fn Review.position_to_edit(self, number: Int) -> Size {
 }
 
 pub fn Review.close(edit self, now: Moment) {
-  claim succeeds == every at, event in @tree.events {
-    if is_single_point(@tree.events, at) { event.response is not none }
-  }
-
+  claim if succeeds { all_have_responses(@tree.events) }
+  claim if all_have_responses(@tree.events) and combinations.smallest(@tree) succeeds { succeeds }
   claim if succeeds {
     identical(self, Review { ..old self, closed: (old self).closed else now })
   }
 
-  open = @tree.open_single_points()
+  open = single_points.without_responses(@tree)
   if not open.is_empty() { fail Refusal.needs_responses(open.size) }
   if @closed is none { @closed = now }
 }
@@ -120,10 +157,4 @@ pub fn Review.reopen(edit self) {
   claim identical(self, Review { ..old self, closed: none })
 
   @closed = none
-}
-
-pub proof fn closed_review_has_its_responses(review: Review, at: Size) {
-  require review.closed is not none, is_single_point(review.tree.events, at)
-
-  claim review.tree.events[at].response is not none
 }

@@ -76,3 +76,22 @@ test "a review closes just when no cause without a response can tip it into fail
     }
   }
 }
+
+test "an upgrade opens just the reviews that were closed over a single point" (
+  drawn: Sketch,
+  certain: [Bool; 7],
+  was_closed: Bool,
+) {
+  sketch = drawn.with_certain(certain)
+  points = sketch.single_points()
+  closed = if was_closed { now + 1h } else { none }
+  for event in sketch.events() {
+    tree = with_one_gap(sketch, event.number)
+    expect Review.of_v1(ReviewV1 { tree, started: now, next_number: 100, closed }) == Review {
+      tree,
+      started: now,
+      next_number: 100,
+      closed: if points.has(event.number) { none } else { closed },
+    }
+  }
+}

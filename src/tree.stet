@@ -270,7 +270,7 @@ pub spec fn happens(events: [Event], at: Int, failed: BitSet) -> Bool {
 }
 
 // Returns whether the unwanted event happens, given the positions of the causes that have failed.
-fn Tree.fails_with(self, failed: BitSet) -> Bool {
+pub fn Tree.fails_with(self, failed: BitSet) -> Bool {
   claim result == happens(@events, @top(), failed)
 
   var happened = List<Bool>()
@@ -288,29 +288,7 @@ fn Tree.fails_with(self, failed: BitSet) -> Bool {
   happened[@top()]
 }
 
-// A single point of failure is an event with no causes of its own that produces the failure by
-// itself, whatever else happens or doesn't.
-pub spec fn is_single_point(events: [Event], at: Int) -> Bool {
-  0 <= at < events.size and events[at].finding is not :caused(_, _) and every failed: BitSet {
-    if failed.has(at) { happens(events, events.size - 1, failed) }
-  }
-}
-
-fn Tree.fails_from_just(self, at: Size) -> Bool {
-  claim result == is_single_point(@events, at)
-
-  if at >= @events.size or @events[at].finding is :caused(_, _) { return false }
-  alone = BitSet.of([at])
-  prove every failed: BitSet {
-    if failed.has(at) and happens(@events, @top(), alone) { happens(@events, @top(), failed) }
-  } by {
-    more_failures_never_help(@events, @top(), alone, failed)
-  }
-
-  @fails_with(alone)
-}
-
-proof fn more_failures_never_help(events: [Event], at: Int, fewer: BitSet, more: BitSet) {
+pub proof fn more_failures_never_help(events: [Event], at: Int, fewer: BitSet, more: BitSet) {
   require every position: Int {
     if fewer.has(position) { more.has(position) }
   }
@@ -325,30 +303,6 @@ proof fn more_failures_never_help(events: [Event], at: Int, fewer: BitSet, more:
       more_failures_never_help(events, cause, fewer, more)
     }
   }
-}
-
-pub fn Tree.single_points(self) -> List<Size> {
-  claim every at: Size { result.has(at) == is_single_point(@events, at) }
-
-  var points = List<Size>()
-  for at in 0..@events.size {
-    invariant every earlier: Size {
-      points.has(earlier) == (earlier < at and is_single_point(@events, earlier))
-    }
-
-    if @fails_from_just(at) { points.push(at) }
-  }
-
-  points
-}
-
-// Returns the single points of failure that have no response.
-pub fn Tree.open_single_points(self) -> List<Size> {
-  claim every at: Size {
-    result.has(at) == (is_single_point(@events, at) and @events[at].response is none)
-  }
-
-  @single_points().filter(at => @events[at].response is none)
 }
 
 // A chain of events in which each is directly caused by the next never comes back to its start.

@@ -1,4 +1,4 @@
-import ./sample { all_of, any_of, guess, Sketch, tree_of }
+import ./sample { all_of, any_of, guess, tree_of }
 
 fn numbers(tree: Tree) -> List<Int> { tree.events.map(event => event.number) }
 
@@ -37,10 +37,4 @@ test "any one cause is enough, or all are needed" {
   tree = tree_of([any_of(0, [1, 4]), all_of(1, [2, 3]), guess(2), guess(3), guess(4)])
   expect tree.fails_with(BitSet.of([3])) and tree.fails_with(BitSet.of([0, 1]))
   expect not tree.fails_with(BitSet.of([0])) and not tree.fails_with(BitSet.new())
-}
-
-test "the single points are the combinations of one cause" (sketch: Sketch) {
-  tree = tree_of(sketch.events())
-  expected = sketch.smallest_combinations().filter(set => set.size == 1).map(set => set[0])
-  expect tree.open_single_points().map(at => tree.events[at].number).sorted() == expected
 }
