@@ -198,6 +198,106 @@ test "a correction replaces an answer, and a dropped event's number isn't used a
   })
 }
 
+// Returns the path of a review with these events: 1 = any(2 shaft, which has evidence, 3), and
+// 3 = all(4, 5, which has a response).
+fn worked_review(engineer: TestClient) -> Text {
+  review = new_review(engineer)
+  _ = answer(engineer, review, 1, two_ways)
+  _ = answer(engineer, review, 2, rig_tested)
+  _ = answer(engineer, review, 3, two_pumps)
+  _ = respond(engineer, review, 5)
+  review
+}
+
+fn correct(engineer: TestClient, review: Str, event: Int, body: Str) -> Reply {
+  engineer.put("{review}/events/{event}/answer", body)
+}
+
+// Adds `drop` to an answer.
+fn dropping(body: Str, numbers: [Int]) -> Text {
+  body.trim_suffix("}") + `,"drop":` + json.encode(numbers) + "}"
+}
+
+// Returns the events that an answer was refused for.
+fn work_at_risk(reply: Reply) -> List<Int> {
+  expect reply.status() == 409 and reply.text_at("error") == "would_drop_work"
+  expect not reply.text_at("message").is_empty()
+  json.decode<List<Int>>(reply.json_at("events"))
+}
+
+fn event_numbers(engineer: TestClient, review: Str) -> List<Int> {
+  tree = engineer.get(review)
+  List.filled_by(tree.int_at("events.size"), i => tree.int_at("events.{i}.event"))
+}
+
+const just_the_clutch = `{"kind":"any","causes":[{"name":"Clutch slips","likelihood":0.001}]}`
+
+test "a correction only drops work that its engineer has named" {
+  with_server(() => {
+    ann = sign_up("ann")
+    review = worked_review(ann)
+    before = ann.get(review).body
+    refused = correct(ann, review, 1, just_the_clutch)
+    expect work_at_risk(refused) == [2, 3, 5]
+    expect correct(ann, review, 1, dropping(just_the_clutch, [2, 3])).body == refused.body
+    expect ann.get(review).body == before
+
+    expect correct(ann, review, 1, dropping(just_the_clutch, [5, 3, 2, 99])).status() == 200
+    expect event_numbers(ann, review) == [1, 6]
+  })
+}
+
+test "a correction needs no permission to replace its own event's answer, or to drop a bare guess" {
+  with_server(() => {
+    ann = sign_up("ann")
+    allowed: List<(Int, Text, List<Int>)> = [
+      (1, just_the_clutch.replace("[", `[{"event":2},{"event":3},`), [1, 2, 3, 4, 5, 6]),
+      (2, `{"kind":"guess","likelihood":0.2}`, [1, 2, 3, 4, 5]),
+      (3, `{"kind":"any","causes":[{"event":5}]}`, [1, 2, 3, 5]),
+    ]
+
+    for (event, body, left) in allowed {
+      review = worked_review(ann)
+      expect correct(ann, review, event, body).status() == 200
+      expect event_numbers(ann, review) == left
+    }
+
+    by_name = just_the_clutch.replace("Clutch slips", "No oil pressure")
+    expect correct(ann, worked_review(ann), 1, by_name).text_at("error") == "name_taken"
+  })
+}
+
+type Merged = response_moves | both_have_responses | has_evidence
+
+test "a merge needs permission unless all of the duplicate's work moves" {
+  merged = each(Merged.all)
+  with_server(() => {
+    ann = sign_up("ann")
+    review = new_review(ann)
+    _ = answer(
+      ann,
+      review,
+      1,
+      `{"kind":"any","causes":[{"name":"Seal leaks","likelihood":0.0001},{"name":"Oil leak","likelihood":0.02}]}`,
+    )
+    _ = ann.put("{review}/events/3/response", `{"response":"Inspect it"}`)
+    if merged is :both_have_responses { _ = respond(ann, review, 2) }
+    if merged is :has_evidence { _ = answer(ann, review, 3, rig_tested) }
+
+    (method, path) =
+      (if merged is :has_evidence { "PUT" } else { "POST" }, "{review}/events/3/answer")
+    var body: Text = `{"kind":"same_as","event":2}`
+    if merged is not :response_moves {
+      expect work_at_risk(ann.call(method, path, body)) == [3]
+      body = dropping(body, [3])
+    }
+
+    expect ann.call(method, path, body).status() == 200 and event_numbers(ann, review) == [1, 2]
+    expect ann.get(review).text_at("events.1.response")
+      == if merged is :both_have_responses { "Redesign it" } else { "Inspect it" }
+  })
+}
+
 test "an event can be renamed, but not to another's name" {
   with_server(() => {
     ann = sign_up("ann")
