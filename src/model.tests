@@ -51,7 +51,7 @@ pub type Given = new(Text, Exact) | existing(Int)
 pub type Said = causes(Kind, List<Given>) | likelihood(Kind, Exact) | same_as(Int)
 pub type Edit = answer(Said) | correct(Said) | rename(Text) | respond(Text?)
 
-pub data Refused { code: Text }
+pub data Refused { code: Text, events: List<Int> = [] }
 
 pub data Model { nodes: Map<Int, Node>, next: Int = 2, is_closed: Bool = false }
 
@@ -59,7 +59,7 @@ pub fn Model.new(name: Str) -> Model {
   Model { nodes: Map.of_pairs([(1, Node { name, kind: :guess, likelihood: Exact.of(1, 0) })]) }
 }
 
-pub fn Model.after_edit(self, event: Int, change: Edit) -> Model {
+pub fn Model.after_edit(self, event: Int, change: Edit, drop: [Int] = []) -> Model {
   if @is_closed { fail Refused { code: "closed" } }
   node = @nodes.get(event) else fail Refused { code: "not_found" }
   var after = copy self
@@ -79,7 +79,28 @@ pub fn Model.after_edit(self, event: Int, change: Edit) -> Model {
 
   needed = after.below([1])
   after.nodes.retain((number, _) => needed.has(number))
+
+  lost = @nodes.keys().sorted().filter(number => {
+    not needed.has(number) and @needs_permission(number, event, change)
+  })
+
+  if not lost.all(number => drop.has(number)) {
+    fail Refused { code: "would_drop_work", events: lost }
+  }
+
   after
+}
+
+// Whether this change to `event` needs permission to remove the one with this number.
+fn Model.needs_permission(self, number: Int, event: Int, change: Edit) -> Bool {
+  node = @nodes[number]
+  if node.kind is not :guess { return true }
+  if node.response is none { return false }
+  match change {
+    :answer(:same_as(other)) | :correct(:same_as(other)) if number == event =>
+      @nodes[other].response is not none
+    else => true
+  }
 }
 
 pub fn Model.after_closing(self) -> Model {

@@ -7,10 +7,11 @@ import ./model { Edit, Exact, Given, Kind, Model, Node, Refused, Said }
 // `review` is the path of a new review of "Loss of drive".
 pub fn run(engineer: TestClient, review: Str, seed: u64) {
   var rng = random.new(seed), expected = Model("Loss of drive")
-  for _ in 0..40 {
+  for _ in 0..52 {
     (event, change) = draw_edit(edit rng, expected)
-    reply = send(engineer, "{review}/events/{event}", change)
-    follow(edit expected, reply, before => before.after_edit(event, change))
+    drop = draw_drop(edit rng, expected)
+    reply = send(engineer, "{review}/events/{event}", change, drop)
+    follow(edit expected, reply, before => before.after_edit(event, change, drop))
   }
 
   check_review(engineer, review, expected, edit rng)
@@ -34,10 +35,13 @@ pub fn run(engineer: TestClient, review: Str, seed: u64) {
   check_review(engineer, review, expected, edit rng)
 }
 
+data Refusal is Json { events: List<Int> = [] }
+
 // Takes a step in the model, and expects the server to have taken or refused the same one.
 fn follow(edit expected: Model, reply: Reply, step: fn(Model) -> Model fails Refused) {
   expected = step(expected) catch refused {
     expect reply.text_at("error") == refused.code
+    expect json.decode<Refusal>(reply.body).events == refused.events
     return
   }
 
@@ -63,6 +67,18 @@ fn draw_event(edit rng: Rng, expected: Model) -> Int {
   }
 }
 
+// Permission to drop nothing, or about half of the numbers, or all of them.
+fn draw_drop(edit rng: Rng, expected: Model) -> List<Int> {
+  var drop = List<Int>()
+  halves = rng.below(3)
+  for number in 0..=expected.next {
+    if rng.below(2) < halves { drop.push(number) }
+  }
+
+  rng.shuffle(edit drop)
+  drop
+}
+
 fn draw_name(edit rng: Rng, expected: Model, fresh: Str) -> Text {
   if rng.below(20) > 0 { return fresh }
   " " + (rng.choice(expected.nodes.values())?.name else fresh).upper_ascii()
@@ -70,11 +86,11 @@ fn draw_name(edit rng: Rng, expected: Model, fresh: Str) -> Text {
 
 fn draw_edit(edit rng: Rng, expected: Model) -> (Int, Edit) {
   any_event = draw_event(edit rng, expected)
-  match rng.below(10) {
+  match rng.below(13) {
     0 => (any_event, :rename(draw_name(edit rng, expected, "Name {rng.below(3)}")))
-    1 => (any_event, :respond(if rng.below(4) == 0 { none } else { "Plan {rng.below(99)}" }))
-    2 => (any_event, :correct(draw_answer(edit rng, expected)))
-    3 => (any_event, :answer(draw_answer(edit rng, expected)))
+    1..=3 => (any_event, :respond(if rng.below(4) == 0 { none } else { "Plan {rng.below(99)}" }))
+    4 | 5 => (any_event, :correct(draw_answer(edit rng, expected)))
+    6 => (any_event, :answer(draw_answer(edit rng, expected)))
     else => (rng.choice(expected.guesses()) else 1, :answer(draw_answer(edit rng, expected)))
   }
 }
@@ -105,10 +121,10 @@ fn draw_answer(edit rng: Rng, expected: Model) -> Said {
   :causes(if rng.below(5) < 2 { :all } else { :any }, causes)
 }
 
-fn send(engineer: TestClient, event_path: Str, change: Edit) -> Reply {
+fn send(engineer: TestClient, event_path: Str, change: Edit, drop: [Int] = []) -> Reply {
   match change {
-    :answer(said) => engineer.post("{event_path}/answer", body_of(said))
-    :correct(said) => engineer.put("{event_path}/answer", body_of(said))
+    :answer(said) => engineer.post("{event_path}/answer", body_of(said, drop))
+    :correct(said) => engineer.put("{event_path}/answer", body_of(said, drop))
     :rename(name) => engineer.put("{event_path}/name", json.object().put("name", name).finish())
     :respond(some(text)) =>
       engineer.put("{event_path}/response", json.object().put("response", text).finish())
@@ -122,12 +138,13 @@ data SentAnswer is Json {
   likelihood: F64? = none,
   evidence: Text? = none,
   event: Int? = none,
+  drop: List<Int>? = none,
 }
 
 data SentCause { name: Text? = none, likelihood: F64? = none, event: Int? = none }
 
-fn body_of(said: Said) -> Text {
-  json.encode(match said {
+fn body_of(said: Said, drop: [Int]) -> Text {
+  var sent = match said {
     :same_as(event) => SentAnswer { kind: "same_as", event }
     :likelihood(kind, likelihood) => SentAnswer {
       kind: kind.name,
@@ -141,7 +158,10 @@ fn body_of(said: Said) -> Text {
         :existing(event) => SentCause { event }
       }),
     }
-  })
+  }
+
+  if not drop.is_empty() { sent.drop = copy drop }
+  json.encode(sent)
 }
 
 // The model's combinations, and the risk in them.
