@@ -1,9 +1,7 @@
 # Notes
 
 ## Open questions about the spec
-- **Should an edit that drops work be refused, or be undoable?** A correction drops the branches that
-  it leaves out, and a merge drops the duplicate's likelihood and evidence, and its response if both
-  have one. Neither warns.
+None.
 
 ## Rules that must always hold
 1. A cause shared by several branches counts as one event.
@@ -16,7 +14,10 @@
 6. An answer that was accepted is never lost, unless its engineer's later edit replaces or drops it.
    One that was refused changes nothing.
 7. Only its engineer changes a review, and only they and its reviewers see it.
-8. Every stored review has a report, so no new version may need more steps or room for a tree.
+8. Every stored review opens, with its whole tree and a report. So no new version may need more steps
+   or room for a tree.
+9. No answer removes an event with causes, evidence or a response unless its `drop` names that event,
+   or it's a merged guess whose response moves.
 
 ## Other rules
 - A likelihood is a probability above 0 and at most 1. A review's likelihoods should all be over the
@@ -46,8 +47,10 @@
 - `POST` of an answer to an event that's already explored gets 409, so that it can't overwrite one.
 - A correction drops the events that no longer lead to the failure, with their responses. To keep a
   cause, list it by its `event`, since its name is still taken. An event's number is never used again.
-- Only an event with no causes can be merged by `same_as`. The other event keeps its own likelihood,
-  and takes the duplicate's response if it has none.
+- Only an event with no causes can be merged by `same_as`, whatever is in `drop`. The other event keeps
+  its own likelihood, and takes the duplicate's response if it has none.
+- `would_drop_work` comes after every other refusal of an answer. Its `events` includes those that
+  `drop` already names. A merge of two events with responses gets it even if they're the same words.
 - Any event may have a response. It stays through corrections and renames, and doesn't cover the
   causes that are found beneath it.
 - A review may close with unexamined guesses, which stay in its report.

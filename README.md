@@ -65,6 +65,13 @@ An answer is one of these:
 | `{"kind": "same_as", "event": 4}` | It turns out to be another event, which takes its place in every branch |
 | `{"kind": "guess", "likelihood": 0.01}` | A new guess. It stays unexplored |
 
+A correction removes the events that no longer lead to the failure, and a merge removes the duplicate.
+If any of those has causes, evidence or a response, the answer gets 409 `would_drop_work`, with all
+their numbers in `events`, in rising order. To go ahead, send it again with those numbers in `drop`,
+as in `{"kind": "same_as", "event": 2, "drop": [3]}`. Any kind of answer may have `drop`, and other
+numbers in it are ignored. No permission is needed to merge a guess whose response moves to the other
+event, to replace what was known of an event that stays, or to replace or withdraw a response.
+
 Each answer, rename, response, close and reopen replies with `combination_count`,
 `likelihood_at_most` and the next `question`. Its `ask` is `causes` while any is unexplored, then
 `response` for each single point of failure, and then `close`. A closed review's question is null.
@@ -88,6 +95,9 @@ JSON. Which names count as the same, and which text counts as blank, is only tes
   other events that still lead to the failure keep their names, causes, likelihoods and responses,
   except as a merge requires. An edit that's refused changes nothing. Which edits are accepted, and
   with what error the others are refused, is only tested.
+- No answer removes an event with causes, evidence or a response unless its `drop` names that event,
+  or it's a merged guess whose response is now the other event's. That permission is only asked when
+  it's needed, and which events the refusal lists, is only tested.
 
 **The combinations and their risk**
 - Whenever combinations are worked out, each one produces the failure and has no cause to spare,

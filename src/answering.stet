@@ -7,7 +7,7 @@ import ./access
 import ./answers { Answer, Cause, Mistake }
 import ./combinations { TooManyCombinations }
 import ./progress { Progress }
-import ./review { Refusal, Review }
+import ./review { Refusal, Review, WouldDropWork }
 import ./state { database, State }
 import ./tree { Flaw, Likelihood, max_events }
 import ./words { Name, Note }
@@ -44,11 +44,11 @@ type SentAnswer =
 
 SentAnswer is Json { tag = :member("kind") }
 
-data SentCauses { causes: List<SentCause> }
+data SentCauses { causes: List<SentCause>, drop: List<Int> = [] }
 data SentCause { name: Name? = none, likelihood: Likelihood? = none, event: Int? = none }
-data SentRoot { likelihood: Likelihood, evidence: Note }
-data SentGuess { likelihood: Likelihood }
-data SentLink { event: Int }
+data SentRoot { likelihood: Likelihood, evidence: Note, drop: List<Int> = [] }
+data SentGuess { likelihood: Likelihood, drop: List<Int> = [] }
+data SentLink { event: Int, drop: List<Int> = [] }
 
 fn SentAnswer.checked(self) -> Answer {
   match self {
@@ -57,6 +57,15 @@ fn SentAnswer.checked(self) -> Answer {
     :root(sent) => :root(sent.likelihood, sent.evidence)
     :guess(sent) => :guess(sent.likelihood)
     :same_as(sent) => :same_as(sent.event)
+  }
+}
+
+fn SentAnswer.may_drop(self) -> [Int] {
+  match self {
+    :any(sent) | :all(sent) => sent.drop
+    :root(sent) => sent.drop
+    :guess(sent) => sent.drop
+    :same_as(sent) => sent.drop
   }
 }
 
@@ -79,7 +88,7 @@ fn answer(
   sent: SentAnswer,
 ) -> Response {
   given = sent.checked()
-  change(caller, request, id, (review, _) => review.answer(event, given))
+  change(caller, request, id, (review, _) => review.answer(event, given, sent.may_drop()))
 }
 
 fn correct(
@@ -90,7 +99,7 @@ fn correct(
   sent: SentAnswer,
 ) -> Response {
   given = sent.checked()
-  change(caller, request, id, (review, _) => review.correct(event, given))
+  change(caller, request, id, (review, _) => review.correct(event, given, sent.may_drop()))
 }
 
 data SentName is Json { name: Name }
@@ -135,7 +144,10 @@ fn change(
   caller: SignedIn<Text>,
   request: Request,
   id: Str,
-  make_edit: pure fn(edit Review, Moment) fails Refusal | Mistake | Flaw | TooManyCombinations,
+  make_edit: pure fn(
+    edit Review,
+    Moment,
+  ) fails Refusal | Mistake | Flaw | TooManyCombinations | WouldDropWork,
 ) -> Response {
   database.write(request, caller, (state, tx) => {
     var review = access.review_to_change(state, tx, id)
@@ -145,6 +157,7 @@ fn change(
         Mistake(mistake) => mistake_error(mistake)
         Flaw(flaw) => flaw_error(flaw)
         TooManyCombinations(_) => progress.too_complex()
+        WouldDropWork(work) => return ask_permission(work)
       }
     }
 
@@ -152,6 +165,19 @@ fn change(
     state.replace_review(tx.user_id, id, review)
     http.json_of(200, next)
   })
+}
+
+data WorkRefusal is Json { error: Text, message: Text, events: List<Int> }
+
+// The library's errors have no room for a list, so this refusal is a response of its own.
+fn ask_permission(work: WouldDropWork) -> Response {
+  refusal = WorkRefusal {
+    error: "would_drop_work",
+    message: "this would remove events that have causes, evidence or a response, so to go ahead, send it again with their numbers in drop",
+    events: work.events,
+  }
+
+  http.json(409, json.encode(refusal))
 }
 
 fn refusal_error(refusal: Refusal) -> error.Error {

@@ -1,7 +1,7 @@
 // What an engineer can say about an event, and the tree that results.
 part proofs/answers
 
-import ./meaning { is_answered, is_meant, is_rearranged, records }
+import ./meaning { is_answered, is_meant, is_rearranged, keeps_work, records }
 import ./tree {
   are_copies, Event, Finding, Flaw, is_same, Likelihood, names_differ, numbers_differ, Needs, Tree,
 }
@@ -53,6 +53,40 @@ pub fn apply(tree: Tree, at: Size, answer: Answer, edit next_number: Int) -> Tre
   }
 
   arranged
+}
+
+// Returns the numbers of the events whose causes, evidence or response are lost when this answer
+// for the event numbered `answered` turns `before` into `after`. They're in rising order.
+pub fn work_dropped(before: Tree, after: Tree, answered: Int, answer: Answer) -> List<Int> {
+  claim keeps_work(after.events, before.events, answered, answer, result)
+
+  var dropped = List<Int>()
+  for done, event in before.events {
+    invariant every earlier in before.events[..done] {
+      dropped.has(earlier.number)
+        or meaning.work_survives(earlier, after.events, before.events, answered, answer)
+    }
+
+    if after.position(event.number) is not none { continue }
+    if event.finding is :guess(_) {
+      if event.response is none { continue }
+      if event.number == answered
+          and answer is :same_as(into)
+          and takes_response(before, after, into, event) {
+        continue
+      }
+    }
+
+    dropped.push(event.number)
+  }
+
+  dropped.sorted()
+}
+
+// Whether the event numbered `into` had no response, and now has that of `duplicate`.
+fn takes_response(before: Tree, after: Tree, into: Int, duplicate: Event) -> Bool {
+  before.events.any(event => event.number == into and event.response is none)
+    and after.events.any(event => event.number == into and event.response == duplicate.response)
 }
 
 pub spec fn are_numbered_below(events: [Event], limit: Int) -> Bool {

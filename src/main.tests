@@ -193,7 +193,8 @@ test "a correction replaces an answer, and a dropped event's number isn't used a
     expect not tree.contains("Motor burns out")
       and answer(ann, review, 8, rig_tested).status() == 404
 
-    withdrawn = ann.put("{review}/events/3/answer", `{"kind":"guess","likelihood":0.00001}`)
+    withdrawn =
+      ann.put("{review}/events/3/answer", `{"kind":"guess","likelihood":0.00001,"drop":[4,5]}`)
     expect withdrawn.int_at("question.event") == 2 and ann.get(review).int_at("events.size") == 3
   })
 }
@@ -264,6 +265,15 @@ test "a correction needs no permission to replace its own event's answer, or to 
 
     by_name = just_the_clutch.replace("Clutch slips", "No oil pressure")
     expect correct(ann, worked_review(ann), 1, by_name).text_at("error") == "name_taken"
+  })
+}
+
+test "an answer can be sent again with permission under the same idempotency key" {
+  with_server(() => {
+    ann = sign_up("ann")
+    (review, retrying) = (worked_review(ann), ann.with_header("idempotency-key", "k"))
+    events = work_at_risk(correct(retrying, review, 1, just_the_clutch))
+    expect correct(retrying, review, 1, dropping(just_the_clutch, events)).status() == 200
   })
 }
 
@@ -515,6 +525,20 @@ test "an answer that makes the tree too large to work out is refused, and the re
   })
 }
 
+test "an answer that's refused for its size isn't first asked to drop work" {
+  with_server(() => {
+    ann = sign_up("ann")
+    review = new_review(ann)
+    _ = answer(ann, review, 1, new_causes("all", 1, 2))
+    _ = answer(ann, review, 2, new_causes("any", 2, 100))
+    _ = answer(ann, review, 3, two_pumps)
+    _ = respond(ann, review, 104)
+    expect correct(ann, review, 3, new_causes("all", 3, 98)).text_at("error") == "too_many_events"
+    expect correct(ann, review, 3, new_causes("any", 3, 51)).text_at("error") == "too_complex"
+    expect work_at_risk(correct(ann, review, 3, new_causes("any", 3, 50))) == [104]
+  })
+}
+
 test "two redundant paths can share a branch that has thousands of combinations" {
   with_server(() => {
     ann = sign_up("ann")
@@ -548,6 +572,23 @@ test "closing can't slip past an answer that makes a new single point" {
     statuses =
       simulate(only: [], () => tasks.map_index(2, i => ann.post(calls[i].0, calls[i].1).status()))
     expect statuses.sorted() == [200, 409]
+  })
+}
+
+test "a correction can't slip past a response to an event that it removes" {
+  with_server(() => {
+    ann = sign_up("ann")
+    review = new_review(ann)
+    _ = answer(ann, review, 1, two_ways)
+    statuses = simulate(only: [], () => tasks.map_index(2, i => {
+      if i == 0 {
+        respond(ann, review, 2).status()
+      } else {
+        correct(ann, review, 1, just_the_clutch).status()
+      }
+    }))
+
+    expect statuses == [200, 409] or statuses == [404, 200]
   })
 }
 
@@ -754,13 +795,17 @@ fn set_up_customer(name: Str, first_kind: Str, second_kind: Str) -> Customer {
     `{"kind":"same_as","event":2}`,
   ]
   answers: List<Text> = [two_ways.replace("any", first_kind), two_pumps.replace("all", second_kind)]
-  for i, body in answers + others { _ = answer(engineer, review, 3 + i, body) }
+  for i, body in answers + others {
+    _ = answer(engineer, review, 3 + i, dropping(body, [3 + i, 2]))
+  }
 
   corrections: List<Text> = [
     main_pump.replace("any", first_kind),
     backup_pump.replace("7", "2").replace("any", second_kind),
   ]
-  for i, body in corrections + others { _ = engineer.put("{review}/events/{8 + i}/answer", body) }
+  for i, body in corrections + others {
+    _ = correct(engineer, review, 8 + i, dropping(body, [8 + i, 2]))
+  }
 
   _ = respond(engineer, review, 2)
 

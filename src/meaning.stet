@@ -1,7 +1,7 @@
 // What each kind of edit has to do to a tree, for the claims in answers.stet and review.stet.
 // Positions change with every edit, so events are matched by their numbers.
 //
-// These only have to describe the events that are left. A Tree has just those that lead to its
+// Most only have to describe the events that are left. A Tree has just those that lead to its
 // last event, so that event and the causes of each settle which those are.
 import ./answers { Answer, Cause }
 import ./tree { are_copies, Event, is_same }
@@ -29,6 +29,38 @@ pub spec fn is_answered(
         or any original in before { is_same(event, after, original, before) }
     }
   }
+}
+
+// Whether an answer for the event numbered `answered` has lost no work, except that of the events
+// in `drop`.
+pub spec fn keeps_work(
+  after: [Event],
+  before: [Event],
+  answered: Int,
+  answer: Answer,
+  drop: [Int],
+) -> Bool {
+  every original in before {
+    drop.has(original.number) or work_survives(original, after, before, answered, answer)
+  }
+}
+
+// Whether `original` is still there, or was a guess with no response, or was a guess whose response
+// a merge has moved.
+pub spec fn work_survives(
+  original: Event,
+  after: [Event],
+  before: [Event],
+  answered: Int,
+  answer: Answer,
+) -> Bool {
+  if any event in after { event.number == original.number } { return true }
+  if original.finding is not :guess(_) { return false }
+  original.response is none
+    or (original.number == answered
+      and answer is :same_as(into)
+      and (any event in before { event.number == into and event.response is none })
+      and any event in after { event.number == into and event.response == original.response })
 }
 
 // Whether the two lists have the same events, and end in the same one.

@@ -2,7 +2,7 @@
 import server/store
 import ./answers { Answer }
 import ./combinations
-import ./meaning { is_answered, is_rearranged }
+import ./meaning { is_answered, is_rearranged, keeps_work }
 import ./single_points { all_have_responses }
 import ./tree { Event, names_differ, Tree }
 import ./words { Name, Note }
@@ -80,8 +80,11 @@ pub fn Review.failure(self) -> Str { @tree.events[@tree.top()].name }
 
 pub type Refusal = no_such_event | already_answered | is_closed | needs_responses(Int)
 
+// An answer needs permission to remove these events, which have causes, evidence or a response.
+pub data WouldDropWork { events: List<Int> }
+
 // Takes the first answer for an unexplored event, which needn't be the one that was asked about.
-pub fn Review.answer(edit self, number: Int, answer: Answer) {
+pub fn Review.answer(edit self, number: Int, answer: Answer, drop: [Int] = []) {
   spec before = (old self).tree
   claim if succeeds {
     before.position(number) is some(at)
@@ -89,23 +92,35 @@ pub fn Review.answer(edit self, number: Int, answer: Answer) {
       and is_answered(@tree.events, before.events, at, answer, (old self).next_number)
   }
 
+  claim keeps_work(@tree.events, before.events, number, answer, drop)
+
   if @tree.events[@position_to_edit(number)].finding is not :guess(_) {
     fail Refusal.already_answered
   }
 
-  @correct(number, answer)
+  @correct(number, answer, drop)
 }
 
-// Replaces whatever was known of an event.
-pub fn Review.correct(edit self, number: Int, answer: Answer) {
+// Replaces whatever was known of an event. `drop` has the events whose work it may remove.
+pub fn Review.correct(edit self, number: Int, answer: Answer, drop: [Int] = []) {
   spec before = (old self).tree
   claim if succeeds {
     before.position(number) is some(at)
       and is_answered(@tree.events, before.events, at, answer, (old self).next_number)
   }
 
+  claim keeps_work(@tree.events, before.events, number, answer, drop)
+
   var next_number = @next_number
-  @tree = answers.apply(@tree, @position_to_edit(number), answer, edit next_number)
+  tree = answers.apply(@tree, @position_to_edit(number), answer, edit next_number)
+  dropped = answers.work_dropped(@tree, tree, number, answer)
+  if not dropped.all(event => drop.has(event)) {
+    // Don't ask permission for a tree that would then be refused as too complex.
+    _ = combinations.smallest(tree)
+    fail WouldDropWork { events: dropped }
+  }
+
+  @tree = tree
   @next_number = next_number
 }
 
