@@ -43,7 +43,7 @@ api $review/close -X POST
 |-|-|
 | `POST /join`, `/login` | Take `{name, password}`, and return a `token`. The name can't be an email address. `POST /logout` ends it, and `DELETE /me` deletes the account |
 | `POST /reviews` | Starts a review of `{failure}`, which is event 1 |
-| `GET /reviews`, `/shared-reviews` | List your own reviews, and those you review. Take `limit`, and the last page's `next` as `from` |
+| `GET /reviews`, `/shared-reviews` | List your own reviews, and those you review, which have the name of their `engineer`. Take `limit`, and the last page's `next` as `from` |
 | `GET`, `DELETE /reviews/:id` | Show the whole tree, or delete the review |
 | `GET /reviews/:id/question` | The next question |
 | `POST /reviews/:id/events/:event/answer` | Answers for any unexplored event |

@@ -654,6 +654,24 @@ test "a reviewer reads a review but can't change it, until they're removed or le
   })
 }
 
+test "each shared review says whose it is" {
+  with_server(() => {
+    (ann, cy, bob) = (sign_up("ann"), sign_up("Cy"), sign_up("bob"))
+    for engineer in [ann, cy] { _ = engineer.put("{new_review(engineer)}/reviewers/bob", "") }
+
+    // An entry is the one in its engineer's own list, with their name as they typed it.
+    shared = bob.get("/shared-reviews")
+    expect shared.int_at("reviews.size") == 2 and shared.json_at("next") == "null"
+    for i, (engineer, name) in [(cy, "Cy"), (ann, "ann")] {
+      own = engineer.get("/reviews").json_at("reviews.0")
+      expect shared.json_at("reviews.{i}") == own.trim_suffix("}") + `,"engineer":"` + name + `"}`
+    }
+
+    next = bob.get("/shared-reviews?limit=1").text_at("next")
+    expect bob.get("/shared-reviews?from={next}").text_at("reviews.0.engineer") == "ann"
+  })
+}
+
 test "nobody signs up with an email address, since they could never be named as a reviewer" {
   with_server(() => {
     reply = anonymous().post("/join", `{"name":"cy@example.com","password":"a long password"}`)
@@ -737,6 +755,7 @@ test "a deleted account's reviews are gone, even for someone who takes its name"
     expect bo.get(review).status() == 200 and ann.get(other).status() == 200
 
     expect ann.delete("/me").status() == 204
+    expect bo.get("/shared-reviews").int_at("reviews.size") == 0
     wait(1m)
     expect bo.get(review).status() == 404 and bo.get("/shared-reviews").int_at("reviews.size") == 0
     expect bo.get("{other}/reviewers").json_at("reviewers") == "[]"

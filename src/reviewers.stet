@@ -1,10 +1,11 @@
 // The routes that share a review with its reviewers.
 import error
+import format
 import json { Json }
 import server/http { Request, Response, SignedIn }
 import server/verbs { Verbs }
 import ./access
-import ./reviews { Page, Wanted }
+import ./reviews { Summary, Wanted }
 import ./state { database, Seat }
 
 pub fn add_routes(edit router: http.Router<Text>) {
@@ -44,15 +45,21 @@ fn remove(caller: SignedIn<Text>, request: Request, id: Str, member: Str) -> Res
   })
 }
 
-fn list_shared(caller: SignedIn<Text>, request: Request, wanted: Wanted) -> Page {
+data SharedReview { summary: format.Flat<Summary>, engineer: Text }
+data SharedPage { reviews: List<SharedReview>, next: Text? }
+SharedPage is Json { writes_null = true }
+
+// A deleted account has no name, so its reviews are left out for the moment until they're deleted.
+fn list_shared(caller: SignedIn<Text>, request: Request, wanted: Wanted) -> SharedPage {
+  members = database.members()
   database.read(request, state => {
     rows = state.seats.all().under(caller.id).reversed()
-    page = rows.page(
-      wanted.from,
-      wanted.limit,
-      ((_, id), _) => reviews.summary(id, try access.visible_review(state, caller, id)),
-    )
-    Page { reviews: page.items, next: page.next }
+    page = rows.page(wanted.from, wanted.limit, ((_, id), seat) => {
+      summary = reviews.summary(id, try access.visible_review(state, caller, id))
+      SharedReview { summary: format.Flat(summary), engineer: try members.get(seat.engineer)?.name }
+    })
+
+    SharedPage { reviews: page.items, next: page.next }
   })
 }
 

@@ -37,8 +37,8 @@ fn start(caller: SignedIn<Text>, request: Request, new: NewReview) -> Response {
 pub type PageSize = Int where 1 <= it <= 200
 pub data Wanted is http.Query { from: Text = "", limit: PageSize = 50 }
 
-pub data Page { reviews: List<Summary>, next: Text? }
-pub Page is Json { writes_null = true }
+data Page { reviews: List<Summary>, next: Text? }
+Page is Json { writes_null = true }
 
 fn list(caller: SignedIn<Text>, request: Request, wanted: Wanted) -> Page {
   database.read(request, state => {
