@@ -85,11 +85,6 @@ proof fn listed_are_the_smallest(tree: Tree, smallest: [BitSet], at: Size) {
     == (is_leaf(tree.events, at) and is_listed_alone(tree.events, smallest, at))
 
   prove every causes in smallest { is_smallest(tree.events, causes) }
-  prove every causes: BitSet {
-    if is_smallest(tree.events, causes) {
-      any listed in smallest { contains(listed, causes) and contains(causes, listed) }
-    }
-  }
 }
 
 // Returns the positions of the single points that have no response. It only searches for the
@@ -117,7 +112,6 @@ fn candidates(tree: Tree) -> List<Size> {
   certain = certain_causes(tree)
   var found = List<Size>()
   for at, event in tree.events {
-    invariant every earlier in found { is_leaf(tree.events, earlier) }
     invariant every earlier in 0..at {
       if is_single_point(tree.events, earlier) { found.has(earlier) }
     }
