@@ -13,6 +13,8 @@ a likelihood of 1.
 
 It listens on 127.0.0.1:8080 and keeps its data in data/. Set HOST, PORT or DATA to change those.
 Back that folder up before you upgrade, since an earlier version may refuse what this one has written.
+Reviews that an earlier version closed are checked again at each start. That's quick, except for one
+that's near the limits below and has certain causes, which can add about 0.2 s.
 
 **Run it only on a network where everyone is trusted.** Anyone who can reach it can sign up, under any
 name that's free, including a colleague's. They can then put reviews in anyone's shared list, or fill
@@ -123,9 +125,10 @@ JSON. Which names count as the same, and which text counts as blank, is only tes
 
 **Closing**
 - A review only closes with a response for every single point of failure, and keeps those while it's
-  closed. Nothing else stops it from closing, so long as its combinations can be worked out.
+  closed. Nothing else in its tree stops that, so long as its combinations can be worked out.
 - Upgrading a stored review keeps its tree, and opens it if a single point has no response. Otherwise
-  it keeps its closing time, on the same condition. That the store runs the upgrade is only tested.
+  it keeps its closing time, if its combinations can be worked out. That the store runs the upgrade is
+  only tested.
 - A closed review refuses every edit, and no route changes the tree of one that's stored. Closing
   and reopening leave the tree as it is.
 
