@@ -15,9 +15,13 @@ None.
    One that was refused changes nothing.
 7. Only its engineer changes a review, and only they and its reviewers see it.
 8. Every stored review opens, with its whole tree and a report. So no new version may need more steps
-   or room for a tree.
+   or room for a tree. One from before there were targets has none.
 9. No answer removes an event with causes, evidence or a response unless its `drop` names that event,
    or it's a merged guess whose response moves.
+10. A review is never closed with its target missed, unless it has a justification that its reviewers
+    can read.
+11. No figure or target changes the combinations, their order or likelihoods, the single points, or
+    the order of guesses. `likelihood_after` is never above `likelihood_at_most`.
 
 ## Other rules
 - A likelihood is a probability above 0 and at most 1. A review's likelihoods should all be over the
@@ -53,14 +57,27 @@ None.
   `drop` already names. A merge of two events with responses gets it even if they're the same words.
 - Any event may have a response. It stays through corrections and renames, and doesn't cover the
   causes that are found beneath it.
+- A response's figure is only checked against its event when it's sent. So a merge moves it even to an
+  event that's rarer or has causes, and it counts again if its event's causes are withdrawn.
+- A cause counts at the lower of its figure and its likelihood. It's an improvement even if it saves
+  nothing, or is in no combination.
+- `saves` is worked out from the sum before that's limited to 1, so it can be more than 1. A target of
+  1 is always met.
+- A `reduce` question passes over a cause only if its sum is exactly 0, and not if it's just too small
+  to show.
+- A missed target only stops a review from closing if it has no justification. Causes that are
+  unexplored or have no figure don't.
+- A body that's sent with `close` is checked like any other, even if the review is closed already or
+  needs no justification. So an unknown field gets 400.
 - A review may close with unexamined guesses, which stay in its report.
 - A closed review can't be edited until it's reopened, but can be shared or deleted. Closing it
   again changes nothing.
 - An answer gets 422 if it would make over 200 events, over 5,000 combinations at any stage of the
   calculation, or more work than about 0.2 s (counted in steps). No list is ever cut short instead.
-- A name, evidence or a response gets 400 if it has only spaces and invisible characters.
-- A name has up to 200 bytes, evidence or a response 2,000, and a request 64 KiB. An engineer has up
-  to 500 reviews, and a review up to 50 reviewers.
+- A name, evidence, a response or a justification gets 400 if it has only spaces and invisible
+  characters.
+- A name has up to 200 bytes, evidence, a response or a justification 2,000, and a request 64 KiB. An
+  engineer has up to 500 reviews, and a review up to 50 reviewers.
 - Anyone who can reach the server can sign up, but not with an @ after the name's first character
   (400 `bad_name`), since it can't confirm an email address. Someone who already has such a name can
   log in, but needs a new account to be a reviewer.
