@@ -9,7 +9,7 @@ import ./combinations { TooManyCombinations }
 import ./progress { Progress }
 import ./review { Refusal, Review, WouldDropWork }
 import ./state { database, State }
-import ./tree { Flaw, Likelihood, max_events }
+import ./tree { Figure, Flaw, Likelihood, max_events }
 import ./words { Name, Note }
 
 pub fn add_routes(edit router: http.Router<Text>) {
@@ -114,7 +114,7 @@ fn rename(
   change(caller, request, id, (review, _) => review.rename(event, sent.name))
 }
 
-data SentResponse is Json { response: Note }
+data SentResponse is Json { response: Note, likelihood_after: Figure? = none }
 
 fn respond(
   caller: SignedIn<Text>,
@@ -123,7 +123,8 @@ fn respond(
   event: Int,
   sent: SentResponse,
 ) -> Response {
-  change(caller, request, id, (review, _) => review.respond(event, sent.response))
+  response = tree.Response { text: sent.response, figure: sent.likelihood_after }
+  change(caller, request, id, (review, _) => review.respond(event, response))
 }
 
 fn withdraw_response(caller: SignedIn<Text>, request: Request, id: Str, event: Int) -> Response {
@@ -204,6 +205,14 @@ fn mistake_error(mistake: Mistake) -> error.Error {
     :has_causes(number) => error.conflict(
       "event {number} has causes of its own, which merging it would drop",
       code: "has_causes",
+    )
+    :figure_with_causes(number) => error.conflict(
+      "event {number} has causes, so give a likelihood_after for those instead",
+      code: "has_causes",
+    )
+    :above_likelihood(number) => error.conflict(
+      "likelihood_after can't be above the likelihood of event {number}",
+      code: "above_likelihood",
     )
   }
 }

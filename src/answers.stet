@@ -3,7 +3,8 @@ part proofs/answers
 
 import ./meaning { is_answered, is_meant, is_rearranged, keeps_work, records }
 import ./tree {
-  are_copies, Event, Finding, Flaw, is_same, Likelihood, names_differ, numbers_differ, Needs, Tree,
+  are_copies, Event, Finding, Flaw, is_same, Likelihood, names_differ, numbers_differ, Needs,
+  Response, Tree,
 }
 import ./words { Name, Note }
 
@@ -16,7 +17,14 @@ pub type Answer =
 pub type Cause = new(Name, Likelihood) | existing(Int)
 
 // Each number is an event's.
-pub type Mistake = no_causes | unknown_event(Int) | name_taken(Int) | named_twice | has_causes(Int)
+pub type Mistake =
+  | no_causes
+  | unknown_event(Int)
+  | name_taken(Int)
+  | named_twice
+  | has_causes(Int)
+  | figure_with_causes(Int)
+  | above_likelihood(Int)
 
 // Returns the tree with this answer for the event at `at`, in place of what was known of it. New
 // causes are numbered from `next_number`. Events that no longer lead to the failure are dropped.
@@ -167,7 +175,7 @@ pub fn rename(tree: Tree, at: Size, name: Name) -> Tree {
   rearrange(tree, events)
 }
 
-pub fn respond(tree: Tree, at: Size, response: Note?) -> Tree {
+pub fn respond(tree: Tree, at: Size, response: Response?) -> Tree {
   require at < tree.events.size
   claim if succeeds {
     is_rearranged(result.events, tree.events.with_item_at(at, Event {
@@ -177,6 +185,16 @@ pub fn respond(tree: Tree, at: Size, response: Note?) -> Tree {
   }
 
   claim if succeeds and names_differ(tree.events) { names_differ(result.events) }
+
+  claim if succeeds and response?.figure is some(figure) {
+    tree.events[at].finding is :guess(given) | :root(given, _) and figure <= given
+  }
+
+  if response?.figure is some(figure) {
+    event = tree.events[at]
+    likelihood = event.likelihood() else fail Mistake.figure_with_causes(event.number)
+    if figure > likelihood { fail Mistake.above_likelihood(event.number) }
+  }
 
   var events = copy tree.events
   events[at].response = response
@@ -215,12 +233,14 @@ fn merge(edit events: List<Event>, duplicate: Size, into: Size) {
       was = (old events)[at]
       event.number == was.number
         and event.name == was.name
-        and event.response
-          == (if at == into and was.response is none {
+        and identical(
+          event.response,
+          if at == into and was.response is none {
             (old events)[duplicate].response
           } else {
             was.response
-          })
+          },
+        )
         and is_swapped(event.finding, was.finding, duplicate, into)
     }
   }

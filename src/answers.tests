@@ -108,7 +108,7 @@ test "names clash just when they read the same" (first: Spelling, second: Spelli
 
 test "a saved tree with names that would now be refused can still be edited" {
   tree = tree_of([
-    Event { ..all_of(0, [1, 2]), name: "\u{200b}", response: "\u{200b}" },
+    Event { ..all_of(0, [1, 2]), name: "\u{200b}", response: Response { text: "\u{200b}" } },
     Event { ..guess(1), name: "Oil leak" },
     Event { ..guess(2), name: "Oil  leak" },
   ])

@@ -9,9 +9,9 @@ import ./random_interview
 
 with scenarios
 
-fn with_server(scenario: fn()) { scenarios.run(main, scenario) }
+pub fn with_server(scenario: fn()) { scenarios.run(main, scenario) }
 
-fn sign_up(name: Str) -> TestClient {
+pub fn sign_up(name: Str) -> TestClient {
   as_user(name).with_login(anonymous().post("/join", "name={name}&password={name}+password", :form))
 }
 
@@ -47,7 +47,7 @@ test "a review needs a signed-in engineer and a failure with a name" {
 }
 
 // Starts a review, and returns its path.
-fn new_review(engineer: TestClient) -> Text {
+pub fn new_review(engineer: TestClient) -> Text {
   "/reviews/{start_review(engineer, "Loss of drive").text_at("id")}"
 }
 
@@ -71,7 +71,7 @@ test "an engineer lists, reads and deletes their own reviews" {
   })
 }
 
-fn answer(engineer: TestClient, review: Str, event: Int, body: Str) -> Reply {
+pub fn answer(engineer: TestClient, review: Str, event: Int, body: Str) -> Reply {
   engineer.post("{review}/events/{event}/answer", body)
 }
 
@@ -210,7 +210,7 @@ fn worked_review(engineer: TestClient) -> Text {
   review
 }
 
-fn correct(engineer: TestClient, review: Str, event: Int, body: Str) -> Reply {
+pub fn correct(engineer: TestClient, review: Str, event: Int, body: Str) -> Reply {
   engineer.put("{review}/events/{event}/answer", body)
 }
 
@@ -338,7 +338,7 @@ test "a cause can't be entered twice by spacing its name differently" {
   })
 }
 
-fn respond(engineer: TestClient, review: Str, event: Int) -> Reply {
+pub fn respond(engineer: TestClient, review: Str, event: Int) -> Reply {
   engineer.put("{review}/events/{event}/response", `{"response":"Redesign it"}`)
 }
 
@@ -826,7 +826,7 @@ fn set_up_customer(name: Str, first_kind: Str, second_kind: Str) -> Customer {
     _ = correct(engineer, review, 8 + i, dropping(body, [8 + i, 2]))
   }
 
-  _ = respond(engineer, review, 2)
+  _ = engineer.put("{review}/events/2/response", `{"response":"Redesign it","likelihood_after":0}`)
 
   theirs = start_review(reviewer, "{name} sticks in gear").text_at("id")
   _ = reviewer.put("/reviews/{theirs}/reviewers/{name}", "")

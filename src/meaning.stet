@@ -22,7 +22,7 @@ pub spec fn is_answered(
   (any event in after { event.number == asked.number }) and every event in after {
     if event.number == asked.number {
       event.name == asked.name
-        and event.response == asked.response
+        and identical(event.response, asked.response)
         and records(event, after, answer, first_new)
     } else {
       event.number >= first_new
@@ -109,12 +109,14 @@ pub spec fn is_merged(after: [Event], before: [Event], duplicate: Event, into: I
     any original in before {
       event.number == original.number
         and event.name == original.name
-        and event.response
-          == (if event.number == into and original.response is none {
+        and identical(
+          event.response,
+          if event.number == into and original.response is none {
             duplicate.response
           } else {
             original.response
-          })
+          },
+        )
         and is_redirected(event, after, original, before, duplicate.number, into)
     }
   }

@@ -37,6 +37,11 @@ pub fn Exact.is_at_most(self, other: Exact) -> Bool {
   @scaled_to(places).compare(bound.scaled_to(places)) <= 0
 }
 
+pub fn Exact.is_above(self, other: Exact) -> Bool {
+  places = max(@places, other.places)
+  @scaled_to(places).compare(other.scaled_to(places)) > 0
+}
+
 pub type Kind = any | all | root | guess
 
 pub data Node {
@@ -45,11 +50,12 @@ pub data Node {
   likelihood: Exact? = none,
   causes: List<Int> = [],
   response: Text? = none,
+  figure: Exact? = none,
 }
 
 pub type Given = new(Text, Exact) | existing(Int)
 pub type Said = causes(Kind, List<Given>) | likelihood(Kind, Exact) | same_as(Int)
-pub type Edit = answer(Said) | correct(Said) | rename(Text) | respond(Text?)
+pub type Edit = answer(Said) | correct(Said) | rename(Text) | respond(Text, Exact?) | withdraw
 
 pub data Refused { code: Text, events: List<Int> = [] }
 
@@ -70,7 +76,15 @@ pub fn Model.after_edit(self, event: Int, change: Edit, drop: [Int] = []) -> Mod
       if @has_name(name, except: event) { fail Refused { code: "name_taken" } }
       after.nodes[event] = Node { ..node, name }
     }
-    :respond(response) => after.nodes[event] = Node { ..node, response }
+    :respond(response, figure) => {
+      if figure is some(given) {
+        likelihood = node.likelihood else fail Refused { code: "has_causes" }
+        if given.is_above(likelihood) { fail Refused { code: "above_likelihood" } }
+      }
+
+      after.nodes[event] = Node { ..node, response, figure }
+    }
+    :withdraw => after.nodes[event] = Node { ..node, response: none, figure: none }
   }
 
   if after.nodes.any((number, each_one) => after.below(each_one.causes).has(number)) {
@@ -139,7 +153,10 @@ fn Model.record(edit self, event: Int, said: Said) {
       kept = @nodes.get(other) else fail Refused { code: "unknown_event" }
       if other == event { fail Refused { code: "circular" } }
       if not node.causes.is_empty() { fail Refused { code: "has_causes" } }
-      @nodes[other] = Node { ..kept, response: kept.response else node.response }
+      if kept.response is none {
+        @nodes[other] = Node { ..kept, response: node.response, figure: node.figure }
+      }
+
       for number in @nodes.keys() {
         causes = @nodes[number].causes.map(cause => if cause == event { other } else { cause })
         @nodes[number] = Node { ..@nodes[number], causes: Set.of(causes).keys() }

@@ -25,8 +25,9 @@ pub fn run(engineer: TestClient, review: Str, seed: u64) {
 
   for event in expected.needing_responses() + [1] {
     follow(edit expected, engineer.post("{review}/close", ""), before => before.after_closing())
-    reply = send(engineer, "{review}/events/{event}", :respond("Redesign it"))
-    follow(edit expected, reply, before => before.after_edit(event, :respond("Redesign it")))
+    change = Edit.respond("Redesign it", none)
+    reply = send(engineer, "{review}/events/{event}", change)
+    follow(edit expected, reply, before => before.after_edit(event, change))
   }
 
   kill()
@@ -56,6 +57,18 @@ fn draw_likelihood(edit rng: Rng) -> Exact {
   length = 1 + rng.below(15)
   zeros = if rng.below(12) == 0 { 170 } else { rng.below(6) }
   Exact.of(1 + rng.below(Int(10).pow(length)), length + zeros)
+}
+
+// A figure may be 0, or the event's likelihood, or a fraction of that, or unrelated to it.
+fn draw_figure(edit rng: Rng, expected: Model, event: Int) -> Exact? {
+  likelihood = expected.nodes.get(event)?.likelihood else Exact.of(1, 0)
+  match rng.below(8) {
+    0 | 1 => none
+    2 => Exact.of(0, 0)
+    3 => likelihood
+    4 | 5 => Exact { ..likelihood, places: likelihood.places + 1 + rng.below(3) }
+    else => draw_likelihood(edit rng)
+  }
 }
 
 // Now and then it's an event that has been dropped, or that never was.
@@ -88,7 +101,9 @@ fn draw_edit(edit rng: Rng, expected: Model) -> (Int, Edit) {
   any_event = draw_event(edit rng, expected)
   match rng.below(13) {
     0 => (any_event, :rename(draw_name(edit rng, expected, "Name {rng.below(3)}")))
-    1..=3 => (any_event, :respond(if rng.below(4) == 0 { none } else { "Plan {rng.below(99)}" }))
+    1..=3 if rng.below(4) == 0 => (any_event, :withdraw)
+    1..=3 =>
+      (any_event, :respond("Plan {rng.below(99)}", draw_figure(edit rng, expected, any_event)))
     4 | 5 => (any_event, :correct(draw_answer(edit rng, expected)))
     6 => (any_event, :answer(draw_answer(edit rng, expected)))
     else => (rng.choice(expected.guesses()) else 1, :answer(draw_answer(edit rng, expected)))
@@ -126,11 +141,15 @@ fn send(engineer: TestClient, event_path: Str, change: Edit, drop: [Int] = []) -
     :answer(said) => engineer.post("{event_path}/answer", body_of(said, drop))
     :correct(said) => engineer.put("{event_path}/answer", body_of(said, drop))
     :rename(name) => engineer.put("{event_path}/name", json.object().put("name", name).finish())
-    :respond(some(text)) =>
-      engineer.put("{event_path}/response", json.object().put("response", text).finish())
-    :respond(none) => engineer.delete("{event_path}/response")
+    :respond(response, figure) => {
+      sent = SentResponse { response, likelihood_after: figure?.to_float() }
+      engineer.put("{event_path}/response", json.encode(sent))
+    }
+    :withdraw => engineer.delete("{event_path}/response")
   }
 }
+
+data SentResponse is Json { response: Text, likelihood_after: F64? }
 
 data SentAnswer is Json {
   kind: Text,
@@ -246,6 +265,7 @@ data ShownEvent {
   likelihood: F64?,
   causes: List<Int> = [],
   response: Text?,
+  likelihood_after: F64?,
 }
 
 data Report is Json {
@@ -271,7 +291,7 @@ fn check_review(engineer: TestClient, review: Str, expected: Model, edit rng: Rn
   check_progress(json.decode<Progress>(engineer.get("{review}/question").body), expected)
   expect json.decode<WholeTree>(engineer.get(review).body).events
     == expected.nodes.keys().sorted().map(event => {
-      Node { name, kind, likelihood, causes, response } = expected.nodes[event]
+      Node { name, kind, likelihood, causes, response, figure } = expected.nodes[event]
       ShownEvent {
         event,
         name,
@@ -279,6 +299,7 @@ fn check_review(engineer: TestClient, review: Str, expected: Model, edit rng: Rn
         likelihood: likelihood.map(exact => exact.to_float()),
         causes,
         response,
+        likelihood_after: figure?.to_float(),
       }
     })
 

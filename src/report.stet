@@ -87,7 +87,7 @@ spec fn describe(entries: [RankedCause], tree: Tree, ranking: Ranking, positions
     tree.events.get(positions[i]) is some(event)
       and entry.event == event.number
       and entry.name == event.name
-      and entry.response == event.response
+      and entry.response == event.response?.text
       and entry.is_guess == (event.finding is :guess(_))
       and (event.finding is :guess(given) | :root(given, _) and identical(entry.likelihood, given))
       and identical(entry.share_of_risk, ranking.share(positions[i]))
@@ -134,6 +134,6 @@ fn ranked_cause(tree: Tree, ranking: Ranking, at: Size) -> RankedCause {
     likelihood: event.likelihood() else panic("only events with no causes are ranked"),
     share_of_risk: ranking.share(at),
     is_guess: event.finding is :guess(_),
-    response: event.response,
+    response: event.response?.text,
   }
 }

@@ -4,8 +4,8 @@ import ./answers { Answer }
 import ./combinations
 import ./meaning { is_answered, is_rearranged, keeps_work }
 import ./single_points { all_have_responses }
-import ./tree { Event, names_differ, Tree }
-import ./words { Name, Note }
+import ./tree { Event, names_differ, Response, Tree }
+import ./words { Name }
 
 pub type Review {
   pub readonly tree: Tree,
@@ -138,7 +138,7 @@ pub fn Review.rename(edit self, number: Int, name: Name) {
 }
 
 // Records what will be done about an event, or with none, withdraws that.
-pub fn Review.respond(edit self, number: Int, response: Note?) {
+pub fn Review.respond(edit self, number: Int, response: Response?) {
   spec before = (old self).tree
   claim if succeeds {
     before.position(number) is some(at)

@@ -18,7 +18,7 @@ test "an unexplored failure is its own single point" {
 test "a review closes once each single point has a response, and then stays as it is" {
   var review = shaft_or_pumps()
   expect review.close(now) fails :needs_responses(1)
-  review.respond(2, "Shot peen it")
+  review.respond(2, Response { text: "Shot peen it" })
   review.close(now)
 
   expect review.respond(2, none) fails Refusal.is_closed
@@ -35,19 +35,19 @@ test "a review closes once each single point has a response, and then stays as i
 
 test "a response doesn't cover the causes that are found beneath it" {
   var review = shaft_or_pumps()
-  review.respond(2, "Shot peen it")
+  review.respond(2, Response { text: "Shot peen it" })
   review.answer(2, :caused(:any_one, [:new("Fatigue", 0.1), :new("Overload", 0.1)]))
   expect review.close(now) fails :needs_responses(2)
 }
 
 test "a merge can make a single point, and keeps the duplicate's response" {
   var review = shaft_or_pumps()
-  review.respond(2, "Shot peen it")
+  review.respond(2, Response { text: "Shot peen it" })
   var with_response = copy review
   review.answer(5, :same_as(4))
   expect review.close(now) fails :needs_responses(1)
 
-  with_response.respond(5, "Inspect it")
+  with_response.respond(5, Response { text: "Inspect it" })
   with_response.answer(5, :same_as(4))
   with_response.close(now)
 }
@@ -57,7 +57,7 @@ fn with_one_gap(sketch: Sketch, gap: Int) -> Tree {
   tree_of(sketch.events().map(event => if event.number == gap {
     event
   } else {
-    Event { ..event, response: "Redesign it" }
+    Event { ..event, response: Response { text: "Redesign it" } }
   }))
 }
 

@@ -62,6 +62,7 @@ pub data EventView is Json {
   evidence: Text? = none,
   causes: List<Int>? = none,
   response: Text?,
+  likelihood_after: F64?,
 }
 
 fn event_view(tree: Tree, event: Event) -> EventView {
@@ -70,7 +71,8 @@ fn event_view(tree: Tree, event: Event) -> EventView {
     name: event.name,
     kind: "guess",
     likelihood: event.likelihood(),
-    response: event.response,
+    response: event.response?.text,
+    likelihood_after: event.response?.figure,
   }
 
   match event.finding {

@@ -18,13 +18,21 @@ pub type Finding =
   | root(Likelihood, SavedNote)  // It needs no more digging, and the note has the evidence.
   | caused(Needs, List<Size>)    // These are the positions of its causes, in the list that it's in.
 
-// An event's position changes as the tree grows, so people know it by `number`, which never does.
-pub data Event {
-  number: Int,
-  name: SavedName,
-  finding: Finding,
-  response: SavedNote? = none,  // What the team has decided to do about it.
+// A cause's likelihood once its response has been carried out. With 0, it's designed out.
+pub type Figure = F64 where 0.0 <= it <= 1.0, "must be from 0 to 1"
+
+// What the team has decided to do about an event.
+pub data Response { text: SavedNote, figure: Figure? = none }
+
+pub Response is store.Row {
+  version = 2
+
+  // In version 1, a response was only its text.
+  fn upgrade(take old: SavedNote) -> Response { Response { text: old } }
 }
+
+// An event's position changes as the tree grows, so people know it by `number`, which never does.
+pub data Event { number: Int, name: SavedName, finding: Finding, response: Response? = none }
 
 pub fn Event.causes(self) -> [Size] {
   if @finding is :caused(_, causes) { causes } else { [] }
@@ -116,7 +124,7 @@ pub spec fn are_copies(copies: [Event], originals: [Event]) -> Bool {
 pub spec fn is_same(a: Event, a_events: [Event], b: Event, b_events: [Event]) -> Bool {
   a.number == b.number
     and a.name == b.name
-    and a.response == b.response
+    and identical(a.response, b.response)
     and has_same_finding(a, a_events, b, b_events)
 }
 

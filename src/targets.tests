@@ -1,0 +1,100 @@
+// What the responses buy, against a target. These tests run the real server, as main.tests does.
+import server/scenarios { Reply, TestClient }
+import ./main { answer, correct, new_review, respond, sign_up, with_server }
+
+with scenarios
+
+const shaft_or_oil = `{"kind":"any","causes":[{"name":"Shaft breaks","likelihood":0.1},{"name":"No oil","likelihood":0.1}]}`
+const two_pumps = `{"kind":"all","causes":[{"name":"Main pump","likelihood":0.1},{"name":"Backup pump","likelihood":0.1}]}`
+const just_the_quill = `{"kind":"any","causes":[{"name":"Quill shears","likelihood":0.03}]}`
+
+fn root(likelihood: Str) -> Text {
+  `{"kind":"root","evidence":"Rig test","likelihood":` + likelihood + "}"
+}
+
+// Returns the path of a review with these events: 1 = any(2 shaft, 3), 3 = all(4 pump, 5 pump).
+// Its combinations are {4, 5} at 0.0002 and {2} at 0.0001.
+fn examined_review(engineer: TestClient) -> Text {
+  review = new_review(engineer)
+  _ = answer(engineer, review, 1, shaft_or_oil)
+  _ = answer(engineer, review, 3, two_pumps)
+  for (event, likelihood) in [(2, "0.0001"), (4, "0.02"), (5, "0.01")] {
+    expect answer(engineer, review, event, root(likelihood)).status() == 200
+  }
+
+  review
+}
+
+fn give_figure(engineer: TestClient, review: Str, event: Int, figure: Str) -> Reply {
+  body = `{"response":"Make it stronger","likelihood_after":` + figure + "}"
+  engineer.put("{review}/events/{event}/response", body)
+}
+
+fn is_conflict(reply: Reply, code: Str) -> Bool {
+  reply.status() == 409 and reply.text_at("error") == code
+}
+
+test "a refused figure says why, and changes nothing" {
+  with_server(() => {
+    ann = sign_up("ann")
+    review = examined_review(ann)
+    before = ann.get(review).body
+    expect is_conflict(give_figure(ann, review, 3, "0"), "has_causes")
+    expect is_conflict(give_figure(ann, review, 4, "0.03"), "above_likelihood")
+    for figure in ["-0.1", "1.5", `"0.001"`] {
+      expect give_figure(ann, review, 4, figure).status() == 400
+    }
+
+    expect ann.put("{review}/events/4/response", `{"likelihood_after":0.001}`).status() == 400
+    expect ann.get(review).body == before
+  })
+}
+
+test "a figure stays through corrections, and goes with its response" {
+  with_server(() => {
+    ann = sign_up("ann")
+    for next in ["lower", "explore", "replace", "withdraw"] {
+      review = examined_review(ann)
+      _ = give_figure(ann, review, 4, "0.002")
+      expect ann.get(review).json_at("events.3")
+        == `{"event":4,"name":"Main pump","kind":"root","likelihood":0.02,"evidence":"Rig test","response":"Make it stronger","likelihood_after":0.002}`
+
+      reply = match next {
+        "lower" => correct(ann, review, 4, root("0.001"))
+        "explore" => correct(ann, review, 4, just_the_quill)
+        "replace" => respond(ann, review, 4)
+        else => ann.delete("{review}/events/4/response")
+      }
+
+      expect reply.status() == 200
+      if next is "lower" | "explore" {
+        expect ann.get(review).json_at("events.3.likelihood_after") == "0.002"
+      } else {
+        expect not ann.get(review).contains("likelihood_after")
+      }
+    }
+  })
+}
+
+const two_leaks = `{"kind":"any","causes":[{"name":"Seal leaks","likelihood":0.01},{"name":"Oil leak","likelihood":0.02}]}`
+
+test "a merge moves a figure only with its response" {
+  with_server(() => {
+    ann = sign_up("ann")
+    (moved, dropped) = (new_review(ann), new_review(ann))
+    for review in [moved, dropped] {
+      _ = answer(ann, review, 1, two_leaks)
+      _ = give_figure(ann, review, 3, "0.005")
+    }
+
+    expect answer(ann, moved, 3, `{"kind":"same_as","event":2}`).status() == 200
+    expect ann.get(moved).text_at("events.1.response") == "Make it stronger"
+    expect ann.get(moved).json_at("events.1.likelihood_after") == "0.005"
+
+    _ = respond(ann, dropped, 2)
+    expect is_conflict(answer(ann, dropped, 3, `{"kind":"same_as","event":2}`), "would_drop_work")
+    expect answer(ann, dropped, 3, `{"kind":"same_as","event":2,"drop":[3]}`).status() == 200
+    expect ann.get(dropped).text_at("events.1.response") == "Redesign it"
+    expect not ann.get(dropped).contains("likelihood_after")
+  })
+}

@@ -1,0 +1,42 @@
+// Starts the built server on a store that was written when a response was only text. In it, Ann has
+// two reviews of the same tree, with "TBD" as the response to event 2. The newer is closed.
+import exec
+import io
+import json { Json }
+import settings
+import web
+
+const old_store = embed "version2/"
+
+data Joined is Json { token: Text }
+data Summary is Json { id: Text, closed: Text? }
+data Page is Json { reviews: List<Summary> }
+data WholeTree is Json { events: json.RawJson }
+
+const old_events = `[{"event":1,"name":"Loss of drive","kind":"any","causes":[2,3]},{"event":2,"name":"Shaft breaks","kind":"root","likelihood":0.0001,"evidence":"Rig test","response":"TBD"},{"event":3,"name":"No oil","kind":"all","causes":[4,5]},{"event":4,"name":"Main pump","kind":"root","likelihood":0.02,"evidence":"Rig test"},{"event":5,"name":"Backup pump","kind":"root","likelihood":0.01,"evidence":"Rig test"}]`
+
+fn main() {
+  io.make_folders("data")
+  for (name, contents) in old_store { io.save("data/{name}", contents) }
+
+  program = settings.program("PROGRAM") else panic("PROGRAM isn't set")
+  options = exec.Start { output: :pipe, error: :inherit, overrides: exec.any_environment() }
+  :started(server) = exec.start(program, options) else panic("the server didn't start")
+  if Exec.stream(server, :output)?.next() is none { panic("the server didn't start") }
+
+  url = settings.url("URL") else panic("URL isn't set")
+  var api = web.Client { site: web.site(url) }
+  token = api.post_json<Joined>("/login", `{"name":"ann","password":"ann password"}`).token
+  api.auth = web.bearer_from_secret(copy token, url)
+
+  [closed, open] = api.get_json<Page>("/reviews").reviews else panic("a review is lost")
+  if closed.closed != "2027-01-07T12:46:42.423Z" { panic("a review lost its closing time") }
+  if open.closed is not none { panic("an open review has closed") }
+  for review in [closed, open] {
+    if json.encode(api.get_json<WholeTree>("/reviews/{review.id}").events) != old_events {
+      panic("the tree has changed")
+    }
+  }
+
+  _ = exec.stop(server, :term, 10s)
+}

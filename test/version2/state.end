@@ -1,0 +1,2 @@
+
+651091641 8851 21 2 3650
