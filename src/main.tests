@@ -485,7 +485,7 @@ test "the report has the ranked combinations, the single points and the guesses"
     expect report.int_at("combination_count") == 3
       and report.json_at("likelihood_at_most") == "0.005104"
     expect report.json_at("combinations.0")
-      == `{"rank":1,"causes":[{"event":7,"name":"Strainer blocks"}],"likelihood":0.005,"share_of_risk":0.979624}`
+      == `{"rank":1,"causes":[{"event":7,"name":"Strainer blocks"}],"likelihood":0.005,"likelihood_after":0.005,"share_of_risk":0.979624}`
     expect report.int_at("combinations.1.causes.0.event") == 2
     expect report.json_at("combinations.2.causes")
       == `[{"event":6,"name":"Main rotor seizes"},{"event":8,"name":"Motor burns out"}]`

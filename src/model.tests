@@ -217,6 +217,18 @@ pub fn Model.likelihood_of(self, combination: [Int]) -> Exact {
   product
 }
 
+// Returns the review as it will be once its responses are carried out.
+pub fn Model.carried_out(self) -> Model {
+  var after = copy self
+  for number, node in @nodes {
+    if (node.likelihood, node.figure) is (some(today), some(figure)) and today.is_above(figure) {
+      after.nodes[number] = Node { ..node, likelihood: figure }
+    }
+  }
+
+  after
+}
+
 pub fn sum(terms: [Exact]) -> Exact {
   var total = Exact.of(0, 0)
   for term in terms { total = total.plus(term) }

@@ -2,11 +2,18 @@
 import error
 import json { Json }
 import ./interview
+import ./outlook { Outlook }
 import ./ranking { Ranking }
 import ./review { Review }
 import ./tree { Tree }
 
-pub data Progress { combination_count: Int, likelihood_at_most: F64, question: Question? }
+pub data Progress {
+  combination_count: Int,
+  likelihood_at_most: F64,
+  likelihood_after: F64,
+  question: Question?,
+}
+
 pub Progress is Json { writes_null = true }
 
 pub type Question = causes(AboutCauses) | response(AboutResponse) | close(AboutClosing)
@@ -71,6 +78,10 @@ pub fn Progress.of(review: Review) -> Progress {
     succeeds
       and result.combination_count == ranking.combinations.size
       and identical(result.likelihood_at_most, ranking.upper_bound().to_float())
+      and identical(
+        result.likelihood_after,
+        Outlook.of(review.tree, ranking).upper_bound().to_float(),
+      )
       and match (interview.next_question(review, ranking), result.question) {
         (:explore(at), some(:causes(asked))) => asked.event == review.tree.events[at].number
           and review.tree.events[at].finding is :guess(guessed)
@@ -86,9 +97,11 @@ pub fn Progress.of(review: Review) -> Progress {
   }
 
   ranking = rank(review.tree)
+  outlook = Outlook.of(review.tree, ranking)
   Progress {
     combination_count: ranking.combinations.size,
     likelihood_at_most: ranking.upper_bound().to_float(),
+    likelihood_after: outlook.upper_bound().to_float(),
     question: match interview.next_question(review, ranking) {
       :explore(at) => :causes(about_causes(review.tree, ranking, at))
       :respond(at) => :response(about_response(review, ranking, at))

@@ -215,7 +215,12 @@ fn named(expected: Model, events: [Int]) -> List<Named> {
   events.sorted().map(event => Named { event, name: expected.nodes[event].name })
 }
 
-data Progress is Json { combination_count: Int, likelihood_at_most: F64, question: Question? }
+data Progress is Json {
+  combination_count: Int,
+  likelihood_at_most: F64,
+  likelihood_after: F64,
+  question: Question?,
+}
 
 data Question {
   ask: Text,
@@ -227,9 +232,11 @@ data Question {
 }
 
 fn check_progress(progress: Progress, expected: Model) {
-  risks = Risks.of(expected)
+  (risks, after) = (Risks.of(expected), Risks.of(expected.carried_out()))
   expect progress.combination_count == risks.of_combinations.size
   expect is_about(progress.likelihood_at_most, min(risks.total.to_float(), 1.0))
+  expect is_about(progress.likelihood_after, min(after.total.to_float(), 1.0))
+  expect progress.likelihood_after <= progress.likelihood_at_most
   expect (progress.question is none) == expected.is_closed
   question = progress.question else return
 
@@ -271,12 +278,19 @@ data ShownEvent {
 data Report is Json {
   combination_count: Int,
   likelihood_at_most: F64,
+  likelihood_after: F64,
   combinations: List<ShownCombination>,
   single_points: List<ShownCause>,
   guesses: List<ShownCause>,
 }
 
-data ShownCombination { rank: Int, causes: List<Named>, likelihood: F64, share_of_risk: F64 }
+data ShownCombination {
+  rank: Int,
+  causes: List<Named>,
+  likelihood: F64,
+  likelihood_after: F64,
+  share_of_risk: F64,
+}
 
 data ShownCause {
   event: Int,
@@ -303,10 +317,12 @@ fn check_review(engineer: TestClient, review: Str, expected: Model, edit rng: Rn
       }
     })
 
-  risks = Risks.of(expected)
+  (risks, after) = (Risks.of(expected), Risks.of(expected.carried_out()))
   report = json.decode<Report>(engineer.get("{review}/report").body)
   expect report.combination_count == risks.of_combinations.size
   expect is_about(report.likelihood_at_most, min(risks.total.to_float(), 1.0))
+  expect is_about(report.likelihood_after, min(after.total.to_float(), 1.0))
+  expect report.likelihood_after <= report.likelihood_at_most
   check_causes(report.single_points, expected.single_points(), expected, risks)
   check_causes(report.guesses, expected.guesses(), expected, risks)
 
@@ -326,6 +342,7 @@ fn check_review(engineer: TestClient, review: Str, expected: Model, edit rng: Rn
     expect shown.rank == i + 1 and shown.causes == named(expected, ways[i])
     expect is_about(shown.likelihood, exact.to_float())
       and risks.has_share(exact, shown.share_of_risk)
+    expect is_about(shown.likelihood_after, after.of_combinations[ways[i]].to_float())
   }
 }
 

@@ -15,19 +15,19 @@ pub data Ranking {
 }
 
 // The product of the likelihoods of the events at these positions.
-spec fn product_of(positions: [Size], likelihoods: [Risk?]) -> Risk? {
+pub spec fn product_of(positions: [Size], likelihoods: [Risk?]) -> Risk? {
   last = positions.last() else return risk.certain
   times(try product_of(positions[..positions.size - 1], likelihoods), try try likelihoods.get(last))
 }
 
 // The sum of these combinations' likelihoods.
-spec fn sum_of(ranked: [Combination]) -> Risk? {
+pub spec fn sum_of(ranked: [Combination]) -> Risk? {
   last = ranked.last() else return risk.zero
   plus(try sum_of(ranked[..ranked.size - 1]), last.likelihood)
 }
 
 // The same, for those that have the event at `at`.
-spec fn sum_of_those_with(ranked: [Combination], at: Int) -> Risk? {
+pub spec fn sum_of_those_with(ranked: [Combination], at: Int) -> Risk? {
   last = ranked.last() else return risk.zero
   so_far = try sum_of_those_with(ranked[..ranked.size - 1], at)
   if last.causes.has(at) { plus(so_far, last.likelihood) } else { so_far }
@@ -128,7 +128,7 @@ proof fn order_is_ignored(a: [BitSet], b: [BitSet]) {
   }
 }
 
-fn add_up(ranked: [Combination], event_count: Size) -> (List<Risk>, Risk) {
+pub fn add_up(ranked: [Combination], event_count: Size) -> (List<Risk>, Risk) {
   claim sum_of(ranked) == result.1 and result.0.size == event_count
   claim every at, contribution in result.0 { sum_of_those_with(ranked, at) == contribution }
 
@@ -155,7 +155,7 @@ fn add_up(ranked: [Combination], event_count: Size) -> (List<Risk>, Risk) {
   (contributions, total)
 }
 
-fn product(causes: [Size], likelihoods: [Risk?]) -> Risk {
+pub fn product(causes: [Size], likelihoods: [Risk?]) -> Risk {
   claim product_of(causes, likelihoods) == result
 
   var so_far = risk.certain

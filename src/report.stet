@@ -3,6 +3,7 @@ import json { Json }
 import server/http { Request, SignedIn }
 import server/verbs { Verbs }
 import ./access
+import ./outlook { Outlook }
 import ./progress { Named, names_just }
 import ./ranking { Ranking }
 import ./review { Review }
@@ -16,13 +17,20 @@ pub fn add_routes(edit router: http.Router<Text>) { router.read("GET /reviews/:i
 pub data Report is Json {
   review: Summary,
   likelihood_at_most: F64,
+  likelihood_after: F64,
   combination_count: Int,
   combinations: List<RankedCombination>,
   single_points: List<RankedCause>,
   guesses: List<RankedCause>,
 }
 
-pub data RankedCombination { rank: Int, causes: List<Named>, likelihood: F64, share_of_risk: F64 }
+pub data RankedCombination {
+  rank: Int,
+  causes: List<Named>,
+  likelihood: F64,
+  likelihood_after: F64,
+  share_of_risk: F64,
+}
 
 pub data RankedCause {
   event: Int,
@@ -52,17 +60,20 @@ fn Report.of(id: Str, review: Review, wanted: Wanted) -> Report {
     succeeds
       and result.combination_count == ranking.combinations.size
       and identical(result.likelihood_at_most, ranking.upper_bound().to_float())
-      and is_page(result.combinations, tree, ranking, wanted)
+      and identical(result.likelihood_after, Outlook.of(tree, ranking).upper_bound().to_float())
+      and is_page(result.combinations, tree, ranking, Outlook.of(tree, ranking), wanted)
       and describe(result.single_points, tree, ranking, ranked_single_points(tree, ranking))
       and describe(result.guesses, tree, ranking, ranking.guesses(tree))
   }
 
   ranking = progress.rank(review.tree)
+  outlook = Outlook.of(review.tree, ranking)
   Report {
     review: reviews.summary(id, review),
     likelihood_at_most: ranking.upper_bound().to_float(),
+    likelihood_after: outlook.upper_bound().to_float(),
     combination_count: ranking.combinations.size,
-    combinations: page_of_combinations(review.tree, ranking, wanted),
+    combinations: page_of_combinations(review.tree, ranking, outlook, wanted),
     single_points: ranked_causes(review.tree, ranking, ranked_single_points(review.tree, ranking)),
     guesses: ranked_causes(review.tree, ranking, ranking.guesses(review.tree)),
   }
@@ -70,13 +81,21 @@ fn Report.of(id: Str, review: Review, wanted: Wanted) -> Report {
 
 // Whether the page has the combinations from `skip` on, in order, and is only short if they run
 // out.
-spec fn is_page(page: [RankedCombination], tree: Tree, ranking: Ranking, wanted: Wanted) -> Bool {
+spec fn is_page(
+  page: [RankedCombination],
+  tree: Tree,
+  ranking: Ranking,
+  outlook: Outlook,
+  wanted: Wanted,
+) -> Bool {
   page.size == min(wanted.limit, max(ranking.combinations.size - wanted.skip, 0))
     and every i, shown in page {
       combination = ranking.combinations[wanted.skip + i]
       shown.rank == wanted.skip + i + 1
         and names_just(shown.causes, tree, combination.causes.list())
         and identical(shown.likelihood, combination.likelihood.to_float())
+        and outlook.combinations.get(wanted.skip + i) is some(after)
+        and identical(shown.likelihood_after, after.likelihood.to_float())
         and identical(shown.share_of_risk, combination.likelihood.share_of(ranking.total))
     }
 }
@@ -103,8 +122,13 @@ fn ranked_single_points(tree: Tree, ranking: Ranking) -> List<Size> {
   ranking.riskiest_first(tree, ranking.single_points)
 }
 
-fn page_of_combinations(tree: Tree, ranking: Ranking, wanted: Wanted) -> List<RankedCombination> {
-  claim is_page(result, tree, ranking, wanted)
+fn page_of_combinations(
+  tree: Tree,
+  ranking: Ranking,
+  outlook: Outlook,
+  wanted: Wanted,
+) -> List<RankedCombination> {
+  claim is_page(result, tree, ranking, outlook, wanted)
 
   var page = List<RankedCombination>()
   for index, combination in ranking.combinations {
@@ -113,6 +137,7 @@ fn page_of_combinations(tree: Tree, ranking: Ranking, wanted: Wanted) -> List<Ra
       rank: index + 1,
       causes: progress.named(tree, combination.causes.list()),
       likelihood: combination.likelihood.to_float(),
+      likelihood_after: outlook.combinations[index].likelihood.to_float(),
       share_of_risk: combination.likelihood.share_of(ranking.total),
     })
   }

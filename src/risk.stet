@@ -2,7 +2,7 @@
 //
 // Floats would rank wrongly: 0.1 * 0.01 wouldn't tie with 0.001, and a combination of many rare
 // causes would round to zero.
-import ./tree { Likelihood }
+import ./tree { Figure }
 
 const smallest_digits = 100_000_000_000_000_000
 
@@ -31,7 +31,7 @@ spec fn Risk.is_cut_from(self, digits: Int, exponent: Int) -> Bool {
     }
 }
 
-pub fn Risk.of(likelihood: Likelihood) -> Risk {
+pub fn Risk.of(likelihood: Figure) -> Risk {
   claim likelihood.decimal_digits() is some((digits, exponent))
     and result.is_cut_from(digits, exponent)
 

@@ -1,3 +1,5 @@
+import ./tree { Likelihood }
+
 test "decimal products and sums are exact, so equal risks tie" {
   expect Risk.of(0.1).times(Risk.of(0.01)) == Risk.of(0.001)
   expect Risk.of(0.1).plus(Risk.of(0.2)) == Risk.of(0.3)

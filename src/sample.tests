@@ -1,5 +1,5 @@
 // Trees for tests.
-import ./tree { Event, Likelihood, Tree }
+import ./tree { Event, Likelihood, Response, Tree }
 
 pub fn guess(number: Int, likelihood: Likelihood = 0.1) -> Event {
   Event { number, name: "event {number}", finding: :guess(likelihood) }
@@ -47,6 +47,21 @@ pub fn Sketch.events(self) -> List<Event> {
   }
 
   for tenths in @guesses { events.push(guess(events.size, F64(tenths) / 10.0)) }
+  events
+}
+
+// A figure for each guess, in tenths. It may be above the guess, as it is after a correction.
+pub type Figures = [FigureTenths?; 7]
+pub type FigureTenths = Int where 0 <= it <= 10
+
+// Returns the events, with a response for each guess that has a figure.
+pub fn Sketch.events_with(self, figures: Figures) -> List<Event> {
+  var events = @events()
+  for i, figure in figures {
+    events[@gates.size + i].response =
+      figure.map(tenths => Response { text: "Redesign it", figure: F64(tenths) / 10.0 })
+  }
+
   events
 }
 

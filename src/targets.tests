@@ -1,4 +1,5 @@
 // What the responses buy, against a target. These tests run the real server, as main.tests does.
+import json
 import server/scenarios { Reply, TestClient }
 import ./main { answer, correct, new_review, respond, sign_up, with_server }
 
@@ -34,6 +35,64 @@ fn is_conflict(reply: Reply, code: Str) -> Bool {
   reply.status() == 409 and reply.text_at("error") == code
 }
 
+fn likelihood_after(engineer: TestClient, review: Str) -> F64 {
+  json.decode<F64>(engineer.get("{review}/report").json_at("likelihood_after"))
+}
+
+test "figures lower the likelihoods after, and leave today's as they are" {
+  with_server(() => {
+    ann = sign_up("ann")
+    review = examined_review(ann)
+    expect likelihood_after(ann, review) == 0.0003
+
+    _ = give_figure(ann, review, 2, "0.00001")
+    _ = give_figure(ann, review, 4, "0.002")
+    reply = give_figure(ann, review, 5, "0.005")
+    report = ann.get("{review}/report")
+    for shown in [reply, report] {
+      expect shown.json_at("likelihood_after") == "0.00002"
+      expect shown.json_at("likelihood_at_most") == "0.0003"
+    }
+
+    for i, likelihood in ["0.0002", "0.0001"] {
+      expect report.json_at("combinations.{i}.likelihood") == likelihood
+      expect report.json_at("combinations.{i}.likelihood_after") == "0.00001"
+    }
+  })
+}
+
+// Returns the path of a review in which both lubricating systems need the sump:
+// 1 = all(2, 3), 2 = any(4 pump, 5 sump), 3 = any(6 pump, 5 sump).
+fn shared_sump(engineer: TestClient) -> Text {
+  review = new_review(engineer)
+  for i, body in [
+    `{"kind":"all","causes":[{"name":"Main lube fails","likelihood":0.1},{"name":"Backup lube fails","likelihood":0.1}]}`,
+    `{"kind":"any","causes":[{"name":"Main pump","likelihood":0.02},{"name":"Sump is empty","likelihood":0.001}]}`,
+    `{"kind":"any","causes":[{"name":"Backup pump","likelihood":0.01},{"event":5}]}`,
+  ] {
+    expect answer(engineer, review, i + 1, body).status() == 200
+  }
+
+  review
+}
+
+test "a shared cause's figure counts once, and one that's designed out is still listed" {
+  with_server(() => {
+    ann = sign_up("ann")
+    review = shared_sump(ann)
+    _ = give_figure(ann, review, 5, "0.0001")
+    expect likelihood_after(ann, review) == 0.0003
+
+    for event in [4, 5, 6] { _ = give_figure(ann, review, event, "0") }
+    expect likelihood_after(ann, review) == 0.0
+    report = ann.get("{review}/report")
+    expect report.json_at("combinations.0.causes") == `[{"event":5,"name":"Sump is empty"}]`
+    expect report.int_at("single_points.0.event") == 5
+    asked = ann.get("{review}/question")
+    expect asked.text_at("question.ask") == "causes" and asked.int_at("question.event") == 5
+  })
+}
+
 test "a refused figure says why, and changes nothing" {
   with_server(() => {
     ann = sign_up("ann")
@@ -53,9 +112,15 @@ test "a refused figure says why, and changes nothing" {
 test "a figure stays through corrections, and goes with its response" {
   with_server(() => {
     ann = sign_up("ann")
-    for next in ["lower", "explore", "replace", "withdraw"] {
+    for (next, after) in [
+      ("lower", 0.00011),
+      ("explore", 0.0004),
+      ("replace", 0.0003),
+      ("withdraw", 0.0003),
+    ] {
       review = examined_review(ann)
       _ = give_figure(ann, review, 4, "0.002")
+      expect likelihood_after(ann, review) == 0.00012
       expect ann.get(review).json_at("events.3")
         == `{"event":4,"name":"Main pump","kind":"root","likelihood":0.02,"evidence":"Rig test","response":"Make it stronger","likelihood_after":0.002}`
 
@@ -66,7 +131,7 @@ test "a figure stays through corrections, and goes with its response" {
         else => ann.delete("{review}/events/4/response")
       }
 
-      expect reply.status() == 200
+      expect reply.status() == 200 and likelihood_after(ann, review) == after
       if next is "lower" | "explore" {
         expect ann.get(review).json_at("events.3.likelihood_after") == "0.002"
       } else {
@@ -90,11 +155,13 @@ test "a merge moves a figure only with its response" {
     expect answer(ann, moved, 3, `{"kind":"same_as","event":2}`).status() == 200
     expect ann.get(moved).text_at("events.1.response") == "Make it stronger"
     expect ann.get(moved).json_at("events.1.likelihood_after") == "0.005"
+    expect likelihood_after(ann, moved) == 0.005
 
     _ = respond(ann, dropped, 2)
     expect is_conflict(answer(ann, dropped, 3, `{"kind":"same_as","event":2}`), "would_drop_work")
     expect answer(ann, dropped, 3, `{"kind":"same_as","event":2,"drop":[3]}`).status() == 200
     expect ann.get(dropped).text_at("events.1.response") == "Redesign it"
     expect not ann.get(dropped).contains("likelihood_after")
+    expect likelihood_after(ann, dropped) == 0.01
   })
 }

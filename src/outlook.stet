@@ -1,0 +1,58 @@
+// The risk that's left once a tree's responses have been carried out.
+import ./ranking { Combination, product_of, Ranking, sum_of, sum_of_those_with }
+import ./risk { Risk }
+import ./tree { Event, Tree }
+
+// Each of these is like a Ranking's, but with the likelihoods that the responses leave.
+pub data Outlook {
+  likelihoods: List<Risk?>,         // For each event, or none if it has causes.
+  combinations: List<Combination>,  // They're in the order of today's ranking.
+  contributions: List<Risk>,
+  total: Risk,
+}
+
+pub fn Outlook.of(tree: Tree, today: Ranking) -> Outlook {
+  claim result.likelihoods.size == tree.events.size
+    and every at, event in tree.events { counts_as(event, result.likelihoods[at]) }
+  claim result.combinations.size == today.combinations.size
+    and every i, combination in result.combinations {
+      identical(combination.causes, today.combinations[i].causes)
+        and product_of(combination.causes.list(), result.likelihoods) == combination.likelihood
+    }
+
+  claim sum_of(result.combinations) == result.total
+    and result.contributions.size == tree.events.size
+    and every at, contribution in result.contributions {
+      sum_of_those_with(result.combinations, at) == contribution
+    }
+
+  likelihoods = tree.events.map(event => likelihood_after(event))
+  combinations = today.combinations.map(combination => Combination {
+    ..combination,
+    likelihood: ranking.product(combination.causes.list(), likelihoods),
+  })
+
+  (contributions, total) = ranking.add_up(combinations, tree.events.size)
+  Outlook { likelihoods, combinations, contributions, total }
+}
+
+// Whether `after` is the lower of an event's likelihood and any figure, or none if it has causes.
+spec fn counts_as(event: Event, after: Risk?) -> Bool {
+  match (event.finding, event.response?.figure) {
+    (:caused(_, _), _) => after is none
+    (:guess(given) | :root(given, _), none) => after == Risk.of(given)
+    (:guess(given) | :root(given, _), some(figure)) => after
+      == if Risk.of(figure) < Risk.of(given) { Risk.of(figure) } else { Risk.of(given) }
+  }
+}
+
+fn likelihood_after(event: Event) -> Risk? {
+  claim counts_as(event, result)
+
+  today = Risk.of(try event.likelihood())
+  figure = event.response?.figure else return today
+  min(Risk.of(figure), today)
+}
+
+// The review's likelihood after. Like today's, it's a sum of combinations that can overlap.
+pub fn Outlook.upper_bound(self) -> Risk { min(@total, risk.certain) }

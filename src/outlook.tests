@@ -1,0 +1,53 @@
+import ./answers
+import ./sample { any_of, Figures, guess, Sketch, tree_of }
+import ./tree { Figure, Response }
+
+fn with_figure(event: Event, figure: Figure) -> Event {
+  Event { ..event, response: Response { text: "Redesign it", figure } }
+}
+
+fn outlook_of(tree: Tree) -> Outlook { Outlook.of(tree, Ranking.of(tree)) }
+
+test "the likelihood after is at most 1" {
+  tree = tree_of([any_of(0, [1, 2]), with_figure(guess(1, 0.9), 0.8), guess(2, 0.9)])
+  expect outlook_of(tree).upper_bound() == risk.certain
+}
+
+test "a figure of minus zero designs a cause out" {
+  expect outlook_of(tree_of([with_figure(guess(0), -0.0)])).total == risk.zero
+}
+
+test "no figure changes today's ranking, or raises the risk" (
+  sketch: Sketch,
+  figures: [Figure; 7],
+) {
+  var tree = tree_of(sketch.events())
+  today = Ranking.of(tree)
+  guesses = today.guesses(tree).map(at => tree.events[at].number)
+  for i, figure in figures {
+    at = tree.position(sketch.gates.size + i) else continue
+    likelihood = tree.events[at].likelihood() else panic("it's a guess")
+    tree = answers.respond(tree, at, Response { text: "Redesign it", figure: figure * likelihood })
+    ranking = Ranking.of(tree)
+    expect ranking == today and ranking.guesses(tree).map(n => tree.events[n].number) == guesses
+    expect outlook_of(tree).upper_bound().to_float() <= today.upper_bound().to_float()
+  }
+}
+
+// The sum over the combinations in ten-millionths, which is exact for seven likelihoods in tenths.
+fn ten_millionths(sketch: Sketch, figures: Figures) -> Int {
+  sketch.smallest_combinations().sum(combination => {
+    var product = 1
+    for i, tenths in sketch.guesses {
+      after: Int = min(figures[i] else tenths, tenths)
+      product *= if combination.has(sketch.gates.size + i) { after } else { 10 }
+    }
+
+    product
+  })
+}
+
+test "the sum after agrees with a model in whole numbers" (sketch: Sketch, figures: Figures) {
+  expect outlook_of(tree_of(sketch.events_with(figures))).total.to_float()
+    == F64.from_decimal(ten_millionths(sketch, figures), -7)
+}
