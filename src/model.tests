@@ -22,6 +22,12 @@ fn Exact.plus(self, other: Exact) -> Exact {
   Exact { digits: @scaled_to(places).add(other.scaled_to(places)), places }
 }
 
+fn Exact.minus(self, other: Exact) -> Exact {
+  places = max(@places, other.places)
+  digits = @scaled_to(places).checked_sub(other.scaled_to(places)) else panic("it's negative")
+  Exact { digits, places }
+}
+
 pub fn Exact.over(self, other: Exact) -> F64 {
   places = max(@places, other.places)
   @scaled_to(places).to_integer().divide_to_float(other.scaled_to(places).to_integer())
@@ -227,6 +233,20 @@ pub fn Model.carried_out(self) -> Model {
   }
 
   after
+}
+
+pub fn Model.improvements(self) -> List<Int> {
+  @nodes.keys()
+    .filter(event => @nodes[event].causes.is_empty() and @nodes[event].figure is not none)
+}
+
+// How far the sum over `ways` would rise if only this event's response weren't carried out.
+pub fn Model.saving(self, ways: [List<Int>], event: Int) -> Exact {
+  after = @carried_out()
+  var without = copy after
+  without.nodes[event] = @nodes[event]
+  sum(ways.map(way => without.likelihood_of(way)))
+    .minus(sum(ways.map(way => after.likelihood_of(way))))
 }
 
 pub fn sum(terms: [Exact]) -> Exact {

@@ -1,10 +1,6 @@
 import ./answers
-import ./sample { any_of, Figures, guess, Sketch, tree_of }
+import ./sample { any_of, Figures, guess, Sketch, tree_of, with_figure }
 import ./tree { Figure, Response }
-
-fn with_figure(event: Event, figure: Figure) -> Event {
-  Event { ..event, response: Response { text: "Redesign it", figure } }
-}
 
 fn outlook_of(tree: Tree) -> Outlook { Outlook.of(tree, Ranking.of(tree)) }
 
@@ -34,20 +30,7 @@ test "no figure changes today's ranking, or raises the risk" (
   }
 }
 
-// The sum over the combinations in ten-millionths, which is exact for seven likelihoods in tenths.
-fn ten_millionths(sketch: Sketch, figures: Figures) -> Int {
-  sketch.smallest_combinations().sum(combination => {
-    var product = 1
-    for i, tenths in sketch.guesses {
-      after: Int = min(figures[i] else tenths, tenths)
-      product *= if combination.has(sketch.gates.size + i) { after } else { 10 }
-    }
-
-    product
-  })
-}
-
 test "the sum after agrees with a model in whole numbers" (sketch: Sketch, figures: Figures) {
   expect outlook_of(tree_of(sketch.events_with(figures))).total.to_float()
-    == F64.from_decimal(ten_millionths(sketch, figures), -7)
+    == F64.from_decimal(sketch.sum_after(figures), -7)
 }

@@ -282,6 +282,16 @@ data Report is Json {
   combinations: List<ShownCombination>,
   single_points: List<ShownCause>,
   guesses: List<ShownCause>,
+  improvements: List<ShownImprovement>,
+}
+
+data ShownImprovement {
+  event: Int,
+  name: Text,
+  response: Text,
+  likelihood: F64,
+  likelihood_after: F64,
+  saves: F64,
 }
 
 data ShownCombination {
@@ -325,6 +335,7 @@ fn check_review(engineer: TestClient, review: Str, expected: Model, edit rng: Rn
   expect report.likelihood_after <= report.likelihood_at_most
   check_causes(report.single_points, expected.single_points(), expected, risks)
   check_causes(report.guesses, expected.guesses(), expected, risks)
+  check_improvements(report.improvements, expected, risks.of_combinations.keys())
 
   // Read the combinations in a few pages, and then one that's past the end.
   limit = min(1 + rng.below(3) + report.combination_count / 4, 200)
@@ -355,5 +366,19 @@ fn check_causes(listed: [ShownCause], events: [Int], expected: Model, risks: Ris
     expect shown.is_guess == (node.kind is :guess)
     expect node.likelihood?.to_float() == shown.likelihood
     expect risks.has_share(risks.of_cause(shown.event), shown.share_of_risk)
+  }
+}
+
+fn check_improvements(listed: [ShownImprovement], expected: Model, ways: [List<Int>]) {
+  expect listed.map(shown => shown.event).sorted() == expected.improvements().sorted()
+  savings = listed.map(shown => expected.saving(ways, shown.event))
+  expect is_descending(savings)
+  after = expected.carried_out()
+  for i, shown in listed {
+    node = expected.nodes[shown.event]
+    expect shown.name == node.name and node.response == shown.response
+    expect node.likelihood?.to_float() == shown.likelihood
+    expect after.nodes[shown.event].likelihood?.to_float() == shown.likelihood_after
+    expect is_about(shown.saves, savings[i].to_float())
   }
 }

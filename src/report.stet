@@ -1,8 +1,10 @@
-// What reviewers get: the ranked combinations, the single points of failure and the guesses.
+// What reviewers get: the ranked combinations, the single points of failure, the guesses, and what
+// the responses save.
 import json { Json }
 import server/http { Request, SignedIn }
 import server/verbs { Verbs }
 import ./access
+import ./improvements { Improvement }
 import ./outlook { Outlook }
 import ./progress { Named, names_just }
 import ./ranking { Ranking }
@@ -22,6 +24,7 @@ pub data Report is Json {
   combinations: List<RankedCombination>,
   single_points: List<RankedCause>,
   guesses: List<RankedCause>,
+  improvements: List<RankedImprovement>,
 }
 
 pub data RankedCombination {
@@ -42,6 +45,15 @@ pub data RankedCause {
 }
 
 pub RankedCause is Json { writes_null = true }
+
+pub data RankedImprovement {
+  event: Int,
+  name: Text,
+  response: Text,
+  likelihood: F64,
+  likelihood_after: F64,
+  saves: F64,
+}
 
 // Which of the combinations to show. The other lists are always whole.
 pub data Wanted is http.Query { skip: Size = 0, limit: reviews.PageSize = 50 }
@@ -76,6 +88,8 @@ fn Report.of(id: Str, review: Review, wanted: Wanted) -> Report {
     combinations: page_of_combinations(review.tree, ranking, outlook, wanted),
     single_points: ranked_causes(review.tree, ranking, ranked_single_points(review.tree, ranking)),
     guesses: ranked_causes(review.tree, ranking, ranking.guesses(review.tree)),
+    improvements: improvements.ranked(review.tree, outlook)
+      .map(improvement => ranked_improvement(review.tree, outlook, improvement)),
   }
 }
 
@@ -160,5 +174,18 @@ fn ranked_cause(tree: Tree, ranking: Ranking, at: Size) -> RankedCause {
     share_of_risk: ranking.share(at),
     is_guess: event.finding is :guess(_),
     response: event.response?.text,
+  }
+}
+
+fn ranked_improvement(tree: Tree, outlook: Outlook, improvement: Improvement) -> RankedImprovement {
+  event = tree.events[improvement.at]
+  RankedImprovement {
+    event: event.number,
+    name: event.name,
+    response: event.response?.text else panic("a figure is part of a response"),
+    likelihood: event.likelihood() else panic("it has no causes"),
+    likelihood_after: outlook.likelihoods[improvement.at]?.to_float()
+      else panic("it has no causes"),
+    saves: improvement.saves.to_float(),
   }
 }

@@ -1,4 +1,4 @@
-// Products and sums of likelihoods, as decimals with 18 significant digits.
+// Arithmetic on likelihoods, as decimals with 18 significant digits.
 //
 // Floats would rank wrongly: 0.1 * 0.01 wouldn't tie with 0.001, and a combination of many rare
 // causes would round to zero.
@@ -69,6 +69,17 @@ pub fn Risk.times(self, other: Risk) -> Risk {
   normalized(i128(@digits) * other.digits / smallest_digits, @exponent + other.exponent + 17)
 }
 
+// Multiplies by `above` and divides by `below`, and only then drops any digits.
+pub fn Risk.times_ratio(self, above: Risk, below: Risk) -> Risk {
+  require below != zero
+
+  // The extra digit keeps the quotient from having fewer than 18.
+  digits = i128(@digits) * above.digits * 10 / below.digits
+  exponent = @exponent + above.exponent - below.exponent - 1
+  if digits < 10 * smallest_digits { return normalized(digits, exponent) }
+  normalized(digits / 10, exponent + 1)
+}
+
 pub fn Risk.plus(self, other: Risk) -> Risk {
   spec unit = min(@exponent, other.exponent)
   claim if unit >= zero_exponent {
@@ -84,6 +95,18 @@ pub fn Risk.plus(self, other: Risk) -> Risk {
 
   if gap >= 18 { return larger }
   normalized(larger.digits + smaller.digits / Int(10).pow(gap), larger.exponent)
+}
+
+pub fn Risk.minus(self, smaller: Risk) -> Risk {
+  require smaller <= self
+
+  gap = @exponent - smaller.exponent
+  if gap == 0 { return normalized(@digits - smaller.digits, @exponent) }
+
+  // With one extra digit, the difference is either exact or has at least 18. Rounding up what's
+  // taken away then drops the digits past those.
+  taken = smaller.digits.ceil_div(Int(10).pow(min(gap - 1, 18)))
+  normalized(i128(@digits) * 10 - taken, @exponent - 1)
 }
 
 proof fn division_of_sum(whole: Int, part: Int, divisor: Int) {

@@ -1,3 +1,4 @@
+import big { Nat }
 import ./tree { Likelihood }
 
 test "decimal products and sums are exact, so equal risks tie" {
@@ -33,4 +34,39 @@ test "risks agree with floats" (a: Digits, a_places: Places, b: Digits, b_places
   expect Risk.of(x).to_float() == x and (Risk.of(x) < Risk.of(y)) == (x < y)
   expect Risk.of(x).times(Risk.of(y)).to_float().is_near(x * y, x * y * 1e-15)
   expect Risk.of(x).plus(Risk.of(y)).to_float().is_near(x + y, (x + y) * 1e-15)
+}
+
+test "differences and ratios are exact, so equal savings tie" {
+  expect Risk.of(0.3).minus(Risk.of(0.1)) == Risk.of(0.2)
+  expect certain.minus(Risk.of(0.9999999999999999)) == Risk.of(1e-16)
+  expect certain.minus(certain) == zero and certain.minus(zero) == certain
+  expect certain.minus(Risk.of(5e-324)) == Risk { exponent: -18, digits: 10 * smallest_digits - 1 }
+  expect Risk.of(0.00003).times_ratio(Risk.of(0.017), Risk.of(0.003)) == Risk.of(0.00017)
+  expect zero.times_ratio(certain, certain) == zero and certain.times_ratio(zero, certain) == zero
+}
+
+type AllDigits = Int where smallest_digits <= it < 10 * smallest_digits
+type Gap = Int where 0 <= it <= 22
+
+fn whole(digits: Int, zeros: Int = 0) -> Nat {
+  Nat.from_u64(u64(digits)).mul(Nat.from_u64(10).pow(zeros))
+}
+
+// Whether `found` is the first 18 digits of `above` over `below`.
+fn is_cut_ratio(found: Risk, above: Nat, below: Nat) -> Bool {
+  scaled = above.mul(whole(1, 40))
+  whole(found.digits, found.exponent + 40).mul(below).compare(scaled) <= 0
+    and whole(found.digits + 1, found.exponent + 40).mul(below).compare(scaled) > 0
+}
+
+test "a ratio is exact to 18 digits" (a: AllDigits, b: AllDigits, c: AllDigits) {
+  [x, y, z] = [a, b, c].map(digits => Risk { exponent: 0, digits }) else panic("there are three")
+  expect is_cut_ratio(x.times_ratio(y, z), whole(a).mul(whole(b)), whole(c))
+}
+
+test "a difference is exact to 18 digits" (a: AllDigits, b: AllDigits, gap: Gap) {
+  (larger, smaller) = (Risk { exponent: gap, digits: a }, Risk { exponent: 0, digits: b })
+  if larger <= smaller { return }
+  exact = whole(a, gap).checked_sub(whole(b)) else panic("it's negative")
+  expect is_cut_ratio(larger.minus(smaller), exact, whole(1))
 }

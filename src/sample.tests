@@ -1,5 +1,5 @@
 // Trees for tests.
-import ./tree { Event, Likelihood, Response, Tree }
+import ./tree { Event, Figure, Likelihood, Response, Tree }
 
 pub fn guess(number: Int, likelihood: Likelihood = 0.1) -> Event {
   Event { number, name: "event {number}", finding: :guess(likelihood) }
@@ -11,6 +11,10 @@ pub fn any_of(number: Int, causes: [Size]) -> Event {
 
 pub fn all_of(number: Int, causes: [Size]) -> Event {
   Event { number, name: "event {number}", finding: :caused(:all_together, causes) }
+}
+
+pub fn with_figure(event: Event, figure: Figure) -> Event {
+  Event { ..event, response: Response { text: "Redesign it", figure } }
 }
 
 // Returns the tree of the first event. Tests number each event by its place in `events`.
@@ -75,6 +79,20 @@ pub fn Sketch.smallest_combinations(self) -> List<List<Int>> {
         and set.all(spared => not occurs(events, 0, set.filter(n => n != spared)))
     })
     .sorted()
+}
+
+// A slow model of the sum over the combinations after these figures. It's in ten-millionths, which
+// is exact for seven likelihoods in tenths.
+pub fn Sketch.sum_after(self, figures: Figures) -> Int {
+  @smallest_combinations().sum(combination => {
+    var product = 1
+    for i, tenths in @guesses {
+      after: Int = min(figures[i] else tenths, tenths)
+      product *= if combination.has(@gates.size + i) { after } else { 10 }
+    }
+
+    product
+  })
 }
 
 // Returns the sketch with a likelihood of 1 for each guess that's flagged.

@@ -1,5 +1,5 @@
 // What the responses buy, against a target. These tests run the real server, as main.tests does.
-import json
+import json { Json }
 import server/scenarios { Reply, TestClient }
 import ./main { answer, correct, new_review, respond, sign_up, with_server }
 
@@ -39,11 +39,18 @@ fn likelihood_after(engineer: TestClient, review: Str) -> F64 {
   json.decode<F64>(engineer.get("{review}/report").json_at("likelihood_after"))
 }
 
+data Saving is Json { event: Int, saves: F64 }
+
+fn savings(engineer: TestClient, review: Str) -> List<(Int, F64)> {
+  listed = json.decode<List<Saving>>(engineer.get("{review}/report").json_at("improvements"))
+  listed.map(saving => (saving.event, saving.saves))
+}
+
 test "figures lower the likelihoods after, and leave today's as they are" {
   with_server(() => {
     ann = sign_up("ann")
     review = examined_review(ann)
-    expect likelihood_after(ann, review) == 0.0003
+    expect likelihood_after(ann, review) == 0.0003 and savings(ann, review) == []
 
     _ = give_figure(ann, review, 2, "0.00001")
     _ = give_figure(ann, review, 4, "0.002")
@@ -58,6 +65,8 @@ test "figures lower the likelihoods after, and leave today's as they are" {
       expect report.json_at("combinations.{i}.likelihood") == likelihood
       expect report.json_at("combinations.{i}.likelihood_after") == "0.00001"
     }
+
+    expect savings(ann, review) == [(2, 0.00009), (4, 0.00009), (5, 0.00001)]
   })
 }
 
@@ -81,10 +90,11 @@ test "a shared cause's figure counts once, and one that's designed out is still 
     ann = sign_up("ann")
     review = shared_sump(ann)
     _ = give_figure(ann, review, 5, "0.0001")
-    expect likelihood_after(ann, review) == 0.0003
+    expect likelihood_after(ann, review) == 0.0003 and savings(ann, review) == [(5, 0.0009)]
 
     for event in [4, 5, 6] { _ = give_figure(ann, review, event, "0") }
     expect likelihood_after(ann, review) == 0.0
+    expect savings(ann, review) == [(5, 0.001), (4, 0.0), (6, 0.0)]
     report = ann.get("{review}/report")
     expect report.json_at("combinations.0.causes") == `[{"event":5,"name":"Sump is empty"}]`
     expect report.int_at("single_points.0.event") == 5
@@ -132,6 +142,13 @@ test "a figure stays through corrections, and goes with its response" {
       }
 
       expect reply.status() == 200 and likelihood_after(ann, review) == after
+      expect ann.get("{review}/report").json_at("improvements")
+        == if next == "lower" {
+          `[{"event":4,"name":"Main pump","response":"Make it stronger","likelihood":0.001,"likelihood_after":0.001,"saves":0}]`
+        } else {
+          "[]"
+        }
+
       if next is "lower" | "explore" {
         expect ann.get(review).json_at("events.3.likelihood_after") == "0.002"
       } else {
