@@ -22,6 +22,8 @@ pub fn add_routes(edit router: http.Router<Text>) {
     group.write("PUT /reviews/:id/events/:event/name", rename)
     group.write("PUT /reviews/:id/events/:event/response", respond)
     group.write("DELETE /reviews/:id/events/:event/response", withdraw_response)
+    group.write("PUT /reviews/:id/target", set_target)
+    group.write("DELETE /reviews/:id/target", remove_target)
     group.write("POST /reviews/:id/close", close)
     group.write("POST /reviews/:id/reopen", reopen)
   })
@@ -131,8 +133,27 @@ fn withdraw_response(caller: SignedIn<Text>, request: Request, id: Str, event: I
   change(caller, request, id, (review, _) => review.respond(event, none))
 }
 
-fn close(caller: SignedIn<Text>, request: Request, id: Str) -> Response {
-  change(caller, request, id, (review, now) => review.close(now))
+data SentTarget is Json { likelihood: Likelihood }
+
+fn set_target(caller: SignedIn<Text>, request: Request, id: Str, sent: SentTarget) -> Response {
+  change(caller, request, id, (review, _) => review.set_target(sent.likelihood))
+}
+
+fn remove_target(caller: SignedIn<Text>, request: Request, id: Str) -> Response {
+  change(caller, request, id, (review, _) => review.set_target(none))
+}
+
+data SentClosing is Json { justification: Note? = none }
+
+fn close(
+  caller: SignedIn<Text>,
+  request: Request,
+  id: Str,
+  body: http.Body,
+  sent: http.Later<SentClosing>,
+) -> Response {
+  justification = if body.bytes.trim().is_empty() { none } else { sent.read().justification }
+  change(caller, request, id, (review, now) => review.close(now, justification))
 }
 
 fn reopen(caller: SignedIn<Text>, request: Request, id: Str) -> Response {
@@ -187,6 +208,10 @@ fn refusal_error(refusal: Refusal) -> error.Error {
     :is_closed => error.conflict("this review is closed, so reopen it first", code: "closed")
     :needs_responses(count) =>
       error.conflict("single points of failure with no response: {count}", code: "needs_responses")
+    :misses_target => error.conflict(
+      "this review misses its target, so it needs a justification to close",
+      code: "misses_target",
+    )
     :already_answered =>
       error.conflict("this event has been answered already", code: "already_answered")
   }

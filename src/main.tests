@@ -833,7 +833,9 @@ fn set_up_customer(name: Str, first_kind: Str, second_kind: Str) -> Customer {
 
   small = new_review(engineer)
   _ = respond(engineer, small, 1)
-  for step in ["close", "reopen"] { _ = engineer.post("{small}/{step}", "") }
+  _ = engineer.put("{small}/target", `{"likelihood":0.5}`)
+  _ = engineer.post("{small}/close", `{"justification":"Accepted for now"}`)
+  _ = engineer.post("{small}/reopen", "")
 
   Customer {
     people: [engineer, reviewer],

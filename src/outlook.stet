@@ -1,7 +1,7 @@
 // The risk that's left once a tree's responses have been carried out.
 import ./ranking { Combination, product_of, Ranking, sum_of, sum_of_those_with }
 import ./risk { Risk }
-import ./tree { Event, Tree }
+import ./tree { Event, Likelihood, Tree }
 
 // Each of these is like a Ranking's, but with the likelihoods that the responses leave.
 pub data Outlook {
@@ -56,3 +56,6 @@ fn likelihood_after(event: Event) -> Risk? {
 
 // The review's likelihood after. Like today's, it's a sum of combinations that can overlap.
 pub fn Outlook.upper_bound(self) -> Risk { min(@total, risk.certain) }
+
+// Returns none if there's no target.
+pub fn Outlook.meets(self, target: Likelihood?) -> Bool? { @upper_bound() <= Risk.of(try target) }

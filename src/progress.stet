@@ -11,6 +11,7 @@ pub data Progress {
   combination_count: Int,
   likelihood_at_most: F64,
   likelihood_after: F64,
+  meets_target: Bool?,
   question: Question?,
 }
 
@@ -82,6 +83,7 @@ pub fn Progress.of(review: Review) -> Progress {
         result.likelihood_after,
         Outlook.of(review.tree, ranking).upper_bound().to_float(),
       )
+      and result.meets_target == Outlook.of(review.tree, ranking).meets(review.target)
       and match (interview.next_question(review, ranking), result.question) {
         (:explore(at), some(:causes(asked))) => asked.event == review.tree.events[at].number
           and review.tree.events[at].finding is :guess(guessed)
@@ -102,6 +104,7 @@ pub fn Progress.of(review: Review) -> Progress {
     combination_count: ranking.combinations.size,
     likelihood_at_most: ranking.upper_bound().to_float(),
     likelihood_after: outlook.upper_bound().to_float(),
+    meets_target: outlook.meets(review.target),
     question: match interview.next_question(review, ranking) {
       :explore(at) => :causes(about_causes(review.tree, ranking, at))
       :respond(at) => :response(about_response(review, ranking, at))

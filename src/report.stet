@@ -16,16 +16,21 @@ import ./tree { Tree }
 
 pub fn add_routes(edit router: http.Router<Text>) { router.read("GET /reviews/:id/report", show) }
 
-pub data Report is Json {
+pub data Report {
   review: Summary,
   likelihood_at_most: F64,
   likelihood_after: F64,
+  target: F64?,
+  meets_target: Bool?,
+  justification: Text?,
   combination_count: Int,
   combinations: List<RankedCombination>,
   single_points: List<RankedCause>,
   guesses: List<RankedCause>,
   improvements: List<RankedImprovement>,
 }
+
+pub Report is Json { writes_null = true }
 
 pub data RankedCombination {
   rank: Int,
@@ -73,6 +78,9 @@ fn Report.of(id: Str, review: Review, wanted: Wanted) -> Report {
       and result.combination_count == ranking.combinations.size
       and identical(result.likelihood_at_most, ranking.upper_bound().to_float())
       and identical(result.likelihood_after, Outlook.of(tree, ranking).upper_bound().to_float())
+      and identical(result.target, review.target)
+      and result.meets_target == Outlook.of(tree, ranking).meets(review.target)
+      and result.justification == review.justification
       and is_page(result.combinations, tree, ranking, Outlook.of(tree, ranking), wanted)
       and describe(result.single_points, tree, ranking, ranked_single_points(tree, ranking))
       and describe(result.guesses, tree, ranking, ranking.guesses(tree))
@@ -84,6 +92,9 @@ fn Report.of(id: Str, review: Review, wanted: Wanted) -> Report {
     review: reviews.summary(id, review),
     likelihood_at_most: ranking.upper_bound().to_float(),
     likelihood_after: outlook.upper_bound().to_float(),
+    target: review.target,
+    meets_target: outlook.meets(review.target),
+    justification: review.justification,
     combination_count: ranking.combinations.size,
     combinations: page_of_combinations(review.tree, ranking, outlook, wanted),
     single_points: ranked_causes(review.tree, ranking, ranked_single_points(review.tree, ranking)),

@@ -3,20 +3,29 @@ import server/store
 import ./answers { Answer }
 import ./combinations
 import ./meaning { is_answered, is_rearranged, keeps_work }
+import ./outlook { Outlook }
+import ./ranking { Ranking }
+import ./risk { Risk }
 import ./single_points { all_have_responses }
-import ./tree { Event, names_differ, Response, Tree }
-import ./words { Name }
+import ./tree { Event, Likelihood, names_differ, Response, Tree }
+import ./words { Name, Note, SavedNote }
 
 pub type Review {
   pub readonly tree: Tree,
   pub readonly started: Moment,
   next_number: Int,  // Numbers aren't used again, so a late answer can't land on another event.
   pub readonly closed: Moment? = none,
+  pub readonly target: Likelihood? = none,
+  pub readonly justification: SavedNote? = none,  // Why it was closed with its target missed.
 }
   claim answers.are_numbered_below(@tree.events, @next_number)
   claim every method {
     if (old self).is_open_or_covered() { @is_open_or_covered() }
   }
+  claim every method {
+    if (old self).is_justified_as_needed() { @is_justified_as_needed() }
+  }
+  claim every method except [set_target] { identical(@target, (old self).target) }
   claim every method {
     if names_differ((old self).tree.events) { names_differ(@tree.events) }
   }
@@ -34,6 +43,17 @@ pub type Review {
 // tested as each saved review is read, and those searches could hold up every start of the server.
 spec fn Review.is_open_or_covered(self) -> Bool {
   @closed is none or all_have_responses(@tree.events)
+}
+
+// A review has a justification just while it's closed with its target missed. This is claimed in
+// the same way.
+spec fn Review.is_justified_as_needed(self) -> Bool {
+  (@justification is not none) == (@closed is not none and not @is_within_target())
+}
+
+spec fn Review.is_within_target(self) -> Bool {
+  target = @target else return true
+  Ranking.of(@tree) returns ranking and Outlook.of(@tree, ranking).upper_bound() <= Risk.of(target)
 }
 
 pub Review is Equal
@@ -56,21 +76,23 @@ fn Review.of_v1(take saved: ReviewV1) -> Review {
     and result.started == saved.started
     and result.next_number == saved.next_number
   claim result.is_open_or_covered() and (result.closed is none or result.closed == saved.closed)
+  claim result.target is none and result.is_justified_as_needed()
   claim if all_have_responses(saved.tree.events) and combinations.smallest(saved.tree) succeeds {
     result.closed == saved.closed
   }
 
   var review = Review { tree: saved.tree, started: saved.started, next_number: saved.next_number }
-  if saved.closed is some(when) {
-    review.close(when) catch _ {}  // If today's rule refuses that, it stays open.
-  }
+  if saved.closed is none { return review }
 
+  open = single_points.without_responses(review.tree) catch _ { return review }
+  if open.is_empty() { review.closed = saved.closed }
   review
 }
 
 // Until something is known of it, the unwanted event is taken to be certain.
 pub fn Review.new(failure: Name, now: Moment) -> Review {
   claim names_differ(result.tree.events) and result.closed is none
+  claim result.target is none and result.is_justified_as_needed()
 
   tree = Tree.of_one(Event { number: 1, name: failure, finding: :guess(1.0) })
   Review { tree, started: now, next_number: 2 }
@@ -78,7 +100,12 @@ pub fn Review.new(failure: Name, now: Moment) -> Review {
 
 pub fn Review.failure(self) -> Str { @tree.events[@tree.top()].name }
 
-pub type Refusal = no_such_event | already_answered | is_closed | needs_responses(Int)
+pub type Refusal =
+  | no_such_event
+  | already_answered
+  | is_closed
+  | needs_responses(Int)
+  | misses_target
 
 // An answer needs permission to remove these events, which have causes, evidence or a response.
 pub data WouldDropWork { events: List<Int> }
@@ -151,25 +178,56 @@ pub fn Review.respond(edit self, number: Int, response: Response?) {
   @tree = answers.respond(@tree, @position_to_edit(number), response)
 }
 
+// Sets the target, or with none, removes it.
+pub fn Review.set_target(edit self, target: Likelihood?) {
+  claim succeeds == ((old self).closed is none)
+  claim if succeeds { identical(self, Review { ..old self, target }) }
+
+  if @closed is not none { fail Refusal.is_closed }
+  @target = target
+}
+
 fn Review.position_to_edit(self, number: Int) -> Size {
   if @closed is not none { fail Refusal.is_closed }
   @tree.position(number) else fail Refusal.no_such_event
 }
 
-pub fn Review.close(edit self, now: Moment) {
+// The justification is only kept if it's needed.
+pub fn Review.close(edit self, now: Moment, justification: Note? = none) {
+  spec was_open = (old self).closed is none
+  spec is_missed = not (old self).is_within_target()
   claim if succeeds { all_have_responses(@tree.events) }
-  claim if all_have_responses(@tree.events) and combinations.smallest(@tree) succeeds { succeeds }
+  claim if succeeds and was_open and is_missed { justification is not none }
+  claim if all_have_responses(@tree.events)
+      and combinations.smallest(@tree) succeeds
+      and (not was_open
+        or not is_missed
+        or (justification is not none and Ranking.of(@tree) succeeds)) {
+    succeeds
+  }
+
   claim if succeeds {
-    identical(self, Review { ..old self, closed: (old self).closed else now })
+    identical(self, Review {
+      ..old self,
+      closed: (old self).closed else now,
+      justification: if was_open and is_missed { justification } else { (old self).justification },
+    })
   }
 
   open = single_points.without_responses(@tree)
   if not open.is_empty() { fail Refusal.needs_responses(open.size) }
-  if @closed is none { @closed = now }
+  if @closed is not none { return }
+
+  if @target is not none and Outlook.of(@tree, Ranking.of(@tree)).meets(@target) == false {
+    @justification = justification else fail Refusal.misses_target
+  }
+
+  @closed = now
 }
 
 pub fn Review.reopen(edit self) {
-  claim identical(self, Review { ..old self, closed: none })
+  claim identical(self, Review { ..old self, closed: none, justification: none })
 
   @closed = none
+  @justification = none
 }

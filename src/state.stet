@@ -98,7 +98,8 @@ pub State is saved_state.Stored {
   }
 }
 
-// A change may reopen a closed review or delete it, but can't also edit its tree.
+// A change may reopen a closed review or delete it, but can't also edit its tree or its target, or
+// leave it closed with another justification.
 spec fn keeps_closed_trees(before: State, after: State) -> Bool {
   every key: (Text, Text) {
     if review_at(before, key) is some(was) and review_at(after, key) is some(now) {
@@ -108,7 +109,10 @@ spec fn keeps_closed_trees(before: State, after: State) -> Bool {
 }
 
 spec fn may_become(was: Review, now: Review) -> Bool {
-  was.closed is none or identical(now.tree, was.tree)
+  was.closed is none
+    or (identical(now.tree, was.tree)
+      and identical(now.target, was.target)
+      and (now.closed is none or now.justification == was.justification))
 }
 
 spec fn review_at(state: State, key: (Text, Text)) -> Review? {

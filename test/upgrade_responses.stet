@@ -12,6 +12,7 @@ data Joined is Json { token: Text }
 data Summary is Json { id: Text, closed: Text? }
 data Page is Json { reviews: List<Summary> }
 data WholeTree is Json { events: json.RawJson }
+data Report is Json { likelihood_after: F64, target: F64?, justification: Text? }
 
 const old_events = `[{"event":1,"name":"Loss of drive","kind":"any","causes":[2,3]},{"event":2,"name":"Shaft breaks","kind":"root","likelihood":0.0001,"evidence":"Rig test","response":"TBD"},{"event":3,"name":"No oil","kind":"all","causes":[4,5]},{"event":4,"name":"Main pump","kind":"root","likelihood":0.02,"evidence":"Rig test"},{"event":5,"name":"Backup pump","kind":"root","likelihood":0.01,"evidence":"Rig test"}]`
 
@@ -35,6 +36,11 @@ fn main() {
   for review in [closed, open] {
     if json.encode(api.get_json<WholeTree>("/reviews/{review.id}").events) != old_events {
       panic("the tree has changed")
+    }
+
+    report = api.get_json<Report>("/reviews/{review.id}/report")
+    if report != Report { likelihood_after: 0.0003, target: none, justification: none } {
+      panic("the report is wrong")
     }
   }
 
