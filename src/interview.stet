@@ -1,22 +1,30 @@
 // What to ask next.
+import ./outlook { Outlook }
 import ./ranking { Ranking }
 import ./review { Review }
+import ./risk
 import ./single_points { is_single_point }
 import ./tree { Event, Tree }
 
-// The first two hold the position of the event that they're about.
-pub type Question = explore(Size) | respond(Size) | close | nothing_more
+// The first three hold the position of the event that they're about.
+pub type Question = explore(Size) | respond(Size) | reduce(Size) | justify | close | nothing_more
 
-pub fn next_question(review: Review, ranking: Ranking) -> Question {
+pub fn next_question(review: Review, ranking: Ranking, outlook: Outlook) -> Question {
   require ranking.contributions.size == review.tree.events.size
+  require outlook.contributions.size == review.tree.events.size
   proved require ranking.has_single_points_of(review.tree)
   spec events = review.tree.events
   spec is_open = review.closed is none
   spec has_guess = any event in events { event.finding is :guess(_) }
   spec has_gap = any at in 0..events.size { needs_response(events, at) }
+  spec is_worked_through = is_open and not has_guess and not has_gap
+  spec is_missed = outlook.meets(review.target) == false
+  spec has_room = any at in 0..events.size { can_reduce(events, outlook, at) }
   claim (result is :explore(_)) == (is_open and has_guess)
   claim (result is :respond(_)) == (is_open and not has_guess and has_gap)
-  claim (result is :close) == (is_open and not has_guess and not has_gap)
+  claim (result is :reduce(_)) == (is_worked_through and is_missed and has_room)
+  claim (result is :justify) == (is_worked_through and is_missed and not has_room)
+  claim (result is :close) == (is_worked_through and not is_missed)
   claim (result is :nothing_more) == not is_open
   claim if result is :explore(chosen) {
     events[chosen].finding is :guess(_) and every at, event in events {
@@ -33,16 +41,54 @@ pub fn next_question(review: Review, ranking: Ranking) -> Question {
     }
   }
 
+  claim if result is :reduce(chosen) { is_next_to_reduce(events, outlook, chosen) }
+
   if review.closed is not none { return :nothing_more }
   if ranking.guesses(review.tree).first() is some(at) { return :explore(at) }
   open = ranking.single_points.filter(at => review.tree.events[at].response is none)
   if ranking.riskiest_first(review.tree, open).first() is some(at) { return :respond(at) }
+  if outlook.meets(review.target) != false { return :close }
+  if next_to_reduce(review.tree, outlook) is some(at) { return :reduce(at) }
 
-  :close
+  :justify
 }
 
 spec fn needs_response(events: [Event], at: Int) -> Bool {
   is_single_point(events, at) and events[at].response is none
+}
+
+// Whether the event at `at` is a cause with no figure that still contributes some risk.
+spec fn can_reduce(events: [Event], outlook: Outlook, at: Int) -> Bool {
+  events.get(at) is some(event)
+    and event.finding is not :caused(_, _)
+    and event.response?.figure is none
+    and outlook.contributions.get(at) is some(left)
+    and left != risk.zero
+}
+
+// Whether it contributes the most of those, and was named the earliest of any that tie.
+spec fn is_next_to_reduce(events: [Event], outlook: Outlook, chosen: Int) -> Bool {
+  can_reduce(events, outlook, chosen) and every at in 0..events.size {
+    if can_reduce(events, outlook, at) {
+      outlook.contributions[at] < outlook.contributions[chosen]
+        or (outlook.contributions[at] == outlook.contributions[chosen]
+          and events[chosen].number <= events[at].number)
+    }
+  }
+}
+
+fn next_to_reduce(tree: Tree, outlook: Outlook) -> Size? {
+  proved require outlook.contributions.size == tree.events.size
+  claim (result is not none)
+    == any at in 0..tree.events.size { can_reduce(tree.events, outlook, at) }
+  claim if result is some(chosen) { is_next_to_reduce(tree.events, outlook, chosen) }
+
+  var open = tree
+    .positions_where(event => event.likelihood() is not none and event.response?.figure is none)
+    .filter(at => outlook.contributions[at] != risk.zero)
+    .sorted_by(at => tree.events[at].number)
+  open.sort_with((a, b) => outlook.contributions[a] > outlook.contributions[b])
+  open.first()
 }
 
 // Whether the event at `at` is the one at `effect`, or one of its causes, or one of theirs, and so

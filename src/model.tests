@@ -28,6 +28,12 @@ fn Exact.minus(self, other: Exact) -> Exact {
   Exact { digits, places }
 }
 
+fn Exact.first_18_digits(self) -> Exact {
+  written = "{@digits}"
+  if written.size <= 18 { return self }
+  Exact.of(written[..18].to_int() else panic("they're digits"), @places - (written.size - 18))
+}
+
 pub fn Exact.over(self, other: Exact) -> F64 {
   places = max(@places, other.places)
   @scaled_to(places).to_integer().divide_to_float(other.scaled_to(places).to_integer())
@@ -65,7 +71,13 @@ pub type Edit = answer(Said) | correct(Said) | rename(Text) | respond(Text, Exac
 
 pub data Refused { code: Text, events: List<Int> = [] }
 
-pub data Model { nodes: Map<Int, Node>, next: Int = 2, is_closed: Bool = false }
+pub data Model {
+  nodes: Map<Int, Node>,
+  next: Int = 2,
+  is_closed: Bool = false,
+  target: Exact? = none,
+  justification: Text? = none,
+}
 
 pub fn Model.new(name: Str) -> Model {
   Model { nodes: Map.of_pairs([(1, Node { name, kind: :guess, likelihood: Exact.of(1, 0) })]) }
@@ -123,9 +135,27 @@ fn Model.needs_permission(self, number: Int, event: Int, change: Edit) -> Bool {
   }
 }
 
-pub fn Model.after_closing(self) -> Model {
+pub fn Model.with_target(self, target: Exact?) -> Model {
+  if @is_closed { fail Refused { code: "closed" } }
+  Model { ..self, target }
+}
+
+pub fn Model.meets_target(self) -> Bool? {
+  target = try @target
+  after = @carried_out()
+  total = sum(@combinations().map(way => after.likelihood_of(way)))
+  not total.first_18_digits().is_above(target) or not Exact.of(1, 0).is_above(target)
+}
+
+pub fn Model.after_closing(self, justification: Text? = none) -> Model {
   if not @needing_responses().is_empty() { fail Refused { code: "needs_responses" } }
-  Model { ..self, is_closed: true }
+  if @is_closed or @meets_target() != false { return Model { ..self, is_closed: true } }
+  if justification is none { fail Refused { code: "misses_target" } }
+  Model { ..self, is_closed: true, justification }
+}
+
+pub fn Model.after_reopening(self) -> Model {
+  Model { ..self, is_closed: false, justification: none }
 }
 
 fn Model.record(edit self, event: Int, said: Said) {
@@ -273,4 +303,11 @@ fn Model.is_certain(self, event: Int) -> Bool {
 
 pub fn Model.needing_responses(self) -> List<Int> {
   @single_points().filter(event => @nodes[event].response is none)
+}
+
+// Returns the causes with no figure that are in a combination which could still happen.
+pub fn Model.needing_figures(self) -> List<Int> {
+  after = @carried_out()
+  ways = @combinations().filter(way => after.likelihood_of(way).is_above(Exact.of(0, 0)))
+  @nodes.keys().filter(event => @nodes[event].figure is none and ways.any(way => way.has(event)))
 }

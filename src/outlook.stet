@@ -54,6 +54,8 @@ fn likelihood_after(event: Event) -> Risk? {
   min(Risk.of(figure), today)
 }
 
+pub fn Outlook.share(self, at: Size) -> F64 { @contributions[at].share_of(@total) }
+
 // The review's likelihood after. Like today's, it's a sum of combinations that can overlap.
 pub fn Outlook.upper_bound(self) -> Risk { min(@total, risk.certain) }
 

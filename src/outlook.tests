@@ -6,7 +6,14 @@ fn outlook_of(tree: Tree) -> Outlook { Outlook.of(tree, Ranking.of(tree)) }
 
 test "the likelihood after is at most 1" {
   tree = tree_of([any_of(0, [1, 2]), with_figure(guess(1, 0.9), 0.8), guess(2, 0.9)])
-  expect outlook_of(tree).upper_bound() == risk.certain
+  expect outlook_of(tree).upper_bound() == risk.certain and outlook_of(tree).meets(1.0) == true
+}
+
+test "a target is compared with the first 18 digits of the sum" {
+  for (extra, is_met) in [(1e-18, false), (9e-19, true)] {
+    tree = tree_of([any_of(0, [1, 2]), guess(1, 0.1), guess(2, extra)])
+    expect outlook_of(tree).meets(0.1) == is_met
+  }
 }
 
 test "a figure of minus zero designs a cause out" {

@@ -17,7 +17,13 @@ pub data Progress {
 
 pub Progress is Json { writes_null = true }
 
-pub type Question = causes(AboutCauses) | response(AboutResponse) | close(AboutClosing)
+pub type Question =
+  | causes(AboutCauses)
+  | response(AboutResponse)
+  | reduce(AboutResponse)
+  | justify(AboutClosing)
+  | close(AboutClosing)
+
 pub Question is Json { tag = :member("ask") }
 
 pub data AboutCauses {
@@ -84,7 +90,10 @@ pub fn Progress.of(review: Review) -> Progress {
         Outlook.of(review.tree, ranking).upper_bound().to_float(),
       )
       and result.meets_target == Outlook.of(review.tree, ranking).meets(review.target)
-      and match (interview.next_question(review, ranking), result.question) {
+      and match (
+        interview.next_question(review, ranking, Outlook.of(review.tree, ranking)),
+        result.question,
+      ) {
         (:explore(at), some(:causes(asked))) => asked.event == review.tree.events[at].number
           and review.tree.events[at].finding is :guess(guessed)
           and identical(asked.likelihood, guessed)
@@ -93,7 +102,9 @@ pub fn Progress.of(review: Review) -> Progress {
           and names_just(asked.elsewhere, review.tree, interview.possible_causes(review.tree, at))
         (:respond(at), some(:response(asked))) => asked.event == review.tree.events[at].number
           and identical(asked.share_of_risk, ranking.share(at))
-        (:close, some(:close(_))) | (:nothing_more, none) => true
+        (:reduce(at), some(:reduce(asked))) => asked.event == review.tree.events[at].number
+          and identical(asked.share_of_risk, Outlook.of(review.tree, ranking).share(at))
+        (:justify, some(:justify(_))) | (:close, some(:close(_))) | (:nothing_more, none) => true
         else => false
       }
   }
@@ -105,9 +116,13 @@ pub fn Progress.of(review: Review) -> Progress {
     likelihood_at_most: ranking.upper_bound().to_float(),
     likelihood_after: outlook.upper_bound().to_float(),
     meets_target: outlook.meets(review.target),
-    question: match interview.next_question(review, ranking) {
+    question: match interview.next_question(review, ranking, outlook) {
       :explore(at) => :causes(about_causes(review.tree, ranking, at))
       :respond(at) => :response(about_response(review, ranking, at))
+      :reduce(at) => :reduce(about_reducing(review.tree, outlook, at))
+      :justify => :justify(AboutClosing {
+        text: "The target is missed, and every cause that still adds risk has a figure. Why should the review close anyway?",
+      })
       :close => :close(AboutClosing {
         text: "Every cause is explored, and every single point of failure has a response. Close the review?",
       })
@@ -135,5 +150,14 @@ fn about_response(review: Review, ranking: Ranking, at: Size) -> AboutResponse {
     event: event.number,
     text: "\"{event.name}\" is a single point of failure. What will be done about it?",
     share_of_risk: ranking.share(at),
+  }
+}
+
+fn about_reducing(tree: Tree, outlook: Outlook, at: Size) -> AboutResponse {
+  event = tree.events[at]
+  AboutResponse {
+    event: event.number,
+    text: "The target is missed. What will be done about \"{event.name}\", and how likely will it be then?",
+    share_of_risk: outlook.share(at),
   }
 }

@@ -30,10 +30,45 @@ pub fn run(engineer: TestClient, review: Str, seed: u64) {
     follow(edit expected, reply, before => before.after_edit(event, change))
   }
 
+  chase_target(engineer, review, edit expected, edit rng)
+
   kill()
   start([])
   expect expected.is_closed
   check_review(engineer, review, expected, edit rng)
+}
+
+// Reopens a finished review, and gives figures against a few targets, trying to close it after
+// each.
+fn chase_target(engineer: TestClient, review: Str, edit expected: Model, edit rng: Rng) {
+  for _ in 0..3 {
+    follow(edit expected, engineer.post("{review}/reopen", ""), before => before.after_reopening())
+    target = draw_target(edit rng, expected)
+    reply = match target {
+      some(given) =>
+        engineer.put("{review}/target", json.object().put("likelihood", given.to_float()).finish())
+      none => engineer.delete("{review}/target")
+    }
+
+    follow(edit expected, reply, before => before.with_target(target))
+    for event in expected.needing_figures().first_items(4) {
+      change = Edit.respond("Make it stronger", draw_figure(edit rng, expected, event))
+      figured = send(engineer, "{review}/events/{event}", change)
+      follow(edit expected, figured, before => before.after_edit(event, change))
+    }
+
+    follow(edit expected, engineer.post("{review}/close", ""), before => before.after_closing())
+    justified = engineer.post("{review}/close", `{"justification":"It's a prototype"}`)
+    follow(edit expected, justified, before => before.after_closing("It's a prototype"))
+  }
+}
+
+// Most are a little below or above the sum after, as it now stands.
+fn draw_target(edit rng: Rng, expected: Model) -> Exact? {
+  if rng.below(6) == 0 { return none }
+  total = Risks.of(expected.carried_out()).total.to_float()
+  if not 1e-300 < total < 0.5 { return draw_likelihood(edit rng) }
+  Exact.of(1 + rng.below(1_500), 2 - (total.log10().floor().to_int() else 0))
 }
 
 data Refusal is Json { events: List<Int> = [] }
@@ -219,6 +254,7 @@ data Progress is Json {
   combination_count: Int,
   likelihood_at_most: F64,
   likelihood_after: F64,
+  meets_target: Bool?,
   question: Question?,
 }
 
@@ -231,29 +267,36 @@ data Question {
   elsewhere: List<Named> = [],
 }
 
+// Returns the kind of question that's due, and the events that it could be about.
+fn next_ask(expected: Model) -> (Text, List<Int>) {
+  if not expected.guesses().is_empty() { return ("causes", expected.guesses()) }
+  gaps = expected.needing_responses()
+  if not gaps.is_empty() { return ("response", gaps) }
+  if expected.meets_target() != false { return ("close", []) }
+  open = expected.needing_figures()
+  (if open.is_empty() { "justify" } else { "reduce" }, open)
+}
+
 fn check_progress(progress: Progress, expected: Model) {
   (risks, after) = (Risks.of(expected), Risks.of(expected.carried_out()))
   expect progress.combination_count == risks.of_combinations.size
   expect is_about(progress.likelihood_at_most, min(risks.total.to_float(), 1.0))
   expect is_about(progress.likelihood_after, min(after.total.to_float(), 1.0))
   expect progress.likelihood_after <= progress.likelihood_at_most
+  expect progress.meets_target == expected.meets_target()
   expect (progress.question is none) == expected.is_closed
   question = progress.question else return
 
-  (ask, candidates) = if expected.guesses().is_empty() {
-    ("response", expected.needing_responses())
-  } else {
-    ("causes", expected.guesses())
-  }
-
-  expect question.ask == if candidates.is_empty() { "close" } else { ask }
+  (ask, candidates) = next_ask(expected)
+  expect question.ask == ask
   if candidates.is_empty() { return }
 
-  risk = risks.of_cause(question.event)
+  ranked_by = if ask == "reduce" { after } else { risks }
+  risk = ranked_by.of_cause(question.event)
   expect candidates.has(question.event)
     and question.text.contains(expected.nodes[question.event].name)
-  expect candidates.all(other => risks.of_cause(other).is_at_most(risk))
-  expect risks.has_share(risk, question.share_of_risk)
+  expect candidates.all(other => ranked_by.of_cause(other).is_at_most(risk))
+  expect ranked_by.has_share(risk, question.share_of_risk)
   if ask != "causes" { return }
 
   events = expected.nodes.keys()
@@ -279,6 +322,9 @@ data Report is Json {
   combination_count: Int,
   likelihood_at_most: F64,
   likelihood_after: F64,
+  target: F64?,
+  meets_target: Bool?,
+  justification: Text?,
   combinations: List<ShownCombination>,
   single_points: List<ShownCause>,
   guesses: List<ShownCause>,
@@ -333,6 +379,9 @@ fn check_review(engineer: TestClient, review: Str, expected: Model, edit rng: Rn
   expect is_about(report.likelihood_at_most, min(risks.total.to_float(), 1.0))
   expect is_about(report.likelihood_after, min(after.total.to_float(), 1.0))
   expect report.likelihood_after <= report.likelihood_at_most
+  expect report.target == expected.target?.to_float()
+  expect report.meets_target == expected.meets_target()
+  expect report.justification == expected.justification
   check_causes(report.single_points, expected.single_points(), expected, risks)
   check_causes(report.guesses, expected.guesses(), expected, risks)
   check_improvements(report.improvements, expected, risks.of_combinations.keys())

@@ -223,6 +223,43 @@ test "only its engineer sets or removes a review's target" {
   })
 }
 
+fn asks_to_reduce(reply: Reply, event: Int, share: Str) -> Bool {
+  reply.text_at("question.ask") == "reduce"
+    and reply.int_at("question.event") == event
+    and reply.json_at("question.share_of_risk") == share
+}
+
+test "while the target is missed, the interview asks for the figure that matters most" {
+  (shaft, last_ask) = each(("0.00003", "close"), ("0.00004", "justify"))
+  with_server(() => {
+    ann = sign_up("ann")
+    review = examined_review(ann)
+    first = set_target(ann, review, "0.00005")
+    expect first.text_at("question.ask") == "response" and first.int_at("question.event") == 2
+
+    second = respond(ann, review, 2)
+    expect asks_to_reduce(second, 4, "0.666667")
+    expect second.text_at("question.text").contains("Main pump")
+    expect asks_to_reduce(give_figure(ann, review, 4, "0.02"), 5, "0.666667")
+    expect asks_to_reduce(give_figure(ann, review, 5, "0.001"), 2, "0.833333")
+    expect likelihood_after(ann, review) == 0.00012
+
+    last = give_figure(ann, review, 2, shaft)
+    expect last.text_at("question.ask") == last_ask and not last.text_at("question.text").is_empty()
+  })
+}
+
+test "a cause is passed over if it adds no risk, but not if that's only too small to show" {
+  with_server(() => {
+    ann = sign_up("ann")
+    review = examined_review(ann)
+    _ = set_target(ann, review, "0.00005")
+    _ = give_figure(ann, review, 2, "0.0001")
+    expect give_figure(ann, review, 4, "0").text_at("question.ask") == "justify"
+    expect asks_to_reduce(give_figure(ann, review, 4, "5e-324"), 5, "0")
+  })
+}
+
 // Returns the path of a review whose likelihood after is 0.00002 more than this figure for the
 // shaft, and whose target is 0.00005.
 fn review_with_target(engineer: TestClient, shaft: Str) -> Text {
