@@ -14,7 +14,13 @@ data Cause is Json { name: Text, likelihood: F64 }
 data Progress is Json { combination_count: Int }
 data Named is Json { event: Int }
 data Combination is Json { rank: Int, causes: List<Named> }
-data Report is Json { combinations: List<Combination>, guesses: List<Named> }
+data Response is Json { response: Text, likelihood_after: F64 }
+
+data Report is Json {
+  combinations: List<Combination>,
+  guesses: List<Named>,
+  improvements: List<Named>,
+}
 
 // Starts the server, and waits until it says that it's ready.
 fn start() -> exec.Child {
@@ -33,6 +39,17 @@ fn explore(api: web.Client, id: Str, event: Int, kind: Str, count: Size) -> Int 
   api.post_json<Progress>("/reviews/{id}/events/{event}/answer", answer).combination_count
 }
 
+// Gives an event the longest response, with this figure.
+fn respond(api: web.Client, id: Str, event: Int, figure: F64) {
+  body = json.encode(Response { response: "x".repeat(2000), likelihood_after: figure })
+  request = web.Request { method: "PUT", body: :json(body) }
+  _ = api.request("/reviews/{id}/events/{event}/response", request)
+}
+
+fn improvements(api: web.Client, id: Str) -> List<Int> {
+  api.get_json<Report>("/reviews/{id}/report?limit=200").improvements.map(listed => listed.event)
+}
+
 fn main() {
   url = settings.url("URL") else panic("URL isn't set")
   var api = web.Client { site: web.site(url) }, server = start()
@@ -45,7 +62,12 @@ fn main() {
   _ = explore(api, id, 1, "all", 144)
   _ = explore(api, id, 2, "any", 10)
   _ = explore(api, id, 3, "any", 20)
+
+  // Every cause gets a figure. That's quicker for those that have theirs before the last answer.
+  causes = List.filled_by(196, i => 5 + i)
+  for event in causes[..171] { respond(api, id, event, 0.000377) }
   if explore(api, id, 4, "any", 25) != 5000 { panic("some combinations are missing") }
+  for event in causes[171..] { respond(api, id, event, 0.000377) }
 
   _ = exec.stop(server, :kill, 0s)
   server = start()
@@ -53,6 +75,15 @@ fn main() {
   last = report.combinations.last() else panic("the review is lost")
   if last.rank != 5000 or last.causes.size != 144 { panic("the last combination is wrong") }
   if report.guesses.size != 196 or report.guesses[0].event != 5 { panic("the guesses are wrong") }
+
+  // The causes that are in the most combinations save the most, and like causes tie.
+  if improvements(api, id) != causes { panic("the improvements are wrong") }
+
+  // Once a cause that's in every combination is designed out, no other saves anything.
+  respond(api, id, 145, 0.0)
+  if improvements(api, id) != [145] + causes.filter(event => event != 145) {
+    panic("the improvements are wrong with a cause designed out")
+  }
 
   // On Windows, :term is a kill.
   stopped = exec.stop(server, :term, 10s)
