@@ -1,5 +1,5 @@
 // The risk that's left once a tree's responses have been carried out.
-import ./ranking { Combination, product_of, Ranking, sum_of, sum_of_those_with }
+import ./ranking { Combination, likelihoods_in, product_of, Ranking, sum_of, sum_of_those_with }
 import ./risk { Risk }
 import ./tree { Event, Likelihood, Tree }
 
@@ -12,6 +12,7 @@ pub data Outlook {
 }
 
 pub fn Outlook.of(tree: Tree, today: Ranking) -> Outlook {
+  proved require today.adds_up(likelihoods_in(tree))
   claim result.likelihoods.size == tree.events.size
     and every at, event in tree.events { counts_as(event, result.likelihoods[at]) }
   claim result.combinations.size == today.combinations.size
@@ -27,6 +28,11 @@ pub fn Outlook.of(tree: Tree, today: Ranking) -> Outlook {
     }
 
   likelihoods = tree.events.map(event => likelihood_after(event))
+  if likelihoods == likelihoods_in(tree) {
+    Ranking { combinations, contributions, total, single_points: _ } = today
+    return Outlook { likelihoods, combinations, contributions, total }
+  }
+
   combinations = today.combinations.map(combination => Combination {
     ..combination,
     likelihood: ranking.product(combination.causes.list(), likelihoods),

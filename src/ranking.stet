@@ -38,7 +38,7 @@ fn times(a: Risk, b: Risk) -> Risk? { a.times(b) }
 fn plus(a: Risk, b: Risk) -> Risk? { a.plus(b) }
 
 // Returns each event's likelihood, or none if it has causes.
-fn likelihoods_in(tree: Tree) -> List<Risk?> {
+pub fn likelihoods_in(tree: Tree) -> List<Risk?> {
   claim result.size == tree.events.size
   claim every at, event in tree.events {
     match event.finding {
@@ -62,26 +62,25 @@ pub fn Ranking.of(tree: Tree) -> Ranking {
     combinations.explain(sets, tree.events, tree.top()) and combinations.none_contains_another(sets)
   }
 
-  claim if succeeds {
-    every combination in result.combinations {
-      product_of(combination.causes.list(), likelihoods_in(tree)) == combination.likelihood
-    }
-  }
-
-  claim if succeeds {
-    sum_of(result.combinations) == result.total
-      and result.contributions.size == tree.events.size
-      and every at, contribution in result.contributions {
-        sum_of_those_with(result.combinations, at) == contribution
-      }
-  }
-
+  claim if succeeds { result.adds_up(likelihoods_in(tree)) }
   claim if succeeds { result.has_single_points_of(tree) }
 
   ranked = ranked_combinations(tree)
   (contributions, total) = add_up(ranked, tree.events.size)
   points = single_points.among(tree, ranked.map(combination => combination.causes))
   Ranking { combinations: ranked, contributions, single_points: points, total }
+}
+
+// Whether its products and sums are those of these likelihoods.
+pub spec fn Ranking.adds_up(self, likelihoods: [Risk?]) -> Bool {
+  (every combination in @combinations {
+    product_of(combination.causes.list(), likelihoods) == combination.likelihood
+  })
+    and sum_of(@combinations) == @total
+    and @contributions.size == likelihoods.size
+    and every at, contribution in @contributions {
+      sum_of_those_with(@combinations, at) == contribution
+    }
 }
 
 pub spec fn Ranking.has_single_points_of(self, tree: Tree) -> Bool {
