@@ -5,37 +5,33 @@ import ./ranking
 import ./risk { Risk }
 import ./tree { Event, Tree }
 
-// `saves` is how far the sum over all the combinations would rise without the response to the event
-// at `at`.
-pub data Improvement { at: Size, saves: Risk }
+pub data Improvements {
+  // For each event, how far the sum over all the combinations would rise without its response.
+  savings: List<Risk>,
+  ranked: List<Size>,  // The positions of the causes whose figures count, largest saving first.
+}
 
-pub spec fn has_figure_that_counts(events: [Event], at: Int) -> Bool {
+pub fn Improvements.of(tree: Tree, after: Outlook) -> Improvements {
+  claim every at: Size {
+    result.ranked.has(at) == has_figure_that_counts(tree.events, at)
+  }
+
+  claim result.savings.size == tree.events.size
+    and ranking.is_largest_first(tree, result.savings, result.ranked)
+
+  counted = tree.positions_where(
+    event => event.likelihood() is not none and event.response?.figure is not none
+  )
+  var savings = List.filled(tree.events.size, risk.zero)
+  for at in counted { savings[at] = saving(tree, after, at) }
+  ranked = ranking.largest_first(tree, savings, counted)
+  Improvements { savings, ranked }
+}
+
+spec fn has_figure_that_counts(events: [Event], at: Int) -> Bool {
   events.get(at) is some(event)
     and event.finding is not :caused(_, _)
     and event.response?.figure is not none
-}
-
-// Returns one for each cause whose figure counts, starting with the largest saving. Of two that
-// tie, the one that was named earlier is first.
-pub fn ranked(tree: Tree, after: Outlook) -> List<Improvement> {
-  claim every at: Size {
-    has_figure_that_counts(tree.events, at) == any listed in result { listed.at == at }
-  }
-
-  claim every later in 0..result.size {
-    every i in 0..later {
-      result[i].saves > result[later].saves
-        or (result[i].saves == result[later].saves
-          and tree.events[result[i].at].number <= tree.events[result[later].at].number)
-    }
-  }
-
-  var found = tree
-    .positions_where(event => event.likelihood() is not none and event.response?.figure is not none)
-    .sorted_by(at => tree.events[at].number)
-    .map(at => Improvement { at, saves: saving(tree, after, at) })
-  found.sort_with((a, b) => a.saves > b.saves)
-  found
 }
 
 // Each combination that has a cause grows in proportion to it. Working out the whole sum again for

@@ -3,8 +3,8 @@ import ./sample { all_of, any_of, Figures, guess, Sketch, tree_of, with_figure }
 
 fn savings(events: [Event]) -> List<(Int, F64)> {
   tree = tree_of(events)
-  ranked(tree, Outlook.of(tree, Ranking.of(tree)))
-    .map(improvement => (tree.events[improvement.at].number, improvement.saves.to_float()))
+  found = Improvements.of(tree, Outlook.of(tree, Ranking.of(tree)))
+  found.ranked.map(at => (tree.events[at].number, found.savings[at].to_float()))
 }
 
 test "a saving isn't lost beside a far larger risk, or cut short at 1" {

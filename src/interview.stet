@@ -1,6 +1,6 @@
 // What to ask next.
 import ./outlook { Outlook }
-import ./ranking { Ranking }
+import ./ranking { is_ahead, largest_first, Ranking }
 import ./review { Review }
 import ./risk
 import ./single_points { is_single_point }
@@ -41,7 +41,7 @@ pub fn next_question(review: Review, ranking: Ranking, outlook: Outlook) -> Ques
     }
   }
 
-  claim if result is :reduce(chosen) { is_next_to_reduce(events, outlook, chosen) }
+  claim if result is :reduce(chosen) { is_next_to_reduce(review.tree, outlook, chosen) }
 
   if review.closed is not none { return :nothing_more }
   if ranking.guesses(review.tree).first() is some(at) { return :explore(at) }
@@ -67,13 +67,9 @@ spec fn can_reduce(events: [Event], outlook: Outlook, at: Int) -> Bool {
 }
 
 // Whether it contributes the most of those, and was named the earliest of any that tie.
-spec fn is_next_to_reduce(events: [Event], outlook: Outlook, chosen: Int) -> Bool {
-  can_reduce(events, outlook, chosen) and every at in 0..events.size {
-    if can_reduce(events, outlook, at) {
-      outlook.contributions[at] < outlook.contributions[chosen]
-        or (outlook.contributions[at] == outlook.contributions[chosen]
-          and events[chosen].number <= events[at].number)
-    }
+spec fn is_next_to_reduce(tree: Tree, outlook: Outlook, chosen: Int) -> Bool {
+  can_reduce(tree.events, outlook, chosen) and every at in 0..tree.events.size {
+    if can_reduce(tree.events, outlook, at) { is_ahead(tree, outlook.contributions, chosen, at) }
   }
 }
 
@@ -81,14 +77,13 @@ fn next_to_reduce(tree: Tree, outlook: Outlook) -> Size? {
   proved require outlook.contributions.size == tree.events.size
   claim (result is not none)
     == any at in 0..tree.events.size { can_reduce(tree.events, outlook, at) }
-  claim if result is some(chosen) { is_next_to_reduce(tree.events, outlook, chosen) }
+  claim if result is some(chosen) { is_next_to_reduce(tree, outlook, chosen) }
 
-  var open = tree
+  open = tree
     .positions_where(event => event.likelihood() is not none and event.response?.figure is none)
     .filter(at => outlook.contributions[at] != risk.zero)
-    .sorted_by(at => tree.events[at].number)
-  open.sort_with((a, b) => outlook.contributions[a] > outlook.contributions[b])
-  open.first()
+  prove every at: Size { open.has(at) == can_reduce(tree.events, outlook, at) }
+  largest_first(tree, outlook.contributions, open).first()
 }
 
 // Whether the event at `at` is the one at `effect`, or one of its causes, or one of theirs, and so

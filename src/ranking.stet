@@ -185,27 +185,44 @@ pub fn Ranking.guesses(self, tree: Tree) -> List<Size> {
   @riskiest_first(tree, tree.positions_where(event => event.finding is :guess(_)))
 }
 
-// Of two events that tie, the one that was named earlier is first.
 pub fn Ranking.riskiest_first(self, tree: Tree, positions: [Size]) -> List<Size> {
   proved require every at in positions { at < tree.events.size and at < @contributions.size }
   claim is_permutation(result, positions)
   claim @is_riskiest_first(tree, result)
 
-  var sorted = positions.sorted_by(at => tree.events[at].number)
-  sorted.sort_with((a, b) => @contributions[a] > @contributions[b])
-  sorted
+  largest_first(tree, @contributions, positions)
 }
 
 pub spec fn Ranking.is_riskiest_first(self, tree: Tree, positions: [Size]) -> Bool {
+  is_largest_first(tree, @contributions, positions)
+}
+
+pub spec fn Ranking.goes_before(self, tree: Tree, a: Int, b: Int) -> Bool {
+  is_ahead(tree, @contributions, a, b)
+}
+
+// Sorts events by their entries in `risks`. Of two that tie, the one that was named earlier is
+// first.
+pub fn largest_first(tree: Tree, risks: [Risk], positions: [Size]) -> List<Size> {
+  proved require every at in positions { at < tree.events.size and at < risks.size }
+  claim is_permutation(result, positions)
+  claim is_largest_first(tree, risks, result)
+
+  var sorted = positions.sorted_by(at => tree.events[at].number)
+  sorted.sort_with((a, b) => risks[a] > risks[b])
+  sorted
+}
+
+pub spec fn is_largest_first(tree: Tree, risks: [Risk], positions: [Size]) -> Bool {
   every later in 0..positions.size {
-    every i in 0..later { @goes_before(tree, positions[i], positions[later]) }
+    every i in 0..later { is_ahead(tree, risks, positions[i], positions[later]) }
   }
 }
 
-// Whether the event at `a` contributes more than the one at `b`, or as much and was named no later.
-pub spec fn Ranking.goes_before(self, tree: Tree, a: Int, b: Int) -> Bool {
-  @contributions.get(a) is some(risk_of_a)
-    and @contributions.get(b) is some(risk_of_b)
+// Whether the event at `a` has more risk than the one at `b`, or as much and was named no later.
+pub spec fn is_ahead(tree: Tree, risks: [Risk], a: Int, b: Int) -> Bool {
+  risks.get(a) is some(risk_of_a)
+    and risks.get(b) is some(risk_of_b)
     and tree.events.get(a) is some(event_a)
     and tree.events.get(b) is some(event_b)
     and (risk_of_a > risk_of_b or (risk_of_a == risk_of_b and event_a.number <= event_b.number))

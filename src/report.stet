@@ -4,7 +4,7 @@ import json { Json }
 import server/http { Request, SignedIn }
 import server/verbs { Verbs }
 import ./access
-import ./improvements { Improvement }
+import ./improvements { Improvements }
 import ./outlook { Outlook }
 import ./progress { Named, names_just }
 import ./ranking { Ranking }
@@ -84,6 +84,12 @@ fn Report.of(id: Str, review: Review, wanted: Wanted) -> Report {
       and is_page(result.combinations, tree, ranking, Outlook.of(tree, ranking), wanted)
       and describe(result.single_points, tree, ranking, ranked_single_points(tree, ranking))
       and describe(result.guesses, tree, ranking, ranking.guesses(tree))
+      and show_savings(
+        result.improvements,
+        tree,
+        Outlook.of(tree, ranking),
+        Improvements.of(tree, Outlook.of(tree, ranking)),
+      )
   }
 
   ranking = progress.rank(review.tree)
@@ -99,8 +105,7 @@ fn Report.of(id: Str, review: Review, wanted: Wanted) -> Report {
     combinations: page_of_combinations(review.tree, ranking, outlook, wanted),
     single_points: ranked_causes(review.tree, ranking, ranked_single_points(review.tree, ranking)),
     guesses: ranked_causes(review.tree, ranking, ranking.guesses(review.tree)),
-    improvements: improvements.ranked(review.tree, outlook)
-      .map(improvement => ranked_improvement(review.tree, outlook, improvement)),
+    improvements: ranked_improvements(review.tree, outlook, Improvements.of(review.tree, outlook)),
   }
 }
 
@@ -188,15 +193,43 @@ fn ranked_cause(tree: Tree, ranking: Ranking, at: Size) -> RankedCause {
   }
 }
 
-fn ranked_improvement(tree: Tree, outlook: Outlook, improvement: Improvement) -> RankedImprovement {
-  event = tree.events[improvement.at]
-  RankedImprovement {
-    event: event.number,
-    name: event.name,
-    response: event.response?.text else panic("a figure is part of a response"),
-    likelihood: event.likelihood() else panic("it has no causes"),
-    likelihood_after: outlook.likelihoods[improvement.at]?.to_float()
-      else panic("it has no causes"),
-    saves: improvement.saves.to_float(),
+// Whether these entries are for the improvements that were found, in the same order.
+spec fn show_savings(
+  entries: [RankedImprovement],
+  tree: Tree,
+  outlook: Outlook,
+  found: Improvements,
+) -> Bool {
+  entries.size == found.ranked.size and every i, entry in entries {
+    at = found.ranked[i]
+    tree.events.get(at) is some(event)
+      and entry.event == event.number
+      and entry.name == event.name
+      and event.response?.text == entry.response
+      and (event.finding is :guess(given) | :root(given, _) and identical(entry.likelihood, given))
+      and outlook.likelihoods.get(at) is some(some(after))
+      and identical(entry.likelihood_after, after.to_float())
+      and found.savings.get(at) is some(saves)
+      and identical(entry.saves, saves.to_float())
   }
+}
+
+fn ranked_improvements(
+  tree: Tree,
+  outlook: Outlook,
+  found: Improvements,
+) -> List<RankedImprovement> {
+  claim show_savings(result, tree, outlook, found)
+
+  found.ranked.map(at => {
+    event = tree.events[at]
+    RankedImprovement {
+      event: event.number,
+      name: event.name,
+      response: event.response?.text else panic("a figure is part of a response"),
+      likelihood: event.likelihood() else panic("it has no causes"),
+      likelihood_after: outlook.likelihoods[at]?.to_float() else panic("it has no causes"),
+      saves: found.savings[at].to_float(),
+    }
+  })
 }
