@@ -1,7 +1,9 @@
 // The risk that's left once a tree's responses have been carried out.
+part proofs/outlook
+
 import ./ranking { Combination, likelihoods_in, product_of, Ranking, sum_of, sum_of_those_with }
-import ./risk { Risk }
-import ./tree { Event, Likelihood, Tree }
+import ./risk { max_factors, Risk }
+import ./tree { Event, Likelihood, max_events, Tree }
 
 // Each of these is like a Ranking's, but with the likelihoods that the responses leave.
 pub data Outlook {
@@ -15,17 +17,12 @@ pub fn Outlook.of(tree: Tree, today: Ranking) -> Outlook {
   proved require today.adds_up(likelihoods_in(tree))
   claim result.likelihoods.size == tree.events.size
     and every at, event in tree.events { counts_as(event, result.likelihoods[at]) }
-  claim result.combinations.size == today.combinations.size
-    and every i, combination in result.combinations {
-      identical(combination.causes, today.combinations[i].causes)
-        and product_of(combination.causes.list(), result.likelihoods) == combination.likelihood
-    }
+  claim result.is_worked_out_from(today)
 
-  claim sum_of(result.combinations) == result.total
-    and result.contributions.size == tree.events.size
-    and every at, contribution in result.contributions {
-      sum_of_those_with(result.combinations, at) == contribution
-    }
+  // The harm to rule out: the responses seem to make things worse. No larger tree is ever stored.
+  claim if tree.events.size <= max_events { result.upper_bound() <= today.upper_bound() } by {
+    total_is_no_higher(result, today, likelihoods_in(tree))
+  }
 
   likelihoods = tree.events.map(event => likelihood_after(event))
   if likelihoods == likelihoods_in(tree) {
@@ -40,6 +37,20 @@ pub fn Outlook.of(tree: Tree, today: Ranking) -> Outlook {
 
   (contributions, total) = ranking.add_up(combinations, tree.events.size)
   Outlook { likelihoods, combinations, contributions, total }
+}
+
+// Whether it has today's combinations, with the products and sums of its own likelihoods.
+spec fn Outlook.is_worked_out_from(self, today: Ranking) -> Bool {
+  @combinations.size == today.combinations.size
+    and (every i, combination in @combinations {
+      identical(combination.causes, today.combinations[i].causes)
+        and product_of(combination.causes.list(), @likelihoods) == combination.likelihood
+    })
+    and sum_of(@combinations) == @total
+    and @contributions.size == @likelihoods.size
+    and every at, contribution in @contributions {
+      sum_of_those_with(@combinations, at) == contribution
+    }
 }
 
 // Whether `after` is the lower of an event's likelihood and any figure, or none if it has causes.
@@ -66,4 +77,11 @@ pub fn Outlook.share(self, at: Size) -> F64 { @contributions[at].share_of(@total
 pub fn Outlook.upper_bound(self) -> Risk { min(@total, risk.certain) }
 
 // Returns none if there's no target.
-pub fn Outlook.meets(self, target: Likelihood?) -> Bool? { @upper_bound() <= Risk.of(try target) }
+pub fn Outlook.meets(self, target: Likelihood?) -> Bool? {
+  claim match target {
+    some(given) => result == (@total <= Risk.of(given) or risk.certain <= Risk.of(given))
+    none => result is none
+  }
+
+  @upper_bound() <= Risk.of(try target)
+}

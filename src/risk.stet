@@ -2,6 +2,9 @@
 //
 // Floats would rank wrongly: 0.1 * 0.01 wouldn't tie with 0.001, and a combination of many rare
 // causes would round to zero.
+part proofs/risk
+
+import big
 import ./tree { Figure }
 
 const smallest_digits = 100_000_000_000_000_000
@@ -34,6 +37,7 @@ spec fn Risk.is_cut_from(self, digits: Int, exponent: Int) -> Bool {
 pub fn Risk.of(likelihood: Figure) -> Risk {
   claim likelihood.decimal_digits() is some((digits, exponent))
     and result.is_cut_from(digits, exponent)
+  claim result.is_within(1)
 
   (digits, exponent) = likelihood.decimal_digits() else panic("a likelihood is finite")
   normalized(digits, exponent)
@@ -42,6 +46,12 @@ pub fn Risk.of(likelihood: Figure) -> Risk {
 fn normalized(exact_digits: i128, exact_exponent: Int) -> Risk {
   require 0 <= exact_digits < 100 * smallest_digits
   claim result.is_cut_from(exact_digits, exact_exponent)
+  claim result.digits == 0 or result.exponent >= exact_exponent - 17 by {
+    if exact_exponent - result.exponent >= 18 {
+      power_grows_with_exponent(10, 18, exact_exponent - result.exponent)
+    }
+  }
+
   claim if exact_digits >= smallest_digits {
     result.exponent == exact_exponent + if exact_digits < 10 * smallest_digits { 0 } else { 1 }
   }
@@ -85,6 +95,8 @@ pub fn Risk.plus(self, other: Risk) -> Risk {
   claim if unit >= zero_exponent {
     result.is_cut_from(@in_units_of(unit) + other.in_units_of(unit), unit)
   }
+
+  claim if self < other { result.is_sum_of(other, self) } else { result.is_sum_of(self, other) }
 
   (larger, smaller) = if self < other { (other, self) } else { (self, other) }
   gap = larger.exponent - smaller.exponent
