@@ -4,7 +4,6 @@
 // causes would round to zero.
 part proofs/risk
 
-import big
 import ./tree { Figure }
 
 const smallest_digits = 100_000_000_000_000_000

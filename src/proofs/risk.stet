@@ -55,11 +55,6 @@ proof fn shifts_add_up(risk: Risk, first: Int, second: Int) {
   claim risk.shifted_to(second) == risk.shifted_to(first) / Int(10).power(second - first)
 
   power_of_sum(10, first - risk.exponent, second - first)
-  big.division_by_product(
-    risk.digits,
-    Int(10).power(first - risk.exponent),
-    Int(10).power(second - first),
-  )
 }
 
 proof fn shifting_keeps_order(low: Risk, high: Risk, exponent: Int) {
@@ -67,5 +62,4 @@ proof fn shifting_keeps_order(low: Risk, high: Risk, exponent: Int) {
   claim low.shifted_to(exponent) <= high.shifted_to(exponent)
 
   shifts_add_up(low, high.exponent, exponent)
-  prove low.shifted_to(high.exponent) <= high.digits
 }
