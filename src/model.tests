@@ -136,6 +136,7 @@ fn Model.needs_permission(self, number: Int, event: Int, change: Edit) -> Bool {
 }
 
 pub fn Model.with_target(self, target: Exact?) -> Model {
+  if target?.is_above(Exact.of(1, 0)) == true { fail Refused { code: "bad_request" } }
   if @is_closed { fail Refused { code: "closed" } }
   Model { ..self, target }
 }
