@@ -1,10 +1,14 @@
 # Notes
 
 ## Open questions about the spec
-None.
+- What should a merge do to two causes of the same `at_least` event? If two of three pumps must stop,
+  and "Pump B stops" is `same_as` "Pump A stops", either one pump was entered twice, or one event stops
+  both and is a single point of failure. Counting it once could hide that point, and counting it twice
+  breaks rule 1. So for now the merge gets 409 `counted_twice`, and the engineer says which was meant.
+  It goes ahead if the `count` is 1 or all of the causes, where it makes no difference.
 
 ## Rules that must always hold
-1. A cause shared by several branches counts as one event.
+1. A cause shared by several branches counts as one event. No event counts twice toward a `count`.
 2. No event causes itself, directly or through others.
 3. Every listed combination produces the failure, no way to fail is left out, and no listed
    combination contains another.
@@ -22,6 +26,8 @@ None.
     can read.
 11. No figure or target changes the combinations, their order or likelihoods, the single points, or
     the order of guesses. `likelihood_after` is never above `likelihood_at_most`.
+12. A `count` is from 1 to the number of its event's different causes, even after a merge. A count of 1
+    gives the same combinations as `any`, and a count of them all gives the same as `all`.
 
 ## Other rules
 - A likelihood is a probability above 0 and at most 1. A review's likelihoods should all be over the
@@ -49,6 +55,9 @@ None.
   characters, outer spaces, and the kind and number of spaces between words. Two such names that are
   already stored stay until they're merged or renamed.
 - `POST` of an answer to an event that's already explored gets 409, so that it can't overwrite one.
+- An event that an answer lists twice is one cause. So at least 2 of events 2, 2 and 3 needs both 2 and
+  3, and at least 3 of them gets 400 `bad_count`.
+- A merge of two causes of an event whose `count` is all of its causes lowers that count by one.
 - A correction drops the events that no longer lead to the failure, with their responses. To keep a
   cause, list it by its `event`, since its name is still taken. An event's number is never used again.
 - Only an event with no causes can be merged by `same_as`, whatever is in `drop`. The other event keeps
