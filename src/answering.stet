@@ -247,5 +247,7 @@ fn flaw_error(flaw: Flaw) -> error.Error {
     :causes_itself(number) => error.conflict("event {number} would cause itself", code: "circular")
     :too_many_events =>
       error.new(422, "a review has at most {max_events} events", code: "too_many_events")
+    :bad_count =>
+      error.bad_request("count must be from 1 to the number of different causes", code: "bad_count")
   }
 }

@@ -51,6 +51,7 @@ pub fn smallest(tree: Tree, limits: Budget = Budget {}) -> List<BitSet> {
     found.push(match event.finding {
       :caused(:any_one, causes) => for_any_one(causes, found, edit budget)
       :caused(:all_together, causes) => for_all_together(causes, found, edit budget)
+      :caused(:at_least(count), causes) => for_at_least(count, causes, found, edit budget)
       :guess(_) | :root(_, _) => [BitSet.of([at])]
     })
   }
@@ -110,6 +111,45 @@ fn for_all_together(causes: [Size], found: [List<BitSet>], edit budget: Budget) 
   for cause in causes { combinations = both(combinations, found[cause], edit budget) }
 
   combinations
+}
+
+fn for_at_least(
+  count: Int,
+  causes: [Size],
+  found: [List<BitSet>],
+  edit budget: Budget,
+) -> List<BitSet> {
+  proved require 1 <= count <= causes.size
+  proved require every cause in causes {
+    cause < found.size and none_contains_another(found[cause])
+  }
+
+  claim if succeeds { none_contains_another(result) }
+  claim if succeeds {
+    every failed: BitSet {
+      any_has_failed(result, failed)
+        == (causes.count(cause => any_has_failed(found[cause], failed)) >= count)
+    }
+  }
+
+  // These two then have the same order and limits as the answers that say the same.
+  if count == 1 { return for_any_one(causes, found, edit budget) }
+  if count == causes.size { return for_all_together(causes, found, edit budget) }
+
+  // ways[n] has the smallest ways for at least n of the causes so far to happen.
+  var ways = List.filled(count + 1, List<BitSet>())
+  ways[0] = [BitSet.new()]
+  for done, cause in causes {
+    // Leave out any n that the remaining causes can't bring up to `count`. Otherwise 19 of 20 would
+    // have to list the 184,756 ways for 10 of them to happen.
+    remaining = causes.size - done - 1
+    for n in reverse max(count - remaining, 1)..min(done + 1, count) + 1 {
+      with_this_one = both(ways[n - 1], found[cause], edit budget)
+      ways[n] = either(ways[n], with_this_one, edit budget)
+    }
+  }
+
+  ways[count]
 }
 
 // Returns the smallest ways for one of `left` or one of `right` to fail.

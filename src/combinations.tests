@@ -1,4 +1,4 @@
-import ./sample { all_of, any_of, guess, one_from_each, Sketch, tree_of }
+import ./sample { all_of, any_of, at_least, guess, one_from_each, Sketch, tree_of }
 
 // Returns the smallest combinations as sorted lists of the events' numbers.
 fn numbered(tree: Tree) -> List<List<Int>> {
@@ -83,4 +83,65 @@ test "a branch that's within the limits still is when two paths share it" (
   own = paths.map(path => path.causes_before + path.causes_after)
   expect smallest(Tree.arrange(events, top), limits).size
     == first_group * second_group + if needs_both { own[0] * own[1] } else { own[0] + own[1] }
+}
+
+// Returns a tree that needs at least `count` of this many guesses.
+fn some_of(count: Int, size: Size) -> Tree {
+  causes: List<Size> = List.filled_by(size, i => 1 + i)
+  tree_of([at_least(count, 0, causes)] + causes.map(number => guess(number)))
+}
+
+test "two of three paths fail with any pair of their own causes, or with one that two share" {
+  expect numbered(some_of(2, 3)) == [[1, 2], [1, 3], [2, 3]]
+
+  paths = [at_least(2, 0, [1, 2, 3]), any_of(1, [4, 5]), any_of(2, [4, 6])]
+  tree = tree_of(paths + [guess(3), guess(4), guess(5), guess(6)])
+  expect numbered(tree) == [[3, 5], [3, 6], [4], [5, 6]]
+}
+
+test "a count of 1 is the same as any, and a count of them all is the same as all" (
+  sketch: Sketch,
+  room: u8,
+  steps: u16,
+) {
+  tree = tree_of(sketch.events())
+  counted = tree.events.map(event => match event.finding {
+    :caused(:any_one, causes) => at_least(1, event.number, causes)
+    :caused(:all_together, causes) => at_least(causes.size, event.number, causes)
+    else => event
+  })
+
+  // That includes their order, and which limits refuse them.
+  tight = Budget { max_combinations: Int(room) % 12, steps: Int(steps) % 4_000 }
+  for limits in [Budget {}, tight] {
+    expected = smallest(tree, limits) catch _ {
+      expect smallest(Tree.arrange(counted, tree.top()), limits) fails TooManyCombinations {}
+      continue
+    }
+
+    expect smallest(Tree.arrange(counted, tree.top()), limits) == expected
+  }
+}
+
+test "at least some of many separate causes fit, so long as their combinations do" {
+  // Each has the most causes that there's room for, with that count or with that many to spare.
+  (count, size, combinations) = each(
+    (2, 100, 4_950),
+    (3, 32, 4_960),
+    (4, 20, 4_845),
+    (5, 16, 4_368),
+    (7, 14, 3_432),
+    (11, 16, 4_368),
+    (16, 20, 4_845),
+    (29, 32, 4_960),
+    (98, 100, 4_950),
+    (198, 199, 199),
+  )
+
+  expect smallest(some_of(count, size)).size == combinations
+}
+
+test "at least some of many causes are refused past the limits" {
+  (count, size) = each((2, 101), (10, 20), (99, 101), (100, 199))
+  expect smallest(some_of(count, size)) fails TooManyCombinations {}
 }

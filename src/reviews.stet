@@ -60,6 +60,7 @@ pub data EventView is Json {
   kind: Literal,
   likelihood: F64? = none,
   evidence: Text? = none,
+  count: Int? = none,
   causes: List<Int>? = none,
   response: Text?,
   likelihood_after: F64?,
@@ -82,7 +83,13 @@ fn event_view(tree: Tree, event: Event) -> EventView {
       view.evidence = evidence
     }
     :caused(needs, causes) => {
-      view.kind = if needs is :any_one { "any" } else { "all" }
+      view.kind = match needs {
+        :any_one => "any"
+        :all_together => "all"
+        :at_least(_) => "at_least"
+      }
+
+      if needs is :at_least(count) { view.count = count }
       view.causes = causes.map(at => tree.events[at].number)
     }
   }

@@ -13,6 +13,10 @@ pub fn all_of(number: Int, causes: [Size]) -> Event {
   Event { number, name: "event {number}", finding: :caused(:all_together, causes) }
 }
 
+pub fn at_least(count: Int, number: Int, causes: [Size]) -> Event {
+  Event { number, name: "event {number}", finding: :caused(:at_least(count), causes) }
+}
+
 pub fn with_figure(event: Event, figure: Figure) -> Event {
   Event { ..event, response: Response { text: "Redesign it", figure } }
 }
@@ -37,7 +41,8 @@ pub fn one_from_each(group_sizes: [Size]) -> Tree {
 // What a test generates to get a tree. Each of the gates takes its causes from the later gates and
 // from `guesses`, so many causes are shared.
 pub data Sketch { gates: [Gate; 6], guesses: [Tenths; 7] }
-pub data Gate { needs_all: Bool, first: u8, second: u8, third: u8? }
+pub data Gate { kind: GateKind, first: u8, second: u8, third: u8? }
+pub type GateKind = any | all | at_least(count_pick: u8, more_picks: [u8; 3])
 pub type Tenths = Int where 1 <= it <= 10
 
 // Returns the events, each numbered by its place in the list. The first is the unwanted one.
@@ -45,9 +50,14 @@ pub fn Sketch.events(self) -> List<Event> {
   var events = List<Event>()
   count = @gates.size + @guesses.size
   for at, gate in @gates {
-    picks = [gate.first, gate.second, gate.third else gate.first]
+    var picks: List<u8> = [gate.first, gate.second, gate.third else gate.first]
+    if gate.kind is :at_least(_, more_picks) { picks.extend(more_picks) }
     causes: List<Size> = picks.map(pick => at + 1 + Int(pick) % (count - at - 1))
-    events.push(if gate.needs_all { all_of(at, causes) } else { any_of(at, causes) })
+    events.push(match gate.kind {
+      :any => any_of(at, causes)
+      :all => all_of(at, causes)
+      :at_least(pick, _) => at_least(1 + Int(pick) % Set.of(causes).size, at, causes)
+    })
   }
 
   for tenths in @guesses { events.push(guess(events.size, F64(tenths) / 10.0)) }
@@ -125,6 +135,8 @@ fn occurs(events: [Event], number: Int, failed: [Int]) -> Bool {
   match events[number].finding {
     :caused(:any_one, causes) => causes.any(cause => occurs(events, cause, failed))
     :caused(:all_together, causes) => causes.all(cause => occurs(events, cause, failed))
+    :caused(:at_least(count), causes) =>
+      Set.of(causes.filter(cause => occurs(events, cause, failed))).size >= count
     else => failed.has(number)
   }
 }

@@ -9,8 +9,8 @@ pub const max_events = 200
 // The probability that an event happens, over whatever span the review is about.
 pub type Likelihood = F64 where 0.0 < it <= 1.0, "must be above 0, and at most 1"
 
-// Whether any one cause is enough, or all are needed.
-pub type Needs = any_one | all_together
+// Whether any one cause is enough, or all are needed, or at least this many of them.
+pub type Needs = any_one | all_together | at_least(Int)
 
 // What the interview has found out about an event.
 pub type Finding =
@@ -53,6 +53,7 @@ pub type Tree { pub readonly events: List<Event> }
   // allow(slow-guard): only trees that `arrange` has limited are saved.
   claim numbers_differ(@events)
   claim all_lead_to_the_last(@events)
+  claim counts_fit(@events)
 
 pub Tree is store.Row
 pub Tree is Equal
@@ -91,16 +92,31 @@ pub spec fn is_a_cause(events: [Event], at: Int) -> Bool {
   }
 }
 
+// Whether each event that needs at least some of its causes has that many, and lists none twice.
+pub spec fn counts_fit(events: [Event]) -> Bool {
+  every event in events {
+    if event.finding is :caused(:at_least(count), causes) {
+      1 <= count <= causes.size and all_differ(causes)
+    }
+  }
+}
+
+spec fn all_differ(positions: [Size]) -> Bool {
+  every i in 0..positions.size {
+    every j in 0..i { positions[i] != positions[j] }
+  }
+}
+
 pub fn Tree.of_one(take event: Event) -> Tree {
   require event.finding is not :caused(_, _)
 
   Tree { events: [event] }
 }
 
-pub type Flaw = causes_itself(Int) | too_many_events
+pub type Flaw = causes_itself(Int) | too_many_events | bad_count
 
 // Returns the tree of the event at `top`, from events in any order. Those that don't lead to `top`
-// are left out.
+// are left out, and a cause that an event lists twice is kept once.
 pub fn Tree.arrange(events: [Event], top: Size) -> Tree {
   proved require numbers_differ(events)
   claim if succeeds and names_differ(events) { names_differ(result.events) }
@@ -149,7 +165,7 @@ pub spec fn lists(positions: [Size], events: [Event], number: Int) -> Bool {
 type Mark = unseen | waiting_for_causes | placed_at(Size)
 
 spec fn is_in_order(placed: [Event], marks: [Mark]) -> Bool {
-  causes_come_first(placed) and every mark in marks {
+  causes_come_first(placed) and counts_fit(placed) and every mark in marks {
     if mark is :placed_at(at) { at < placed.size }
   }
 }
@@ -203,7 +219,7 @@ fn place(events: [Event], at: Size, edit marks: List<Mark>, edit placed: List<Ev
         positions.has(added) or is_a_cause(placed, added)
       }
 
-      invariant marks[at] is :waiting_for_causes
+      invariant marks[at] is :waiting_for_causes and all_differ(positions)
       invariant every other, mark in old marks {
         if mark is not :unseen { marks[other] == mark }
       }
@@ -220,6 +236,7 @@ fn place(events: [Event], at: Size, edit marks: List<Mark>, edit placed: List<Ev
       positions.push_unique(place(events, cause, edit marks, edit placed))
     }
 
+    if needs is :at_least(count) and not 1 <= count <= positions.size { fail Flaw.bad_count }
     event.finding = :caused(needs, positions)
   }
 
@@ -273,6 +290,8 @@ pub spec fn happens(events: [Event], at: Int, failed: BitSet) -> Bool {
     :caused(:all_together, causes) => every cause in causes {
       cause < at and happens(events, cause, failed)
     }
+    :caused(:at_least(count), causes) =>
+      causes.count(cause => cause < at and happens(events, cause, failed)) >= count
     else => failed.has(at)
   }
 }
@@ -289,6 +308,7 @@ pub fn Tree.fails_with(self, failed: BitSet) -> Bool {
     happened.push(match event.finding {
       :caused(:any_one, causes) => causes.any(cause => happened[cause])
       :caused(:all_together, causes) => causes.all(cause => happened[cause])
+      :caused(:at_least(count), causes) => causes.count(cause => happened[cause]) >= count
       :guess(_) | :root(_, _) => failed.has(at)
     })
   }

@@ -1,4 +1,4 @@
-import ./sample { all_of, any_of, guess, tree_of }
+import ./sample { all_of, any_of, at_least, guess, tree_of }
 
 fn numbers(tree: Tree) -> List<Int> { tree.events.map(event => event.number) }
 
@@ -37,4 +37,17 @@ test "any one cause is enough, or all are needed" {
   tree = tree_of([any_of(0, [1, 4]), all_of(1, [2, 3]), guess(2), guess(3), guess(4)])
   expect tree.fails_with(BitSet.of([3])) and tree.fails_with(BitSet.of([0, 1]))
   expect not tree.fails_with(BitSet.of([0])) and not tree.fails_with(BitSet.new())
+}
+
+test "an event can need at least some of its causes" {
+  tree = tree_of([at_least(2, 0, [1, 2, 3]), guess(1), guess(2), guess(3)])
+  expect tree.fails_with(BitSet.of([0, 2])) and tree.fails_with(BitSet.of([0, 1, 2]))
+  expect not tree.fails_with(BitSet.of([1])) and not tree.fails_with(BitSet.new())
+}
+
+test "a count is from 1 to the number of different causes" {
+  expect tree_of([at_least(2, 0, [1, 1, 2]), guess(1), guess(2)]).events[2].causes() == [0, 1]
+  for count in [0, 3] {
+    expect tree_of([at_least(count, 0, [1, 1, 2]), guess(1), guess(2)]) fails :bad_count
+  }
 }
