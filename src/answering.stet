@@ -239,6 +239,10 @@ fn mistake_error(mistake: Mistake) -> error.Error {
       "likelihood_after can't be above the likelihood of event {number}",
       code: "above_likelihood",
     )
+    :counted_twice(number) => error.conflict(
+      "event {number} counts these as two causes, so if one was entered twice, correct event {number} to leave it out, or if one brings about the other, give it as the other's cause",
+      code: "counted_twice",
+    )
   }
 }
 

@@ -25,6 +25,7 @@ pub type Mistake =
   | has_causes(Int)
   | figure_with_causes(Int)
   | above_likelihood(Int)
+  | counted_twice(Int)
 
 // Returns the tree with this answer for the event at `at`, in place of what was known of it. New
 // causes are numbered from `next_number`. Events that no longer lead to the failure are dropped.
@@ -54,6 +55,7 @@ pub fn apply(tree: Tree, at: Size, answer: Answer, edit next_number: Int) -> Tre
 
   prove if names_differ(tree.events) { names_differ(events) }
   arranged = Tree.arrange(events, tree.top())
+  if answer is :same_as(number) { check_counts(tree, at, into: position(tree, number)) }
   prove if answer is not :same_as(_) {
     is_answered(arranged.events, tree.events, at, answer, old next_number)
   } by {
@@ -259,17 +261,42 @@ fn swapped(finding: Finding, duplicate: Size, into: Size) -> Finding {
   claim is_swapped(result, finding, duplicate, into)
 
   :caused(needs, causes) = finding else return finding
-  :caused(needs, causes.map(cause => if cause == duplicate { into } else { cause }))
+  merged: List<Size> = causes.map(cause => if cause == duplicate { into } else { cause })
+
+  // An event that needed all of its causes still does, and now has one fewer.
+  if needs == :at_least(causes.size) and causes.has(duplicate) and causes.has(into) {
+    return :caused(:at_least(causes.size - 1), merged)
+  }
+
+  :caused(needs, merged)
 }
 
 spec fn is_swapped(finding: Finding, was: Finding, duplicate: Size, into: Size) -> Bool {
   match (finding, was) {
-    (:caused(needs, causes), :caused(old_needs, old_causes)) => needs == old_needs
+    (:caused(needs, causes), :caused(old_needs, old_causes)) => (if old_needs is :at_least(count)
+        and count == old_causes.size
+        and old_causes.has(duplicate)
+        and old_causes.has(into) {
+      needs is :at_least(lowered) and lowered == count - 1
+    } else {
+      needs == old_needs
+    })
       and causes.size == old_causes.size
       and every i, cause in old_causes {
         causes[i] == if cause == duplicate { into } else { cause }
       }
     else => identical(finding, was)
+  }
+}
+
+// If two of three pumps must stop, and two of those turn out to be one event, then either a pump
+// was entered twice, or that event is a single point of failure. So the engineer has to say which.
+fn check_counts(tree: Tree, duplicate: Size, into: Size) {
+  for event in tree.events {
+    :caused(:at_least(count), causes) = event.finding else continue
+    if 1 < count < causes.size and causes.has(duplicate) and causes.has(into) {
+      fail Mistake.counted_twice(event.number)
+    }
   }
 }
 

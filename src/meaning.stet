@@ -4,7 +4,7 @@
 // Most only have to describe the events that are left. A Tree has just those that lead to its
 // last event, so that event and the causes of each settle which those are.
 import ./answers { Answer, Cause }
-import ./tree { are_copies, Event, is_same }
+import ./tree { are_copies, Event, is_same, lists, Needs }
 
 // Whether `after` is `before` with this answer for the event at `at`, and no other change. New
 // events are numbered from `first_new`.
@@ -131,7 +131,13 @@ pub spec fn is_redirected(
   into: Int,
 ) -> Bool {
   match (event.finding, original.finding) {
-    (:caused(needs, causes), :caused(old_needs, old_causes)) => needs == old_needs
+    (:caused(needs, causes), :caused(old_needs, old_causes)) => (if lists(
+      old_causes, before, duplicate,
+    ) and lists(old_causes, before, into) {
+      needs_as_much(needs, old_needs, old_causes.size)
+    } else {
+      needs == old_needs
+    })
       and (every at in causes {
         any old_at in old_causes { stands_for(after, at, before, old_at, duplicate, into) }
       })
@@ -140,6 +146,14 @@ pub spec fn is_redirected(
       }
     else => identical(event.finding, original.finding)
   }
+}
+
+// Whether an event still needs any one cause, or all of them, once two of its `size` causes have
+// become one. No count between those has a meaning that's sure to stay.
+spec fn needs_as_much(needs: Needs, old_needs: Needs, size: Int) -> Bool {
+  :at_least(old_count) = old_needs else return needs == old_needs
+  needs is :at_least(count)
+    and if old_count == size { count == size - 1 } else { count == 1 and old_count == 1 }
 }
 
 spec fn stands_for(

@@ -125,7 +125,7 @@ pub fn Sketch.single_points(self) -> List<Int> {
   guessed.filter(number => harmless.any(set => occurs(events, 0, set + [number])))
 }
 
-fn subsets(numbers: [Int]) -> List<List<Int>> {
+pub fn subsets(numbers: [Int]) -> List<List<Int>> {
   var sets: List<List<Int>> = [[]]
   for number in numbers { sets = sets + sets.map(set => set + [number]) }
   sets
