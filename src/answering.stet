@@ -40,6 +40,7 @@ pub fn question_for(state: State, caller: SignedIn<Text>, id: Str) -> Progress {
 type SentAnswer =
   | any(SentCauses)
   | all(SentCauses)
+  | at_least(SentCount)
   | root(SentRoot)
   | guess(SentGuess)
   | same_as(SentLink)
@@ -47,15 +48,21 @@ type SentAnswer =
 SentAnswer is Json { tag = :member("kind") }
 
 data SentCauses { causes: List<SentCause>, drop: List<Int> = [] }
+data SentCount { count: WholeNumber, causes: List<SentCause>, drop: List<Int> = [] }
 data SentCause { name: Name? = none, likelihood: Likelihood? = none, event: Int? = none }
 data SentRoot { likelihood: Likelihood, evidence: Note, drop: List<Int> = [] }
 data SentGuess { likelihood: Likelihood, drop: List<Int> = [] }
 data SentLink { event: Int, drop: List<Int> = [] }
 
+// It isn't an Int, since a count that's too large for one still gets bad_count.
+type WholeNumber = F64 where it == it.floor(), "must be a whole number"
+
 fn SentAnswer.checked(self) -> Answer {
   match self {
     :any(sent) => :caused(:any_one, sent.causes.map(cause => cause.checked()))
     :all(sent) => :caused(:all_together, sent.causes.map(cause => cause.checked()))
+    :at_least(sent) =>
+      :caused(:at_least(sent.count.to_int_clamped()), sent.causes.map(cause => cause.checked()))
     :root(sent) => :root(sent.likelihood, sent.evidence)
     :guess(sent) => :guess(sent.likelihood)
     :same_as(sent) => :same_as(sent.event)
@@ -65,6 +72,7 @@ fn SentAnswer.checked(self) -> Answer {
 fn SentAnswer.may_drop(self) -> [Int] {
   match self {
     :any(sent) | :all(sent) => sent.drop
+    :at_least(sent) => sent.drop
     :root(sent) => sent.drop
     :guess(sent) => sent.drop
     :same_as(sent) => sent.drop

@@ -47,6 +47,7 @@ pub fn apply(tree: Tree, at: Size, answer: Answer, edit next_number: Int) -> Tre
     :same_as(number) => merge(edit events, at, into: position(tree, number))
     :caused(needs, causes) => {
       if causes.is_empty() { fail Mistake.no_causes }
+      if needs is :at_least(count) and not 1 <= count <= causes.size { fail Flaw.bad_count }
       check_names(tree, causes)
       positions = add_causes(tree, causes, edit events, edit next_number)
       events[at].finding = :caused(needs, positions)

@@ -20,7 +20,7 @@ fn log_in(name: Str) -> TestClient {
     .with_login(anonymous().post("/login", "name={name}&password={name}+password", :form))
 }
 
-fn start_review(engineer: TestClient, failure: Str) -> Reply {
+pub fn start_review(engineer: TestClient, failure: Str) -> Reply {
   engineer.post("/reviews", json.object().put("failure", failure).finish())
 }
 
@@ -215,12 +215,12 @@ pub fn correct(engineer: TestClient, review: Str, event: Int, body: Str) -> Repl
 }
 
 // Adds `drop` to an answer.
-fn dropping(body: Str, numbers: [Int]) -> Text {
+pub fn dropping(body: Str, numbers: [Int]) -> Text {
   body.trim_suffix("}") + `,"drop":` + json.encode(numbers) + "}"
 }
 
 // Returns the events that an answer was refused for.
-fn work_at_risk(reply: Reply) -> List<Int> {
+pub fn work_at_risk(reply: Reply) -> List<Int> {
   expect reply.status() == 409 and reply.text_at("error") == "would_drop_work"
   expect not reply.text_at("message").is_empty()
   json.decode<List<Int>>(reply.json_at("events"))
@@ -369,7 +369,7 @@ test "once all is explored, the interview asks for responses, and then the revie
 
 const leak_while_running = `{"kind":"all","causes":[{"name":"Oil leak","likelihood":0.001},{"name":"Gearbox is running","likelihood":1}]}`
 
-fn single_points(engineer: TestClient, review: Str) -> List<Int> {
+pub fn single_points(engineer: TestClient, review: Str) -> List<Int> {
   report = engineer.get("{review}/report")
   List.filled_by(report.int_at("single_points.size"), i => report.int_at("single_points.{i}.event"))
 }
@@ -504,6 +504,12 @@ test "the report has the ranked combinations, the single points and the guesses"
       and page.json_at("combinations.0") == report.json_at("combinations.1")
     expect ann.get("{review}/report?skip=9").int_at("combinations.size") == 0
   })
+}
+
+// Changes the kind of an answer that gives causes. With "at_least", it needs two of them.
+fn of_kind(body: Str, kind: Str) -> Text {
+  count = if kind == "at_least" { `,"count":2` } else { "" }
+  `{"kind":"` + kind + `"` + count + "," + (body.cut(',').1 else panic("it has causes"))
 }
 
 // Returns an answer that gives an event this many new causes.
@@ -715,6 +721,7 @@ test "each kind of answer works for the engineer, and for nobody else" {
     bodies = [
       `{"kind":"any","causes":[{"name":"Debris","likelihood":0.1},{"event":2}]}`,
       `{"kind":"all","causes":[{"name":"Debris","likelihood":0.1},{"event":2}]}`,
+      `{"kind":"at_least","count":2,"causes":[{"name":"Debris","likelihood":0.1},{"event":2}]}`,
       rig_tested,
       `{"kind":"guess","likelihood":0.2}`,
       `{"kind":"same_as","event":2}`,
@@ -801,26 +808,26 @@ test "nothing tells of a review to someone who isn't its reviewer" {
 }
 
 // The generated tests below find each route by themselves, starting from what this sends. Its
-// answers that give causes are of these two kinds, each "any" or "all".
+// answers that give causes are of these two kinds, each "any", "all" or "at_least".
 fn set_up_customer(name: Str, first_kind: Str, second_kind: Str) -> Customer {
   (engineer, reviewer, spare) = (sign_up(name), sign_up("{name}2"), sign_up("{name}3"))
   review = "/reviews/{start_review(engineer, "{name} loses drive").text_at("id")}"
   for member in ["{name}2", "{name}3"] { _ = engineer.put("{review}/reviewers/{member}", "") }
 
-  _ = answer(engineer, review, 1, new_causes(first_kind, 1, 12))
+  _ = answer(engineer, review, 1, of_kind(new_causes("any", 1, 12), first_kind))
   others: List<Text> = [
     rig_tested,
     `{"kind":"guess","likelihood":0.2}`,
     `{"kind":"same_as","event":2}`,
   ]
-  answers: List<Text> = [two_ways.replace("any", first_kind), two_pumps.replace("all", second_kind)]
+  answers: List<Text> = [of_kind(two_ways, first_kind), of_kind(two_pumps, second_kind)]
   for i, body in answers + others {
     _ = answer(engineer, review, 3 + i, dropping(body, [3 + i, 2]))
   }
 
   corrections: List<Text> = [
-    main_pump.replace("any", first_kind),
-    backup_pump.replace("7", "2").replace("any", second_kind),
+    of_kind(main_pump, first_kind),
+    of_kind(backup_pump.replace("7", "2"), second_kind),
   ]
   for i, body in corrections + others {
     _ = correct(engineer, review, 8 + i, dropping(body, [8 + i, 2]))
@@ -844,13 +851,13 @@ fn set_up_customer(name: Str, first_kind: Str, second_kind: Str) -> Customer {
   }
 }
 
-// This copies one list of causes from the set-up for each answer route. For the other kind that has
-// causes it makes up an empty cause, which is refused, and notes that it didn't test that kind. So
-// it runs twice, and each run tests the kind that the other leaves out.
+// This copies one list of causes from the set-up for each answer route. For the other kinds that
+// have causes it makes up an empty cause, which is refused, and notes that it didn't test them. So
+// it runs once for each of those kinds.
 test "each route keeps customers apart" {
   set_time_limit(5m)
 
-  kind = each("any", "all")
+  kind = each("any", "all", "at_least")
   access_test.run(with_server, x => set_up_customer(x, kind, kind), [
     // An engineer may ask any member to review.
     :shared_input("PUT /reviews/:id/reviewers/:member", "member"),

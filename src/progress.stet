@@ -135,7 +135,8 @@ fn about_causes(tree: Tree, ranking: Ranking, at: Size) -> AboutCauses {
   event = tree.events[at]
   AboutCauses {
     event: event.number,
-    text: "What could cause \"{event.name}\"? Is any one cause enough, or are all needed? "
+    text: "What could cause \"{event.name}\"? Is any one cause enough, are all needed, "
+      + "or does it take at least a certain number of them? "
       + "How likely is each, and does it already appear elsewhere?",
     likelihood: event.likelihood() else panic("an unexplored event has a likelihood"),
     share_of_risk: ranking.share(at),

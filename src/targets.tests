@@ -10,7 +10,7 @@ const shaft_or_oil = `{"kind":"any","causes":[{"name":"Shaft breaks","likelihood
 const two_pumps = `{"kind":"all","causes":[{"name":"Main pump","likelihood":0.1},{"name":"Backup pump","likelihood":0.1}]}`
 const just_the_quill = `{"kind":"any","causes":[{"name":"Quill shears","likelihood":0.03}]}`
 
-fn root(likelihood: Str) -> Text {
+pub fn root(likelihood: Str) -> Text {
   `{"kind":"root","evidence":"Rig test","likelihood":` + likelihood + "}"
 }
 
@@ -27,12 +27,12 @@ fn examined_review(engineer: TestClient) -> Text {
   review
 }
 
-fn give_figure(engineer: TestClient, review: Str, event: Int, figure: Str) -> Reply {
+pub fn give_figure(engineer: TestClient, review: Str, event: Int, figure: Str) -> Reply {
   body = `{"response":"Make it stronger","likelihood_after":` + figure + "}"
   engineer.put("{review}/events/{event}/response", body)
 }
 
-fn set_target(engineer: TestClient, review: Str, likelihood: Str) -> Reply {
+pub fn set_target(engineer: TestClient, review: Str, likelihood: Str) -> Reply {
   engineer.put("{review}/target", `{"likelihood":` + likelihood + "}")
 }
 
@@ -40,17 +40,17 @@ fn close_because(engineer: TestClient, review: Str, justification: Str) -> Reply
   engineer.post("{review}/close", json.object().put("justification", justification).finish())
 }
 
-fn is_conflict(reply: Reply, code: Str) -> Bool {
+pub fn is_conflict(reply: Reply, code: Str) -> Bool {
   reply.status() == 409 and reply.text_at("error") == code
 }
 
-fn likelihood_after(engineer: TestClient, review: Str) -> F64 {
+pub fn likelihood_after(engineer: TestClient, review: Str) -> F64 {
   json.decode<F64>(engineer.get("{review}/report").json_at("likelihood_after"))
 }
 
 data Saving is Json { event: Int, saves: F64 }
 
-fn savings(engineer: TestClient, review: Str) -> List<(Int, F64)> {
+pub fn savings(engineer: TestClient, review: Str) -> List<(Int, F64)> {
   listed = json.decode<List<Saving>>(engineer.get("{review}/report").json_at("improvements"))
   listed.map(saving => (saving.event, saving.saves))
 }

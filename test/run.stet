@@ -9,9 +9,10 @@ import web
 data Login is Json { name: Text, password: Text }
 data Joined is Json { token: Text }
 data Started is Json { id: Text }
-data Answer is Json { kind: Text, causes: List<Cause> }
+data Answer is Json { kind: Text, count: Int? = none, causes: List<Cause> }
 data Cause is Json { name: Text, likelihood: F64 }
 data Progress is Json { combination_count: Int }
+data Refusal is Json { error: Text }
 data Named is Json { event: Int }
 data Combination is Json { rank: Int, causes: List<Named> }
 data Response is Json { response: Text, likelihood_after: F64 }
@@ -50,6 +51,35 @@ fn improvements(api: web.Client, id: Str) -> List<Int> {
   api.get_json<Report>("/reviews/{id}/report?limit=200").improvements.map(listed => listed.event)
 }
 
+// Answers that the failure needs at least `count` of this many new causes.
+fn needs_at_least(api: web.Client, id: Str, count: Int, size: Size) -> web.Response {
+  causes = List.filled_by(size, i => Cause { name: "Bolt {i}", likelihood: 0.01 })
+  body = json.encode(Answer { kind: "at_least", count, causes })
+  request = web.Request { method: "POST", body: :json(body) }
+  :response(reply) =
+    api.send("/reviews/{id}/events/1/answer", request) else panic("there's no reply")
+  reply
+}
+
+// Counts that are past the limits are refused quickly, and one that's just within them isn't.
+fn try_counts(api: web.Client) {
+  id = api.post_json<Started>("/reviews", `{"failure":"No oil pressure"}`).id
+  before = api.get("/reviews/{id}").body
+  for (count, size) in [(10, 20), (100, 199)] {
+    sent = Clock.monotonic()
+    reply = needs_at_least(api, id, count, size)
+    if Clock.monotonic() - sent > 1s { panic("the refusal took over a second") }
+    if reply.status != 422 or json.decode<Refusal>(reply.body).error != "too_complex" {
+      panic("too many combinations weren't refused")
+    }
+  }
+
+  if api.get("/reviews/{id}").body != before { panic("a refusal changed the tree") }
+  if json.decode<Progress>(needs_at_least(api, id, 98, 100).body).combination_count != 4950 {
+    panic("98 of 100 has the wrong combinations")
+  }
+}
+
 fn main() {
   url = settings.url("URL") else panic("URL isn't set")
   var api = web.Client { site: web.site(url) }, server = start()
@@ -84,6 +114,8 @@ fn main() {
   if improvements(api, id) != [145] + causes.filter(event => event != 145) {
     panic("the improvements are wrong with a cause designed out")
   }
+
+  try_counts(api)
 
   // On Windows, :term is a kill.
   stopped = exec.stop(server, :term, 10s)
