@@ -1,6 +1,7 @@
 // A slow, plain review, written from README.md and NOTES.md. It shares no code with the server: it
 // knows events only by number, and its arithmetic is exact.
 import big { Nat }
+import bitset { BitSet }
 
 // It's `digits` over ten to the power `places`.
 pub data Exact { digits: Nat, places: Size }
@@ -54,19 +55,20 @@ pub fn Exact.is_above(self, other: Exact) -> Bool {
   @scaled_to(places).compare(other.scaled_to(places)) > 0
 }
 
-pub type Kind = any | all | root | guess
+pub type Kind = any | all | at_least | root | guess
 
 pub data Node {
   name: Text,
   kind: Kind,
   likelihood: Exact? = none,
+  count: Int? = none,
   causes: List<Int> = [],
   response: Text? = none,
   figure: Exact? = none,
 }
 
 pub type Given = new(Text, Exact) | existing(Int)
-pub type Said = causes(Kind, List<Given>) | likelihood(Kind, Exact) | same_as(Int)
+pub type Said = causes(Kind, Int?, List<Given>) | likelihood(Kind, Exact) | same_as(Int)
 pub type Edit = answer(Said) | correct(Said) | rename(Text) | respond(Text, Exact?) | withdraw
 
 pub data Refused { code: Text, events: List<Int> = [] }
@@ -109,6 +111,17 @@ pub fn Model.after_edit(self, event: Int, change: Edit, drop: [Int] = []) -> Mod
     fail Refused { code: "circular" }
   }
 
+  if after.nodes.any(
+    (_, each_one) => each_one.count is some(count) and count > each_one.causes.size
+  ) {
+    fail Refused { code: "bad_count" }
+  }
+
+  if change is :answer(:same_as(other)) | :correct(:same_as(other))
+      and @counts_apart(event, other) {
+    fail Refused { code: "counted_twice" }
+  }
+
   needed = after.below([1])
   after.nodes.retain((number, _) => needed.has(number))
 
@@ -121,6 +134,16 @@ pub fn Model.after_edit(self, event: Int, change: Edit, drop: [Int] = []) -> Mod
   }
 
   after
+}
+
+// Whether both are causes of an event that needs more than one of its causes, but not all.
+fn Model.counts_apart(self, first: Int, second: Int) -> Bool {
+  @nodes.any((_, node) => {
+    Set.of(node.causes).has_all(Set.of([first, second]))
+      and node.count is some(count)
+      and count != 1
+      and count != node.causes.size
+  })
 }
 
 // Whether this change to `event` needs permission to remove the one with this number.
@@ -162,8 +185,15 @@ pub fn Model.after_reopening(self) -> Model {
 fn Model.record(edit self, event: Int, said: Said) {
   node = @nodes[event]
   match said {
-    :likelihood(kind, likelihood) => @nodes[event] = Node { ..node, kind, likelihood, causes: [] }
-    :causes(kind, given) => {
+    :likelihood(kind, likelihood) => @nodes[event] = Node {
+      ..node,
+      kind,
+      likelihood,
+      count: none,
+      causes: [],
+    }
+    :causes(kind, count, given) => {
+      if count is some(n) and (n < 1 or n > given.size) { fail Refused { code: "bad_count" } }
       if given.any(cause => cause is :new(name, _) and @has_name(name)) {
         fail Refused { code: "name_taken" }
       }
@@ -184,7 +214,7 @@ fn Model.record(edit self, event: Int, said: Said) {
         }
       }
 
-      @nodes[event] = Node { ..node, kind, likelihood: none, causes }
+      @nodes[event] = Node { ..node, kind, likelihood: none, count, causes }
     }
     :same_as(other) => {
       kept = @nodes.get(other) else fail Refused { code: "unknown_event" }
@@ -195,8 +225,10 @@ fn Model.record(edit self, event: Int, said: Said) {
       }
 
       for number in @nodes.keys() {
-        causes = @nodes[number].causes.map(cause => if cause == event { other } else { cause })
-        @nodes[number] = Node { ..@nodes[number], causes: Set.of(causes).keys() }
+        was = @nodes[number]
+        causes = Set.of(was.causes.map(cause => if cause == event { other } else { cause })).keys()
+        count: Int? = if was.count == was.causes.size { causes.size } else { was.count }
+        @nodes[number] = Node { ..was, count, causes }
       }
     }
   }
@@ -221,25 +253,33 @@ pub fn Model.below(self, starts: [Int]) -> Set<Int> {
 pub fn Model.combinations(self, event: Int = 1) -> List<List<Int>> {
   node = @nodes[event]
   if node.causes.is_empty() { return [[event]] }
-  var ways: List<List<Int>> = if node.kind is :all { [[]] } else { [] }
-  for cause in node.causes {
-    more = @combinations(cause)
-    ways = smallest(
-      if node.kind is :all {
-        ways.flat_map(way => more.map(other => Set.of(way + other).keys().sorted()))
-      } else {
-        ways + more
-      }
-    )
-  }
+  of_causes = Map.of(node.causes, cause => (cause, @combinations(cause)))
+  needed: Int = node.count else (if node.kind is :all { node.causes.size } else { 1 })
+  smallest(groups(node.causes, needed).flat_map(group => {
+    var ways: List<List<Int>> = [[]]
+    for cause in group {
+      more = of_causes[cause]
+      ways = smallest(ways.flat_map(way => more.map(other => Set.of(way + other).keys().sorted())))
+    }
 
-  ways
+    ways
+  }))
+}
+
+// Returns every way to choose `size` of these events.
+fn groups(events: [Int], size: Int) -> List<List<Int>> {
+  if size == 0 { return [[]] }
+  first = events.first() else return []
+  groups(events[1..], size - 1).map(rest => [first] + rest) + groups(events[1..], size)
 }
 
 fn smallest(ways: [List<Int>]) -> List<List<Int>> {
-  var kept = List<List<Int>>()
+  var kept = List<List<Int>>(), kept_sets = List<BitSet>()
   for way in ways.sorted_by(each_one => each_one.size) {
-    if not kept.any(smaller => smaller.all(event => way.has(event))) { kept.push(way) }
+    set = BitSet.of(way.map(event => Size(event)))  // With lists, the largest runs take minutes.
+    if kept_sets.any(smaller => set.has_all(smaller)) { continue }
+    kept.push(way)
+    kept_sets.push(set)
   }
 
   kept

@@ -7,9 +7,10 @@ import ./model { Edit, Exact, Given, Kind, Model, Node, Refused, Said }
 // `review` is the path of a new review of "Loss of drive".
 pub fn run(engineer: TestClient, review: Str, seed: u64) {
   var rng = random.new(seed), expected = Model("Loss of drive")
-  for _ in 0..52 {
+  for _ in 0..56 {
     (event, change) = draw_edit(edit rng, expected)
     drop = draw_drop(edit rng, expected)
+    if is_too_large(expected, event, change, drop) { continue }
     reply = send(engineer, "{review}/events/{event}", change, drop)
     follow(edit expected, reply, before => before.after_edit(event, change, drop))
   }
@@ -36,6 +37,13 @@ pub fn run(engineer: TestClient, review: Str, seed: u64) {
   start([])
   expect expected.is_closed
   check_review(engineer, review, expected, edit rng)
+}
+
+// The model takes minutes over a review with thousands of combinations, which a few runs would
+// reach.
+fn is_too_large(before: Model, event: Int, change: Edit, drop: [Int]) -> Bool {
+  after = before.after_edit(event, change, drop) catch _ { return false }
+  after.combinations().size > 700
 }
 
 // Reopens a finished review, and gives figures against a few targets, trying to close it after
@@ -134,15 +142,24 @@ fn draw_name(edit rng: Rng, expected: Model, fresh: Str) -> Text {
 
 fn draw_edit(edit rng: Rng, expected: Model) -> (Int, Edit) {
   any_event = draw_event(edit rng, expected)
-  match rng.below(13) {
+  match rng.below(14) {
     0 => (any_event, :rename(draw_name(edit rng, expected, "Name {rng.below(3)}")))
     1..=3 if rng.below(4) == 0 => (any_event, :withdraw)
     1..=3 =>
       (any_event, :respond("Plan {rng.below(99)}", draw_figure(edit rng, expected, any_event)))
     4 | 5 => (any_event, :correct(draw_answer(edit rng, expected)))
     6 => (any_event, :answer(draw_answer(edit rng, expected)))
+    7 => draw_close_merge(edit rng, expected)
     else => (rng.choice(expected.guesses()) else 1, :answer(draw_answer(edit rng, expected)))
   }
+}
+
+// A merge of two causes of the same event, if any has causes.
+fn draw_close_merge(edit rng: Rng, expected: Model) -> (Int, Edit) {
+  var causes =
+    rng.choice(expected.nodes.values().filter(node => node.causes.size > 1))?.causes else [1, 1]
+  rng.shuffle(edit causes)
+  (causes[0], :correct(:same_as(causes[1])))
 }
 
 fn draw_answer(edit rng: Rng, expected: Model) -> Said {
@@ -168,7 +185,12 @@ fn draw_answer(edit rng: Rng, expected: Model) -> Said {
     )
   }
 
-  :causes(if rng.below(5) < 2 { :all } else { :any }, causes)
+  match rng.below(7) {
+    0 | 1 => :causes(:all, none, causes)
+    2 if rng.below(4) == 0 => :causes(:at_least, rng.below(causes.size + 3) - 1, causes)
+    2 | 3 => :causes(:at_least, 1 + rng.below(causes.size), causes)
+    else => :causes(:any, none, causes)
+  }
 }
 
 fn send(engineer: TestClient, event_path: Str, change: Edit, drop: [Int] = []) -> Reply {
@@ -188,6 +210,7 @@ data SentResponse is Json { response: Text, likelihood_after: F64? }
 
 data SentAnswer is Json {
   kind: Text,
+  count: Int? = none,
   causes: List<SentCause>? = none,
   likelihood: F64? = none,
   evidence: Text? = none,
@@ -205,8 +228,9 @@ fn body_of(said: Said, drop: [Int]) -> Text {
       likelihood: likelihood.to_float(),
       evidence: if kind is :root { "Rig test" } else { none },
     }
-    :causes(kind, given) => SentAnswer {
+    :causes(kind, count, given) => SentAnswer {
       kind: kind.name,
+      count,
       causes: given.map(cause => match cause {
         :new(name, likelihood) => SentCause { name, likelihood: likelihood.to_float() }
         :existing(event) => SentCause { event }
@@ -313,6 +337,7 @@ data ShownEvent {
   name: Text,
   kind: Kind,
   likelihood: F64?,
+  count: Int?,
   causes: List<Int> = [],
   response: Text?,
   likelihood_after: F64?,
@@ -361,12 +386,13 @@ fn check_review(engineer: TestClient, review: Str, expected: Model, edit rng: Rn
   check_progress(json.decode<Progress>(engineer.get("{review}/question").body), expected)
   expect json.decode<WholeTree>(engineer.get(review).body).events
     == expected.nodes.keys().sorted().map(event => {
-      Node { name, kind, likelihood, causes, response, figure } = expected.nodes[event]
+      Node { name, kind, likelihood, count, causes, response, figure } = expected.nodes[event]
       ShownEvent {
         event,
         name,
         kind,
         likelihood: likelihood.map(exact => exact.to_float()),
+        count,
         causes,
         response,
         likelihood_after: figure?.to_float(),
