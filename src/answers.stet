@@ -1,9 +1,9 @@
 // What an engineer can say about an event, and the tree that results.
 part proofs/answers
 
-import ./meaning { is_answered, is_meant, is_rearranged, keeps_work, records }
+import ./meaning { is_answered, is_meant, is_merged, is_rearranged, keeps_work, records }
 import ./tree {
-  are_copies, Event, Finding, Flaw, is_same, Likelihood, names_differ, numbers_differ, Needs,
+  are_copies, Event, Finding, Flaw, is_same, Likelihood, lists, names_differ, numbers_differ, Needs,
   Response, Tree,
 }
 import ./words { Name, Note }
@@ -56,7 +56,12 @@ pub fn apply(tree: Tree, at: Size, answer: Answer, edit next_number: Int) -> Tre
 
   prove if names_differ(tree.events) { names_differ(events) }
   arranged = Tree.arrange(events, tree.top())
-  if answer is :same_as(number) { check_counts(tree, at, into: position(tree, number)) }
+  if answer is :same_as(number) {
+    into = position(tree, number)
+    check_counts(tree, at, into)
+    proof arranging_keeps_the_merge(tree, events, arranged, at, into)
+  }
+
   prove if answer is not :same_as(_) {
     is_answered(arranged.events, tree.events, at, answer, old next_number)
   } by {
@@ -232,20 +237,7 @@ fn position(tree: Tree, number: Int) -> Size {
 fn merge(edit events: List<Event>, duplicate: Size, into: Size) {
   claim events.size == (old events).size
   claim if succeeds {
-    every at, event in events {
-      was = (old events)[at]
-      event.number == was.number
-        and event.name == was.name
-        and identical(
-          event.response,
-          if at == into and was.response is none {
-            (old events)[duplicate].response
-          } else {
-            was.response
-          },
-        )
-        and is_swapped(event.finding, was.finding, duplicate, into)
-    }
+    duplicate != into and are_swapped(events, old events, duplicate, into)
   }
 
   number = events[duplicate].number
@@ -256,6 +248,19 @@ fn merge(edit events: List<Event>, duplicate: Size, into: Size) {
 
   if events[into].response is none { events[into].response = events[duplicate].response }
   for edit event in events { event.finding = swapped(event.finding, duplicate, into) }
+}
+
+spec fn are_swapped(events: [Event], before: [Event], duplicate: Size, into: Size) -> Bool {
+  events.size == before.size and duplicate < before.size and every at, event in events {
+    was = before[at]
+    event.number == was.number
+      and event.name == was.name
+      and identical(
+        event.response,
+        if at == into and was.response is none { before[duplicate].response } else { was.response },
+      )
+      and is_swapped(event.finding, was.finding, duplicate, into)
+  }
 }
 
 fn swapped(finding: Finding, duplicate: Size, into: Size) -> Finding {
@@ -274,14 +279,9 @@ fn swapped(finding: Finding, duplicate: Size, into: Size) -> Finding {
 
 spec fn is_swapped(finding: Finding, was: Finding, duplicate: Size, into: Size) -> Bool {
   match (finding, was) {
-    (:caused(needs, causes), :caused(old_needs, old_causes)) => (if old_needs is :at_least(count)
-        and count == old_causes.size
-        and old_causes.has(duplicate)
-        and old_causes.has(into) {
-      needs is :at_least(lowered) and lowered == count - 1
-    } else {
-      needs == old_needs
-    })
+    (:caused(needs, causes), :caused(old_needs, old_causes)) => is_recounted(
+      needs, old_needs, old_causes, duplicate, into,
+    )
       and causes.size == old_causes.size
       and every i, cause in old_causes {
         causes[i] == if cause == duplicate { into } else { cause }
@@ -290,13 +290,42 @@ spec fn is_swapped(finding: Finding, was: Finding, duplicate: Size, into: Size) 
   }
 }
 
+spec fn is_recounted(
+  needs: Needs,
+  was: Needs,
+  causes: [Size],
+  duplicate: Size,
+  into: Size,
+) -> Bool {
+  if was is :at_least(count)
+      and count == causes.size
+      and causes.has(duplicate)
+      and causes.has(into) {
+    return needs is :at_least(lowered) and lowered == count - 1
+  }
+
+  needs == was
+}
+
 // If two of three pumps must stop, and two of those turn out to be one event, then either a pump
 // was entered twice, or that event is a single point of failure. So the engineer has to say which.
 fn check_counts(tree: Tree, duplicate: Size, into: Size) {
+  claim succeeds == counts_allow_merge(tree.events, duplicate, into)
+
   for event in tree.events {
     :caused(:at_least(count), causes) = event.finding else continue
     if 1 < count < causes.size and causes.has(duplicate) and causes.has(into) {
       fail Mistake.counted_twice(event.number)
+    }
+  }
+}
+
+spec fn counts_allow_merge(events: [Event], duplicate: Size, into: Size) -> Bool {
+  every event in events {
+    if event.finding is :caused(:at_least(count), causes)
+        and causes.has(duplicate)
+        and causes.has(into) {
+      count == 1 or count == causes.size
     }
   }
 }

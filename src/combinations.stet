@@ -1,7 +1,7 @@
 // The smallest combinations of causes that produce a failure, which are also called minimal cut
 // sets. A combination is a set of positions in a tree.
 import bitset { BitSet }
-import ./tree { Event, happens, Tree }
+import ./tree { Event, happens, how_many_happen, is_a_count, Tree }
 
 // The number of combinations can double with every few events, so the search has limits. Past them
 // it fails, since a partial list would hide ways to fail. A step is a comparison of two sets.
@@ -51,12 +51,30 @@ pub fn smallest(tree: Tree, limits: Budget = Budget {}) -> List<BitSet> {
     found.push(match event.finding {
       :caused(:any_one, causes) => for_any_one(causes, found, edit budget)
       :caused(:all_together, causes) => for_all_together(causes, found, edit budget)
-      :caused(:at_least(count), causes) => for_at_least(count, causes, found, edit budget)
+      :caused(:at_least(count), causes) => {
+        proof counts_agree(tree.events, at, causes, found)
+        for_at_least(count, causes, found, edit budget)
+      }
       :guess(_) | :root(_, _) => [BitSet.of([at])]
     })
   }
 
   found[tree.top()]
+}
+
+// How many of these causes have a combination that has failed.
+spec fn how_many_failed(causes: [Size], found: [List<BitSet>], failed: BitSet) -> Int {
+  causes.count(cause => cause < found.size and any_has_failed(found[cause], failed))
+}
+
+proof fn counts_agree(events: [Event], at: Size, causes: [Size], found: [List<BitSet>]) {
+  require found.size == at,
+    every earlier, combinations in found { explain(combinations, events, earlier) }
+  claim every failed: BitSet {
+    how_many_happen(events, at, causes, failed) == how_many_failed(causes, found, failed)
+  } by {
+    is_a_count(events, at, causes, failed)
+  }
 }
 
 // The harm that `smallest` must never do, whatever its method: list a combination that's harmless,
@@ -127,8 +145,7 @@ fn for_at_least(
   claim if succeeds { none_contains_another(result) }
   claim if succeeds {
     every failed: BitSet {
-      any_has_failed(result, failed)
-        == (causes.count(cause => any_has_failed(found[cause], failed)) >= count)
+      any_has_failed(result, failed) == (how_many_failed(causes, found, failed) >= count)
     }
   }
 
@@ -140,16 +157,72 @@ fn for_at_least(
   var ways = List.filled(count + 1, List<BitSet>())
   ways[0] = [BitSet.new()]
   for done, cause in causes {
+    invariant ways.size == count + 1
+      and every some_ways in ways { none_contains_another(some_ways) }
+    invariant every n in max(count - (causes.size - done), 0)..count + 1 {
+      every failed: BitSet {
+        any_has_failed(ways[n], failed) == (how_many_failed(causes[..done], found, failed) >= n)
+      }
+    }
+
+    prove every failed: BitSet {
+      0 <= how_many_failed(causes[..done], found, failed) <= done
+        and how_many_failed(causes[..done + 1], found, failed)
+          == how_many_failed(causes[..done], found, failed)
+            + Int(any_has_failed(found[cause], failed))
+    }
+
     // Leave out any n that the remaining causes can't bring up to `count`. Otherwise 19 of 20 would
     // have to list the 184,756 ways for 10 of them to happen.
     remaining = causes.size - done - 1
-    for n in reverse max(count - remaining, 1)..min(done + 1, count) + 1 {
-      with_this_one = both(ways[n - 1], found[cause], edit budget)
-      ways[n] = either(ways[n], with_this_one, edit budget)
-    }
+    count_in(
+      edit ways,
+      found[cause],
+      max(count - remaining, 1),
+      min(done + 1, count) + 1,
+      edit budget,
+    )
   }
 
   ways[count]
+}
+
+// Counts one more cause, which has these combinations, in `ways[from..to]`.
+fn count_in(
+  edit ways: List<List<BitSet>>,
+  of_cause: [BitSet],
+  from: Int,
+  to: Int,
+  edit budget: Budget,
+) {
+  proved require 1 <= from <= to <= ways.size, none_contains_another(of_cause)
+  proved require every some_ways in ways { none_contains_another(some_ways) }
+  claim if succeeds { is_counted_in(ways, old ways, of_cause, from, to) }
+
+  for n in reverse from..to {
+    invariant is_counted_in(ways, old ways, of_cause, n, to)
+
+    with_this_one = both(ways[n - 1], of_cause, edit budget)
+    ways[n] = either(ways[n], with_this_one, edit budget)
+  }
+}
+
+spec fn is_counted_in(
+  ways: [List<BitSet>],
+  before: [List<BitSet>],
+  of_cause: [BitSet],
+  from: Int,
+  to: Int,
+) -> Bool {
+  ways.size == before.size and every n, some_ways in ways {
+    none_contains_another(some_ways) and every failed: BitSet {
+      any_has_failed(some_ways, failed)
+        == (any_has_failed(before[n], failed)
+          or (max(from, 1) <= n < to
+            and any_has_failed(before[n - 1], failed)
+            and any_has_failed(of_cause, failed)))
+    }
+  }
 }
 
 // Returns the smallest ways for one of `left` or one of `right` to fail.

@@ -131,13 +131,9 @@ pub spec fn is_redirected(
   into: Int,
 ) -> Bool {
   match (event.finding, original.finding) {
-    (:caused(needs, causes), :caused(old_needs, old_causes)) => (if lists(
-      old_causes, before, duplicate,
-    ) and lists(old_causes, before, into) {
-      needs_as_much(needs, old_needs, old_causes.size)
-    } else {
-      needs == old_needs
-    })
+    (:caused(needs, causes), :caused(old_needs, old_causes)) => needs_as_much(
+      needs, old_needs, old_causes, before, duplicate, into,
+    )
       and (every at in causes {
         any old_at in old_causes { stands_for(after, at, before, old_at, duplicate, into) }
       })
@@ -148,12 +144,22 @@ pub spec fn is_redirected(
   }
 }
 
-// Whether an event still needs any one cause, or all of them, once two of its `size` causes have
-// become one. No count between those has a meaning that's sure to stay.
-spec fn needs_as_much(needs: Needs, old_needs: Needs, size: Int) -> Bool {
-  :at_least(old_count) = old_needs else return needs == old_needs
-  needs is :at_least(count)
-    and if old_count == size { count == size - 1 } else { count == 1 and old_count == 1 }
+// Whether an event needs what it did. If two of the causes that it counts have become one, it must
+// have needed one or all of them, since no count between those has a meaning that's sure to stay.
+pub spec fn needs_as_much(
+  needs: Needs,
+  old_needs: Needs,
+  old_causes: [Size],
+  before: [Event],
+  duplicate: Int,
+  into: Int,
+) -> Bool {
+  has_both = lists(old_causes, before, duplicate) and lists(old_causes, before, into)
+  if old_needs is :at_least(old_count) and old_count != 1 and has_both {
+    return old_count == old_causes.size and needs is :at_least(count) and count == old_count - 1
+  }
+
+  needs == old_needs
 }
 
 spec fn stands_for(

@@ -280,7 +280,7 @@ pub fn Tree.direct_effects(self, at: Size) -> List<Size> {
 // are those at the positions in `failed`. A shared cause has one position, so it happens in all of
 // its branches or in none.
 pub spec fn happens(events: [Event], at: Int, failed: BitSet) -> Bool {
-  decreases at
+  decreases (at + 1, 0)
 
   if not 0 <= at < events.size { return false }
   match events[at].finding {
@@ -290,10 +290,40 @@ pub spec fn happens(events: [Event], at: Int, failed: BitSet) -> Bool {
     :caused(:all_together, causes) => every cause in causes {
       cause < at and happens(events, cause, failed)
     }
-    :caused(:at_least(count), causes) =>
-      causes.count(cause => cause < at and happens(events, cause, failed)) >= count
+    :caused(:at_least(count), causes) => how_many_happen(events, at, causes, failed) >= count
     else => failed.has(at)
   }
+}
+
+// How many of these causes of the event at `at` happen. It doesn't use `count`, since the prover
+// can't see that a recursion through a closure ends.
+pub spec fn how_many_happen(events: [Event], at: Size, causes: [Size], failed: BitSet) -> Int {
+  decreases (at, causes.size + 1)
+
+  last = causes.last() else return 0
+  how_many_happen(events, at, causes[..causes.size - 1], failed)
+    + Int(last < at and happens(events, last, failed))
+}
+
+pub proof fn is_a_count(events: [Event], at: Size, causes: [Size], failed: BitSet) {
+  claim how_many_happen(events, at, causes, failed)
+    == causes.count(cause => cause < at and happens(events, cause, failed))
+}
+
+// A count of 1 means the same as any one, and a count of all the causes the same as all together.
+pub proof fn counts_span_any_and_all(tree: Tree, at: Size, failed: BitSet) {
+  require at < tree.events.size
+
+  spec events = tree.events
+  claim if events[at].finding is :caused(:at_least(1), causes) {
+    happens(events, at, failed) == any cause in causes { happens(events, cause, failed) }
+  }
+
+  claim if events[at].finding is :caused(:at_least(count), causes) and count == causes.size {
+    happens(events, at, failed) == every cause in causes { happens(events, cause, failed) }
+  }
+
+  if events[at].finding is :caused(_, causes) { is_a_count(events, at, causes, failed) }
 }
 
 // Returns whether the unwanted event happens, given the positions of the causes that have failed.
@@ -308,7 +338,10 @@ pub fn Tree.fails_with(self, failed: BitSet) -> Bool {
     happened.push(match event.finding {
       :caused(:any_one, causes) => causes.any(cause => happened[cause])
       :caused(:all_together, causes) => causes.all(cause => happened[cause])
-      :caused(:at_least(count), causes) => causes.count(cause => happened[cause]) >= count
+      :caused(:at_least(count), causes) => {
+        proof is_a_count(@events, at, causes, failed)
+        causes.count(cause => happened[cause]) >= count
+      }
       :guess(_) | :root(_, _) => failed.has(at)
     })
   }
@@ -330,6 +363,9 @@ pub proof fn more_failures_never_help(events: [Event], at: Int, fewer: BitSet, m
     } by {
       more_failures_never_help(events, cause, fewer, more)
     }
+
+    is_a_count(events, at, causes, fewer)
+    is_a_count(events, at, causes, more)
   }
 }
 

@@ -66,3 +66,71 @@ proof fn arranging_keeps_the_answer(
     }
   }
 }
+
+proof fn arranging_keeps_the_merge(
+  tree: Tree,
+  edited: [Event],
+  arranged: Tree,
+  duplicate: Size,
+  into: Size,
+) {
+  require duplicate < tree.events.size, into < tree.events.size, duplicate != into
+  require are_swapped(edited, tree.events, duplicate, into), are_copies(arranged.events, edited)
+  require counts_allow_merge(tree.events, duplicate, into)
+  claim is_merged(arranged.events, tree.events, tree.events[duplicate], tree.events[into].number)
+
+  prove every event in arranged.events {
+    every at, original in tree.events {
+      if is_same(event, arranged.events, edited[at], edited) {
+        meaning.is_redirected(
+          event,
+          arranged.events,
+          original,
+          tree.events,
+          tree.events[duplicate].number,
+          tree.events[into].number,
+        )
+      }
+    }
+  } by {
+    redirects_one(tree, edited, arranged, duplicate, into, event, at)
+  }
+}
+
+proof fn redirects_one(
+  tree: Tree,
+  edited: [Event],
+  arranged: Tree,
+  duplicate: Size,
+  into: Size,
+  event: Event,
+  at: Size,
+) {
+  spec before = tree.events
+
+  require duplicate < before.size, into < before.size, duplicate != into, at < before.size
+  require are_swapped(edited, before, duplicate, into), counts_allow_merge(before, duplicate, into)
+  require is_same(event, arranged.events, edited[at], edited)
+
+  claim meaning.is_redirected(
+    event,
+    arranged.events,
+    before[at],
+    before,
+    before[duplicate].number,
+    before[into].number,
+  )
+
+  if before[at].finding is :caused(old_needs, causes) and event.finding is :caused(needs, _) {
+    prove lists(causes, before, before[duplicate].number) == causes.has(duplicate)
+    prove lists(causes, before, before[into].number) == causes.has(into)
+    prove meaning.needs_as_much(
+      needs,
+      old_needs,
+      causes,
+      before,
+      before[duplicate].number,
+      before[into].number,
+    )
+  }
+}
