@@ -3,7 +3,7 @@ part proofs/answers
 
 import ./meaning { is_answered, is_meant, is_merged, is_rearranged, keeps_work, records }
 import ./tree {
-  are_copies, Event, Finding, Flaw, is_same, Likelihood, lists, names_differ, numbers_differ, Needs,
+  are_copies, Event, Finding, Flaw, is_same, Likelihood, names_differ, numbers_differ, Needs,
   Response, Tree,
 }
 import ./words { Name, Note }

@@ -1,7 +1,7 @@
 // The smallest combinations of causes that produce a failure, which are also called minimal cut
 // sets. A combination is a set of positions in a tree.
 import bitset { BitSet }
-import ./tree { Event, happens, how_many_happen, is_a_count, Tree }
+import ./tree { Event, happens, how_many_happen, Tree }
 
 // The number of combinations can double with every few events, so the search has limits. Past them
 // it fails, since a partial list would hide ways to fail. A step is a comparison of two sets.
@@ -43,7 +43,6 @@ pub fn smallest(tree: Tree, limits: Budget = Budget {}) -> List<BitSet> {
 
   var found = List<List<BitSet>>(), budget = limits
   for at, event in tree.events {
-    invariant found.size == at
     invariant every earlier, combinations in found {
       explain(combinations, tree.events, earlier) and none_contains_another(combinations)
     }
@@ -72,8 +71,6 @@ proof fn counts_agree(events: [Event], at: Size, causes: [Size], found: [List<Bi
     every earlier, combinations in found { explain(combinations, events, earlier) }
   claim every failed: BitSet {
     how_many_happen(events, at, causes, failed) == how_many_failed(causes, found, failed)
-  } by {
-    is_a_count(events, at, causes, failed)
   }
 }
 
@@ -157,19 +154,10 @@ fn for_at_least(
   var ways = List.filled(count + 1, List<BitSet>())
   ways[0] = [BitSet.new()]
   for done, cause in causes {
-    invariant ways.size == count + 1
-      and every some_ways in ways { none_contains_another(some_ways) }
     invariant every n in max(count - (causes.size - done), 0)..count + 1 {
       every failed: BitSet {
         any_has_failed(ways[n], failed) == (how_many_failed(causes[..done], found, failed) >= n)
       }
-    }
-
-    prove every failed: BitSet {
-      0 <= how_many_failed(causes[..done], found, failed) <= done
-        and how_many_failed(causes[..done + 1], found, failed)
-          == how_many_failed(causes[..done], found, failed)
-            + Int(any_has_failed(found[cause], failed))
     }
 
     // Leave out any n that the remaining causes can't bring up to `count`. Otherwise 19 of 20 would
@@ -200,8 +188,6 @@ fn count_in(
   claim if succeeds { is_counted_in(ways, old ways, of_cause, from, to) }
 
   for n in reverse from..to {
-    invariant is_counted_in(ways, old ways, of_cause, n, to)
-
     with_this_one = both(ways[n - 1], of_cause, edit budget)
     ways[n] = either(ways[n], with_this_one, edit budget)
   }

@@ -305,6 +305,7 @@ pub spec fn how_many_happen(events: [Event], at: Size, causes: [Size], failed: B
     + Int(last < at and happens(events, last, failed))
 }
 
+// It still gives the answer that `count` would.
 pub proof fn is_a_count(events: [Event], at: Size, causes: [Size], failed: BitSet) {
   claim how_many_happen(events, at, causes, failed)
     == causes.count(cause => cause < at and happens(events, cause, failed))
@@ -322,8 +323,6 @@ pub proof fn counts_span_any_and_all(tree: Tree, at: Size, failed: BitSet) {
   claim if events[at].finding is :caused(:at_least(count), causes) and count == causes.size {
     happens(events, at, failed) == every cause in causes { happens(events, cause, failed) }
   }
-
-  if events[at].finding is :caused(_, causes) { is_a_count(events, at, causes, failed) }
 }
 
 // Returns whether the unwanted event happens, given the positions of the causes that have failed.
@@ -338,10 +337,7 @@ pub fn Tree.fails_with(self, failed: BitSet) -> Bool {
     happened.push(match event.finding {
       :caused(:any_one, causes) => causes.any(cause => happened[cause])
       :caused(:all_together, causes) => causes.all(cause => happened[cause])
-      :caused(:at_least(count), causes) => {
-        proof is_a_count(@events, at, causes, failed)
-        causes.count(cause => happened[cause]) >= count
-      }
+      :caused(:at_least(count), causes) => causes.count(cause => happened[cause]) >= count
       :guess(_) | :root(_, _) => failed.has(at)
     })
   }
@@ -363,9 +359,6 @@ pub proof fn more_failures_never_help(events: [Event], at: Int, fewer: BitSet, m
     } by {
       more_failures_never_help(events, cause, fewer, more)
     }
-
-    is_a_count(events, at, causes, fewer)
-    is_a_count(events, at, causes, more)
   }
 }
 

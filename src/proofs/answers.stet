@@ -120,17 +120,4 @@ proof fn redirects_one(
     before[duplicate].number,
     before[into].number,
   )
-
-  if before[at].finding is :caused(old_needs, causes) and event.finding is :caused(needs, _) {
-    prove lists(causes, before, before[duplicate].number) == causes.has(duplicate)
-    prove lists(causes, before, before[into].number) == causes.has(into)
-    prove meaning.needs_as_much(
-      needs,
-      old_needs,
-      causes,
-      before,
-      before[duplicate].number,
-      before[into].number,
-    )
-  }
 }
