@@ -68,9 +68,15 @@ An answer is one of these:
 |-|-|
 | `{"kind": "any", "causes": […]}` | Any one cause is enough. A cause is `{name, likelihood}` if it's new, or `{event}` if it appears elsewhere |
 | `{"kind": "all", "causes": […]}` | All the causes are needed |
+| `{"kind": "at_least", "count": 2, "causes": […]}` | It happens when at least `count` of the causes do. The tree shows this kind and its `count`, even if `any` or `all` would say the same |
 | `{"kind": "root", "likelihood": 0.005, "evidence": "Rig test 12"}` | It needs no more digging |
 | `{"kind": "same_as", "event": 4}` | It turns out to be another event, which takes its place in every branch |
 | `{"kind": "guess", "likelihood": 0.01}` | A new guess. It stays unexplored |
+
+A `count` is a whole number from 1 to the number of different causes, and any other whole number gets
+400 `bad_count`. Merging two causes of the same `at_least` event gets 409 `counted_twice`, unless it needs
+just one of its causes or all of them. If one of the two was entered twice, correct that event to leave
+it out. If one brings about the other, give it as the other's cause, and both then count when it happens.
 
 A correction removes the events that no longer lead to the failure, and a merge removes the duplicate.
 If any of those has causes, evidence or a response, the answer gets 409 `would_drop_work`, with all
@@ -89,6 +95,7 @@ its first reply again.
 An answer gets 422 if the tree would have over 200 events, or would take over 5,000 combinations or
 about 0.2 s to work out. Those limits apply at every stage of the calculation, so they can refuse a
 tree whose final list of combinations is short, and the order of an event's causes can decide that.
+At least 2 of 100 new causes fit, and so do 19 of 20, but 10 of 20 don't.
 
 ## Figures and the target
 A response's *figure* is its `likelihood_after`: the cause's likelihood once the response is carried out,
@@ -118,11 +125,14 @@ JSON. Which names count as the same, and which text counts as blank, is only tes
 **The tree**
 - No event causes itself, and every event leads to the failure.
 - No two events of a review have the same number, and a number is never used again.
+- A `count` is from 1 to the number of its event's causes, and none of those is listed twice. A merge of
+  two of them only goes ahead if the count is 1, which stays, or all of them, which falls by one.
 - No edit gives two events the same name, in a review whose names all differ.
 - An answer, correction, merge, rename, response or target that's accepted is recorded as it was given.
-  The other events that still lead to the failure keep their names, causes, likelihoods, responses and
-  figures, except as a merge requires, and no other edit changes the target. An edit that's refused
-  changes nothing. Which edits are accepted, and with what error the others are refused, is only tested.
+  The other events that still lead to the failure keep their names, causes, counts, likelihoods,
+  responses and figures, except as a merge requires, and no other edit changes the target. An edit that's
+  refused changes nothing. Which edits are accepted, and with what error the others are refused, is only
+  tested.
 - No answer removes an event with causes, evidence or a response unless its `drop` names that event,
   or it's a merged guess whose response is now the other event's. That permission is only asked when
   it's needed, and which events the refusal lists, is only tested.
@@ -131,6 +141,8 @@ JSON. Which names count as the same, and which text counts as blank, is only tes
 - Whenever combinations are worked out, each one produces the failure and has no cause to spare,
   none contains another, and no way to fail is missing. A shared cause counts as one event in that.
   Which trees are refused as too complex is only tested (NOTES.md has the limits).
+- That includes events that need at least some of their causes. A count of 1 means the same as `any`,
+  and a count of them all the same as `all`. That they also have the same order and limits is only tested.
 - A combination's likelihood is the product of its causes', and a cause's contribution is the sum
   over the combinations that it's in. Each product and sum is exact to 18 digits, for anything above
   1e-999000, which is far below what a tree can make. How far those roundings add up is only tested,
@@ -191,12 +203,14 @@ and a review at most 50 reviewers.
 
 ### Only tested
 - Random interviews get the same replies, refusals, whole tree and report from the server as from a
-  plain model with exact arithmetic (src/model.tests). They reach about 50 events.
+  plain model with exact arithmetic (src/model.tests). They reach about 50 events, and up to 700
+  combinations.
 - No list or other reply tells an outsider of a review, and each route keeps customers apart. That
-  generated test notes a kind of answer that it couldn't send, so it runs twice, and each run sends
-  the kind that the other can't.
+  generated test can only send one of the three kinds of answer that have causes, and notes that, so
+  it runs once for each.
 - Accepted answers survive crashes, disk faults and races.
 - Whoever can sign up can be named as a reviewer, and a deleted account's reviews are deleted.
 - The built server works out the largest review that's allowed, with a figure on every cause
-  (test/run.stet). That report was timed by hand, at under 0.2 s.
-- It opens stores that two earlier versions wrote (test/upgrade.stet, test/upgrade_responses.stet).
+  (test/run.stet). That report was timed by hand, at under 0.2 s. It refuses 10 of 20 within a second.
+- It opens stores that three earlier versions wrote (test/upgrade.stet, test/upgrade_responses.stet,
+  test/upgrade_counts.stet).
