@@ -111,16 +111,22 @@ test "a count of 1 is the same as any, and a count of them all is the same as al
     else => event
   })
 
-  // That includes their order, and which limits refuse them.
-  tight = Budget { max_combinations: Int(room) % 12, steps: Int(steps) % 4_000 }
-  for limits in [Budget {}, tight] {
-    expected = smallest(tree, limits) catch _ {
-      expect smallest(Tree.arrange(counted, tree.top()), limits) fails TooManyCombinations {}
-      continue
-    }
+  with_counts = Tree.arrange(counted, tree.top())
+  expect smallest(with_counts) == smallest(tree)
 
-    expect smallest(Tree.arrange(counted, tree.top()), limits) == expected
+  // The same limits refuse them too. But 1 of 1 is both, and gets the fewer steps that `any` takes.
+  plain = tree.events.map(event => match event.finding {
+    :caused(:all_together, causes) if causes.size == 1 => any_of(event.number, causes)
+    else => event
+  })
+
+  tight = Budget { max_combinations: Int(room) % 12, steps: Int(steps) % 4_000 }
+  expected = smallest(Tree.arrange(plain, tree.top()), tight) catch _ {
+    expect smallest(with_counts, tight) fails TooManyCombinations {}
+    return
   }
+
+  expect smallest(with_counts, tight) == expected
 }
 
 test "at least some of many separate causes fit, so long as their combinations do" {
