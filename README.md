@@ -119,59 +119,66 @@ is only kept if the target is missed, and reopening clears it.
 
 ## What's proved, and what's tested
 The proofs cover every tree, for calls that don't panic. They trust the library's store, sign-in and
-JSON. Which names count as the same, and which text counts as blank, is only tested.
+JSON. These gaps apply to all of the rules below:
+- Turning a request into an edit, saving it and sending the reply are only tested. So is showing the
+  whole tree.
+- Risks are ranked, and compared with the target, as they're worked out to 18 digits. So rounding can
+  break a tie. How far the roundings add up is only tested, and so is turning those digits into the
+  likelihoods and shares that are shown.
+- That the report lists no single point, guess or improvement twice is only tested.
 
 ### Proved
 **The tree**
 - No event causes itself, and every event leads to the failure.
-- No two events of a review have the same number, and a number is never used again.
-- A `count` is from 1 to the number of its event's causes, and none of those is listed twice. A merge of
-  two of them only goes ahead if the count is 1, which stays, or all of them, which falls by one.
-- No edit gives two events the same name, in a review whose names all differ.
+- No two events of a review have the same number, and a number is never used again. That new causes are
+  numbered in the order they're given is only tested.
+- A `count` is from 1 to the number of its event's causes, and none of those is listed twice. Two of them
+  can only be merged if the count is 1, or is all of them. In the second case it falls by one.
+- If a review's names all differ, no edit makes two of them the same. Which names count as the same, and
+  which text counts as blank, is only tested.
 - An answer, correction, merge, rename, response or target that's accepted is recorded as it was given.
-  The other events that still lead to the failure keep their names, causes, counts, likelihoods,
-  responses and figures, except as a merge requires, and no other edit changes the target. An edit that's
-  refused changes nothing. Which edits are accepted, and with what error the others are refused, is only
-  tested.
+  The other events that still lead to the failure stay as they were, except as a merge requires. The
+  target only changes when it's set or removed.
+- An edit that's refused changes nothing. Which edits are refused, and with what error, is only tested.
 - No answer removes an event with causes, evidence or a response unless its `drop` names that event,
   or it's a merged guess whose response is now the other event's. That permission is only asked when
   it's needed, and which events the refusal lists, is only tested.
 
 **The combinations and their risk**
-- Whenever combinations are worked out, each one produces the failure and has no cause to spare,
-  none contains another, and no way to fail is missing. A shared cause counts as one event in that.
-  Which trees are refused as too complex is only tested (NOTES.md has the limits).
-- That includes events that need at least some of their causes. A count of 1 means the same as `any`,
-  and a count of them all the same as `all`. That they also have the same order and limits is only tested.
+- Each combination produces the failure and has no cause to spare, none contains another, and no way to
+  fail is missing. Which trees are refused as too complex, and that every stored review is within those
+  limits, is only tested.
+- A cause that's linked or merged into several branches counts as one event. One that's entered twice,
+  under different names, counts as two.
+- A count of 1 gives the same combinations as `any`, and a count of all the causes the same as `all`.
+  That they also have the same order and limits is only tested.
 - A combination's likelihood is the product of its causes', and a cause's contribution is the sum
-  over the combinations that it's in. Each product and sum is exact to 18 digits, for anything above
-  1e-999000, which is far below what a tree can make. How far those roundings add up is only tested,
-  and so is working out the `likelihood`, `likelihood_at_most` and `share_of_risk` that are shown.
+  over the combinations that it's in. Each multiplication and addition is exact to 18 digits.
 
 **What the responses buy**
-- Each cause counts at the lower of its likelihood and any figure. The combinations after are today's,
-  in the same order, with the products and sums of those, worked out as today's are.
-- The review's likelihood after is never above today's, however they're rounded to 18 digits, in any
-  tree of up to 200 events. Turning those digits into the numbers that are shown is only tested.
+- Once the responses are carried out, each cause counts at the lower of its likelihood and any figure.
+  The combinations stay the same, in the same order, and are multiplied and added up in the same way.
+- The review's likelihood after is never above today's, even with rounding.
 - The target is met just when the likelihood after is at most the target.
-- What's proved above and below of today's combinations, single points and guesses holds whatever the
-  figures and the target are. That those don't reorder combinations which tie is only tested.
+- Today's combinations, likelihoods, single points and guesses take no account of figures or the target.
+  That those don't reorder combinations which tie is only tested.
 - The improvements are just the causes whose figures count, largest saving first, and ties go to the
-  event that was named first. Working out each saving, and that none is listed twice, is only tested.
+  lower number. Working out each saving is only tested.
 
 **The question and the report**
-- While a review is open, the question is about the unexplored cause with the largest contribution.
-  If there's none, it asks for a response to the riskiest single point of failure that lacks one. If
-  there's none of those, it asks whether to close, unless the target is missed. Then it's about the cause
-  with no figure that contributes the most after, or asks for a justification if none contributes
-  anything. Ties go to the event that was named first. A closed review has no question.
-- The question has that event's number, and `leads_to` and `elsewhere` have just the right events.
-  Its wording is only tested.
+- An open review's question is the first of these that applies, and ties go to the lower number. A closed
+  review has no question.
+  1. The causes of the unexplored event that contributes the most risk.
+  2. A response to the riskiest single point of failure that has none.
+  3. Whether to close, unless the target is missed.
+  4. How to reduce the cause that still adds the most risk, of those that add some and have no figure.
+  5. A justification.
+- The question has that event's number. Its `leads_to` has just the events that it directly causes, and
+  `elsewhere` just those that can be its causes without making a loop. Its wording is only tested.
 - A page of the report has the combinations from `skip` on, likeliest first, each with the numbers
   and names of just its causes. That the shorter of two that tie is first is only tested.
 - The report's single points of failure and guesses are exactly those of the tree, riskiest first.
-  Any cause that's all that stands between some certain causes and the failure is a single point.
-  That none is listed twice is only tested.
+  If the causes with a likelihood of 1 don't produce the failure, but do with one more, that one is listed.
 
 **Closing**
 - A review only closes with a response for every single point of failure, and keeps those while it's
@@ -179,23 +186,19 @@ JSON. Which names count as the same, and which text counts as blank, is only tes
 - A review has a justification just while it's closed with its target missed. It's the one that it was
   closed with, and its report has it.
 - Nothing but those two rules stops a review from closing, so long as its combinations can be worked out.
-- Upgrading a review from the first stored version keeps its tree, and opens it if a single point has
+- A closed review refuses every edit. No route can change its tree or its target until it's been reopened,
+  or leave it closed with another justification. Closing and reopening change neither the tree nor the
+  target.
+- Upgrading a review from the first stored version keeps its tree, and reopens it if a single point has
   no response. Otherwise it keeps its closing time, if its combinations can be worked out. That the store
-  runs the upgrade, and reads reviews from before there were figures and targets, is only tested.
-- A closed review refuses every edit. No route changes the tree or the target of one that's stored, or
-  its justification while it stays closed. Closing and reopening leave the tree and the target as they
-  are.
+  runs the upgrade, and reads reviews from before there were figures, targets or counts, is only tested.
 
 **Who may do what**
 - No route changes a review for anyone but its engineer. That's also checked on every change.
-- A stored review is only read for its engineer, or for someone who's recorded as its reviewer, and
-  the lookup finds it for them.
-- For anyone else, whether a review exists and what's in it make no difference to any tree, question
-  or report that they ask for, or to its refusal. Nor do they to the lookup that a write begins with.
-  That leaves out timing, and the lists of reviews and reviewers.
-
-The proofs about edits and replies stop at the handlers. That each one passes on the caller and the
-answer that it was sent, and saves or replies with the result, is only tested.
+- Only its engineer and those recorded as its reviewers can read a review, and it's always found for them.
+- Anyone else who asks for its tree, question or report gets the same reply as if it didn't exist, apart
+  from how long that takes. The check of who may change it tells them nothing either. That every write
+  starts with that check, and that the lists of reviews and reviewers give nothing away, is only tested.
 
 ### Checked on every change
 Only its engineer chooses a review's reviewers, who may leave. An engineer has at most 500 reviews,
@@ -205,9 +208,8 @@ and a review at most 50 reviewers.
 - Random interviews get the same replies, refusals, whole tree and report from the server as from a
   plain model with exact arithmetic (src/model.tests). They reach about 50 events, and up to 700
   combinations.
-- No list or other reply tells an outsider of a review, and each route keeps customers apart. That
-  generated test can only send one of the three kinds of answer that have causes, and notes that, so
-  it runs once for each.
+- No list or other reply tells an outsider of a review, and no route lets one engineer reach another's,
+  with any kind of answer.
 - Accepted answers survive crashes, disk faults and races.
 - Whoever can sign up can be named as a reviewer, and a deleted account's reviews are deleted.
 - The built server works out the largest review that's allowed, with a figure on every cause
