@@ -214,5 +214,5 @@ and a review at most 50 reviewers.
 - Whoever can sign up can be named as a reviewer, and a deleted account's reviews are deleted.
 - The built server works out the largest review that's allowed, with a figure on every cause
   (test/run.stet). That report was timed by hand, at under 0.2 s. It refuses 10 of 20 within a second.
-- It opens stores that three earlier versions wrote (test/upgrade.stet, test/upgrade_responses.stet,
-  test/upgrade_counts.stet).
+- It opens stores that four earlier versions wrote (test/upgrade.stet, test/upgrade_responses.stet,
+  test/upgrade_counts.stet, test/upgrade_merges.stet).

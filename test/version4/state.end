@@ -1,0 +1,2 @@
+
+2981845171 7266 16 2 3818
