@@ -4,7 +4,7 @@
 // Most only have to describe the events that are left. A Tree has just those that lead to its
 // last event, so that event and the causes of each settle which those are.
 import ./answers { Answer, Cause }
-import ./tree { are_copies, Event, is_same, lists, Needs }
+import ./tree { are_copies, Event, Finding, is_same, lists, Needs }
 
 // Whether `after` is `before` with this answer for the event at `at`, and no other change. New
 // events are numbered from `first_new`.
@@ -59,8 +59,32 @@ pub spec fn work_survives(
   original.response is none
     or (original.number == answered
       and answer is :same_as(into)
-      and (any event in before { event.number == into and event.response is none })
+      and lacks_response(before, into)
       and any event in after { event.number == into and event.response == original.response })
+}
+
+// The harm to rule out: a figure counts for a cause that's likelier than the one it was given for.
+// So each figure that counts must have counted before, for a cause that was at least as likely. That
+// was the same event, unless this one had no response.
+pub spec fn has_no_stale_figure(after: [Event], before: [Event]) -> Bool {
+  every event in after {
+    if event.finding is not :caused(_, _) and event.response?.figure is not none {
+      any source in before {
+        identical(event.response, source.response)
+          and is_no_likelier(event.finding, source.finding)
+          and (source.number == event.number or lacks_response(before, event.number))
+      }
+    }
+  }
+}
+
+// Whether both have a likelihood, and the first is at most the second.
+spec fn is_no_likelier(finding: Finding, other: Finding) -> Bool {
+  finding is :guess(now) | :root(now, _) and other is :guess(was) | :root(was, _) and now <= was
+}
+
+spec fn lacks_response(events: [Event], number: Int) -> Bool {
+  any event in events { event.number == number and event.response is none }
 }
 
 // Whether the two lists have the same events, and end in the same one.

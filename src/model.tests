@@ -67,6 +67,10 @@ pub data Node {
   figure: Exact? = none,
 }
 
+fn Node.is_likelier_than(self, other: Node) -> Bool {
+  (@likelihood, other.likelihood) is (some(first), some(second)) and first.is_above(second)
+}
+
 pub type Given = new(Text, Exact) | existing(Int)
 pub type Said = causes(Kind, Int?, List<Given>) | likelihood(Kind, Exact) | same_as(Int)
 pub type Edit = answer(Said) | correct(Said) | rename(Text) | respond(Text, Exact?) | withdraw
@@ -191,6 +195,7 @@ fn Model.record(edit self, event: Int, said: Said) {
       likelihood,
       count: none,
       causes: [],
+      figure: if node.likelihood is some(was) and not likelihood.is_above(was) { node.figure } else { none },
     }
     :causes(kind, count, given) => {
       if count is some(n) and (n < 1 or n > given.size) { fail Refused { code: "bad_count" } }
@@ -221,7 +226,8 @@ fn Model.record(edit self, event: Int, said: Said) {
       if other == event { fail Refused { code: "circular" } }
       if not node.causes.is_empty() { fail Refused { code: "has_causes" } }
       if kept.response is none {
-        @nodes[other] = Node { ..kept, response: node.response, figure: node.figure }
+        figure = if kept.is_likelier_than(node) { none } else { node.figure }
+        @nodes[other] = Node { ..kept, response: node.response, figure }
       }
 
       for number in @nodes.keys() {

@@ -2,7 +2,7 @@
 import server/store
 import ./answers { Answer }
 import ./combinations
-import ./meaning { is_answered, is_rearranged, keeps_work }
+import ./meaning { has_no_stale_figure, is_answered, is_rearranged, keeps_work }
 import ./outlook { Outlook }
 import ./ranking { Ranking }
 import ./risk { Risk }
@@ -29,6 +29,7 @@ pub type Review {
   claim every method {
     if names_differ((old self).tree.events) { names_differ(@tree.events) }
   }
+  claim every method except [respond] { has_no_stale_figure(@tree.events, (old self).tree.events) }
   claim every method { @next_number >= (old self).next_number }
   // A refusal changes nothing.
   claim every method {
