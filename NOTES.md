@@ -28,6 +28,8 @@
     the order of guesses. `likelihood_after` is never above `likelihood_at_most`.
 12. A `count` is from 1 to the number of its event's different causes, even after a merge. A count of 1
     gives the same combinations as `any`, and a count of them all gives the same as `all`.
+13. No answer or merge leaves a figure counting for a cause that it made likelier, or moves one to a
+    likelier cause.
 
 ## Other rules
 - A likelihood is a probability above 0 and at most 1. A review's likelihoods should all be over the
@@ -66,8 +68,10 @@
   `drop` already names. A merge of two events with responses gets it even if they're the same words.
 - Any event may have a response. It stays through corrections and renames, and doesn't cover the
   causes that are found beneath it.
-- A response's figure is only checked against its event when it's sent. So a merge moves it even to an
-  event that's rarer or has causes, and it counts again if its event's causes are withdrawn.
+- A merge moves a figure with its response even to an event that's rarer than the figure, or has causes.
+  In the second case it never counts, since withdrawing those causes removes it.
+- A figure that an earlier version kept when its cause became likelier still counts, until it's replaced
+  or an answer removes it.
 - A cause counts at the lower of its figure and its likelihood. It's an improvement even if it saves
   nothing, or is in no combination.
 - `saves` is worked out from the sum before that's limited to 1, so it can be more than 1. A target of

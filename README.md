@@ -104,6 +104,11 @@ event with causes gets 409 `has_causes`. It's replaced, withdrawn and merged wit
 tree shows it as it was given. If the event's likelihood later falls below it, the lower counts, and
 while the event has causes, it counts for nothing. A cause with no figure keeps its likelihood.
 
+A figure has to be given again if its cause turns out likelier. An answer or merge that raises an event's
+likelihood removes its figure, even one of 0, and so does an answer that gives a likelihood to an event
+that had causes. A merge moves a response without its figure if the event that stays is then likelier than
+the duplicate was. The response's words stay, and none of this needs `drop`.
+
 A combination's `likelihood_after` is the product of its causes' likelihoods after, and the review's is
 the sum of those, or 1 if that's more. `meets_target` says whether that's at most the target, and is
 null if there's none. The report's `improvements` has each cause whose figure counts, with its `event`,
@@ -141,8 +146,8 @@ JSON. These gaps apply to all of the rules below:
   target only changes when it's set or removed.
 - An edit that's refused changes nothing. Which edits are refused, and with what error, is only tested.
 - No answer removes an event with causes, evidence or a response unless its `drop` names that event,
-  or it's a merged guess whose response is now the other event's. That permission is only asked when
-  it's needed, and which events the refusal lists, is only tested.
+  or it's a merged guess whose response's words are now the other event's. That permission is only asked
+  when it's needed, and which events the refusal lists, is only tested.
 
 **The combinations and their risk**
 - Each combination produces the failure and has no cause to spare, none contains another, and no way to
@@ -158,6 +163,8 @@ JSON. These gaps apply to all of the rules below:
 **What the responses buy**
 - Once the responses are carried out, each cause counts at the lower of its likelihood and any figure.
   The combinations stay the same, in the same order, and are multiplied and added up in the same way.
+- No answer or merge leaves a figure counting for a cause that it made likelier, or whose causes it
+  withdrew, or moves one to a likelier cause. An event that stays keeps its figure in every other case.
 - The review's likelihood after is never above today's, even with rounding.
 - The target is met just when the likelihood after is at most the target.
 - Today's combinations, likelihoods, single points and guesses take no account of figures or the target.

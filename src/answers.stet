@@ -1,7 +1,9 @@
 // What an engineer can say about an event, and the tree that results.
 part proofs/answers
 
-import ./meaning { is_answered, is_meant, is_merged, is_rearranged, keeps_work, records }
+import ./meaning {
+  is_answered, is_carried_over, is_meant, is_merged, is_rearranged, keeps_work, records,
+}
 import ./tree {
   are_copies, Event, Finding, Flaw, is_same, Likelihood, names_differ, numbers_differ, Needs,
   Response, Tree,
@@ -42,15 +44,15 @@ pub fn apply(tree: Tree, at: Size, answer: Answer, edit next_number: Int) -> Tre
 
   var events = copy tree.events
   match answer {
-    :guess(likelihood) => events[at].finding = :guess(likelihood)
-    :root(likelihood, evidence) => events[at].finding = :root(likelihood, evidence)
+    :guess(likelihood) => revise(edit events[at], :guess(likelihood))
+    :root(likelihood, evidence) => revise(edit events[at], :root(likelihood, evidence))
     :same_as(number) => merge(edit events, at, into: position(tree, number))
     :caused(needs, causes) => {
       if causes.is_empty() { fail Mistake.no_causes }
       if needs is :at_least(count) and not 1 <= count <= causes.size { fail Flaw.bad_count }
       check_names(tree, causes)
       positions = add_causes(tree, causes, edit events, edit next_number)
-      events[at].finding = :caused(needs, positions)
+      revise(edit events[at], :caused(needs, positions))
     }
   }
 
@@ -69,6 +71,23 @@ pub fn apply(tree: Tree, at: Size, answer: Answer, edit next_number: Int) -> Tre
   }
 
   arranged
+}
+
+// Replaces what's known of an event.
+fn revise(edit event: Event, take finding: Finding) {
+  event.response = carried_over(event, finding)
+  event.finding = finding
+}
+
+// Returns the response of `source`, for an event with this finding. Its figure was judged against
+// the likelihood of `source`, so it says nothing of a cause that may be likelier.
+fn carried_over(source: Event, finding: Finding) -> Response? {
+  claim is_carried_over(result, source, finding)
+
+  response = try source.response
+  :guess(now) | :root(now, _) = finding else return response
+  if source.likelihood() is some(was) and now <= was { return response }
+  Response { ..response, figure: none }
 }
 
 // Returns the numbers of the events whose causes, evidence or response are lost when this answer
@@ -99,10 +118,12 @@ pub fn work_dropped(before: Tree, after: Tree, answered: Int, answer: Answer) ->
   dropped.sorted()
 }
 
-// Whether the event numbered `into` had no response, and now has that of `duplicate`.
+// Whether the event numbered `into` had no response, and now has the words of `duplicate`'s.
 fn takes_response(before: Tree, after: Tree, into: Int, duplicate: Event) -> Bool {
   before.events.any(event => event.number == into and event.response is none)
-    and after.events.any(event => event.number == into and event.response == duplicate.response)
+    and after.events.any(
+      event => event.number == into and event.response?.text == duplicate.response?.text
+    )
 }
 
 pub spec fn are_numbered_below(events: [Event], limit: Int) -> Bool {
@@ -124,7 +145,10 @@ fn add_causes(
 
   claim if succeeds and names_differ(tree.events) { names_differ(events) }
   claim next_number >= old next_number and tree.events.is_prefix_of(events)
-  claim every added in tree.events.size..events.size { events[added].number >= old next_number }
+  claim every added in tree.events.size..events.size {
+    events[added].number >= old next_number and events[added].response is none
+  }
+
   claim if succeeds {
     result.size == causes.size and every i, at in result {
       at < events.size and is_meant(events[at], causes[i], old next_number)
@@ -246,7 +270,10 @@ fn merge(edit events: List<Event>, duplicate: Size, into: Size) {
   // Its own causes would be dropped, though nobody had withdrawn them.
   if not events[duplicate].causes().is_empty() { fail Mistake.has_causes(number) }
 
-  if events[into].response is none { events[into].response = events[duplicate].response }
+  if events[into].response is none {
+    events[into].response = carried_over(events[duplicate], events[into].finding)
+  }
+
   for edit event in events { event.finding = swapped(event.finding, duplicate, into) }
 }
 
@@ -255,10 +282,11 @@ spec fn are_swapped(events: [Event], before: [Event], duplicate: Size, into: Siz
     was = before[at]
     event.number == was.number
       and event.name == was.name
-      and identical(
-        event.response,
-        if at == into and was.response is none { before[duplicate].response } else { was.response },
-      )
+      and (if at == into and was.response is none {
+        is_carried_over(event.response, before[duplicate], event.finding)
+      } else {
+        identical(event.response, was.response)
+      })
       and is_swapped(event.finding, was.finding, duplicate, into)
   }
 }

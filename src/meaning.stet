@@ -4,7 +4,7 @@
 // Most only have to describe the events that are left. A Tree has just those that lead to its
 // last event, so that event and the causes of each settle which those are.
 import ./answers { Answer, Cause }
-import ./tree { are_copies, Event, Finding, is_same, lists, Needs }
+import ./tree { are_copies, Event, Finding, is_same, lists, Needs, Response }
 
 // Whether `after` is `before` with this answer for the event at `at`, and no other change. New
 // events are numbered from `first_new`.
@@ -22,12 +22,22 @@ pub spec fn is_answered(
   (any event in after { event.number == asked.number }) and every event in after {
     if event.number == asked.number {
       event.name == asked.name
-        and identical(event.response, asked.response)
+        and is_carried_over(event.response, asked, event.finding)
         and records(event, after, answer, first_new)
     } else {
-      event.number >= first_new
+      (event.number >= first_new and event.response is none)
         or any original in before { is_same(event, after, original, before) }
     }
+  }
+}
+
+// Whether `response` is that of `source`, on an event with this finding. It loses its figure just
+// if the event has a likelihood, and `source` had a lower one or none.
+pub spec fn is_carried_over(response: Response?, source: Event, finding: Finding) -> Bool {
+  if finding is :caused(_, _) or is_no_likelier(finding, source.finding) {
+    identical(response, source.response)
+  } else {
+    response?.text == source.response?.text and response?.figure is none
   }
 }
 
@@ -46,7 +56,7 @@ pub spec fn keeps_work(
 }
 
 // Whether `original` is still there, or was a guess with no response, or was a guess whose response
-// a merge has moved.
+// a merge has moved, with or without its figure.
 pub spec fn work_survives(
   original: Event,
   after: [Event],
@@ -60,12 +70,14 @@ pub spec fn work_survives(
     or (original.number == answered
       and answer is :same_as(into)
       and lacks_response(before, into)
-      and any event in after { event.number == into and event.response == original.response })
+      and any event in after {
+        event.number == into and event.response?.text == original.response?.text
+      })
 }
 
 // The harm to rule out: a figure counts for a cause that's likelier than the one it was given for.
-// So each figure that counts must have counted before, for a cause that was at least as likely. That
-// was the same event, unless this one had no response.
+// So each figure that counts must have counted before, for a cause that was at least as likely.
+// That was the same event, unless this one had no response.
 pub spec fn has_no_stale_figure(after: [Event], before: [Event]) -> Bool {
   every event in after {
     if event.finding is not :caused(_, _) and event.response?.figure is not none {
@@ -133,14 +145,11 @@ pub spec fn is_merged(after: [Event], before: [Event], duplicate: Event, into: I
     any original in before {
       event.number == original.number
         and event.name == original.name
-        and identical(
-          event.response,
-          if event.number == into and original.response is none {
-            duplicate.response
-          } else {
-            original.response
-          },
-        )
+        and (if event.number == into and original.response is none {
+          is_carried_over(event.response, duplicate, event.finding)
+        } else {
+          identical(event.response, original.response)
+        })
         and is_redirected(event, after, original, before, duplicate.number, into)
     }
   }

@@ -195,7 +195,11 @@ fn Model.record(edit self, event: Int, said: Said) {
       likelihood,
       count: none,
       causes: [],
-      figure: if node.likelihood is some(was) and not likelihood.is_above(was) { node.figure } else { none },
+      figure: if node.likelihood is some(was) and not likelihood.is_above(was) {
+        node.figure
+      } else {
+        none
+      },
     }
     :causes(kind, count, given) => {
       if count is some(n) and (n < 1 or n > given.size) { fail Refused { code: "bad_count" } }

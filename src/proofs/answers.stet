@@ -35,11 +35,19 @@ proof fn arranging_keeps_the_answer(
   require every i, event in tree.events {
     identical(
       edited[i],
-      if i == at { Event { ..event, finding: edited[i].finding } } else { event },
+      if i == at {
+        Event { ..event, finding: edited[i].finding, response: edited[i].response }
+      } else {
+        event
+      },
     )
   }
 
-  require every added in tree.events.size..edited.size { edited[added].number >= first_new }
+  require is_carried_over(edited[at].response, tree.events[at], edited[at].finding)
+  require every added in tree.events.size..edited.size {
+    edited[added].number >= first_new and edited[added].response is none
+  }
+
   require records(edited[at], edited, answer, first_new)
   require are_copies(arranged.events, edited)
   require arranged.events[arranged.top()].number == tree.events[tree.top()].number
