@@ -2,7 +2,7 @@
 // the real server, as main.tests does.
 import json
 import server/scenarios { kill, start, TestClient }
-import ./main { answer, correct, new_review, sign_up, with_server }
+import ./main { answer, correct, dropping, new_review, sign_up, with_server, work_at_risk }
 import ./targets { give_figure, is_conflict, likelihood_after, root, savings, set_target }
 
 with scenarios
@@ -91,5 +91,54 @@ test "a response moves to a likelier cause without its figure" {
     expect likelihood_after(ann, review) == after
     expect ann.get(review).text_at("events.1.response") == "Make it stronger"
     expect has_just_words(ann, review, 1) == (likelihood == "0.1")
+  })
+}
+
+// Returns the path of a review whose causes are guesses of 0.1 (2) and 0.000001 (3). Only the
+// second is within its target.
+fn two_seals(engineer: TestClient) -> Text {
+  review = new_review(engineer)
+  _ = answer(engineer, review, 1, any_of([("Seal leaks", 0.1), ("Seal weeps", 0.000001)]))
+  _ = set_target(engineer, review, "0.0001")
+  review
+}
+
+test "merging a likely guess into a rare one leaves the risk as it was" {
+  with_server(() => {
+    ann = sign_up("ann")
+    review = two_seals(ann)
+    expect answer(ann, review, 2, same_as_3).json_at("meets_target") == "false"
+    expect ann.get(review).json_at("events.1")
+      == `{"event":3,"name":"Seal weeps","kind":"guess","likelihood":0.1}`
+  })
+}
+
+test "a merge of two guesses only keeps a figure that was given for the higher" {
+  with_server(() => {
+    ann = sign_up("ann")
+    (higher, lower) = (two_seals(ann), two_seals(ann))
+    _ = give_figure(ann, higher, 2, "0.01")
+    expect answer(ann, higher, 2, same_as_3).json_at("likelihood_after") == "0.01"
+
+    _ = give_figure(ann, lower, 3, "0")
+    expect answer(ann, lower, 2, same_as_3).json_at("likelihood_after") == "0.1"
+    expect has_just_words(ann, lower, 1)
+  })
+}
+
+test "if either event of a merge was examined, the one that stays keeps what was known of it" {
+  with_server(() => {
+    ann = sign_up("ann")
+    (into_root, of_root) = (two_seals(ann), two_seals(ann))
+    _ = answer(ann, into_root, 3, root("0.000001"))
+    expect answer(ann, into_root, 2, same_as_3).status() == 200
+    expect ann.get(into_root).json_at("events.1")
+      == `{"event":3,"name":"Seal weeps","kind":"root","likelihood":0.000001,"evidence":"Rig test"}`
+
+    _ = answer(ann, of_root, 2, root("0.1"))
+    expect work_at_risk(correct(ann, of_root, 2, same_as_3)) == [2]
+    expect correct(ann, of_root, 2, dropping(same_as_3, [2])).status() == 200
+    expect ann.get(of_root).json_at("events.1")
+      == `{"event":3,"name":"Seal weeps","kind":"guess","likelihood":0.000001}`
   })
 }
