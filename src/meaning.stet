@@ -99,6 +99,19 @@ spec fn lacks_response(events: [Event], number: Int) -> Bool {
   any event in events { event.number == number and event.response is none }
 }
 
+// The harm to rule out: a merge of two guesses lowers the risk, though nobody has examined either.
+pub spec fn lowers_no_guess(after: [Event], before: [Event], answered: Int, answer: Answer) -> Bool {
+  :same_as(into) = answer else return true
+  merged = before.filter(event => event.number == answered or event.number == into)
+  if every original in merged { original.finding is :guess(_) } {
+    every event in after {
+      if event.number == into {
+        every original in merged { is_no_likelier(original.finding, event.finding) }
+      }
+    }
+  }
+}
+
 // Whether the two lists have the same events, and end in the same one.
 pub spec fn is_rearranged(after: [Event], before: [Event]) -> Bool {
   has_same_failure(after, before) and are_copies(after, before) and every original in before {

@@ -226,14 +226,19 @@ fn Model.record(edit self, event: Int, said: Said) {
       @nodes[event] = Node { ..node, kind, likelihood: none, count, causes }
     }
     :same_as(other) => {
-      kept = @nodes.get(other) else fail Refused { code: "unknown_event" }
+      var kept = @nodes.get(other) else fail Refused { code: "unknown_event" }
       if other == event { fail Refused { code: "circular" } }
       if not node.causes.is_empty() { fail Refused { code: "has_causes" } }
-      if kept.response is none {
-        figure = if kept.is_likelier_than(node) { none } else { node.figure }
-        @nodes[other] = Node { ..kept, response: node.response, figure }
+      if node.kind is :guess and kept.kind is :guess and node.is_likelier_than(kept) {
+        kept = Node { ..kept, likelihood: node.likelihood, figure: none }
       }
 
+      if kept.response is none {
+        figure = if kept.is_likelier_than(node) { none } else { node.figure }
+        kept = Node { ..kept, response: node.response, figure }
+      }
+
+      @nodes[other] = kept
       for number in @nodes.keys() {
         was = @nodes[number]
         causes = Set.of(was.causes.map(cause => if cause == event { other } else { cause })).keys()

@@ -2,7 +2,7 @@
 import server/store
 import ./answers { Answer }
 import ./combinations
-import ./meaning { has_no_stale_figure, is_answered, is_rearranged, keeps_work }
+import ./meaning { has_no_stale_figure, is_answered, is_rearranged, keeps_work, lowers_no_guess }
 import ./outlook { Outlook }
 import ./ranking { Ranking }
 import ./risk { Risk }
@@ -121,6 +121,7 @@ pub fn Review.answer(edit self, number: Int, answer: Answer, drop: [Int] = []) {
   }
 
   claim keeps_work(@tree.events, before.events, number, answer, drop)
+  claim if succeeds { lowers_no_guess(@tree.events, before.events, number, answer) }
 
   if @tree.events[@position_to_edit(number)].finding is not :guess(_) {
     fail Refusal.already_answered
@@ -138,6 +139,7 @@ pub fn Review.correct(edit self, number: Int, answer: Answer, drop: [Int] = []) 
   }
 
   claim keeps_work(@tree.events, before.events, number, answer, drop)
+  claim if succeeds { lowers_no_guess(@tree.events, before.events, number, answer) }
 
   var next_number = @next_number
   tree = answers.apply(@tree, @position_to_edit(number), answer, edit next_number)
