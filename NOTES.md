@@ -30,6 +30,7 @@
     gives the same combinations as `any`, and a count of them all gives the same as `all`.
 13. No answer or merge leaves a figure counting for a cause that it made likelier, or moves one to a
     likelier cause.
+14. Merging two guesses leaves the higher likelihood, whichever is merged into which.
 
 ## Other rules
 - A likelihood is a probability above 0 and at most 1. A review's likelihoods should all be over the
@@ -63,7 +64,7 @@
 - A correction drops the events that no longer lead to the failure, with their responses. To keep a
   cause, list it by its `event`, since its name is still taken. An event's number is never used again.
 - Only an event with no causes can be merged by `same_as`, whatever is in `drop`. The other event keeps
-  its own likelihood, and takes the duplicate's response if it has none.
+  its name, and takes the duplicate's response if it has none.
 - `would_drop_work` comes after every other refusal of an answer. Its `events` includes those that
   `drop` already names. A merge of two events with responses gets it even if they're the same words.
 - Any event may have a response. It stays through corrections and renames, and doesn't cover the

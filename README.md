@@ -78,6 +78,9 @@ A `count` is a whole number from 1 to the number of different causes, and any ot
 just one of its causes or all of them. If one of the two was entered twice, correct that event to leave
 it out. If one brings about the other, give it as the other's cause, and both then count when it happens.
 
+When both events of a merge are guesses, the one that stays takes the higher guess. In every other merge
+it keeps what was known of it, even if the duplicate was likelier.
+
 A correction removes the events that no longer lead to the failure, and a merge removes the duplicate.
 If any of those has causes, evidence or a response, the answer gets 409 `would_drop_work`, with all
 their numbers in `events`, in rising order. To go ahead, send it again with those numbers in `drop`,
@@ -144,6 +147,8 @@ JSON. These gaps apply to all of the rules below:
 - An answer, correction, merge, rename, response or target that's accepted is recorded as it was given.
   The other events that still lead to the failure stay as they were, except as a merge requires. The
   target only changes when it's set or removed.
+- Merging two guesses leaves the higher, whichever is merged into which. In any other merge, the event
+  that stays keeps its own likelihood and evidence.
 - An edit that's refused changes nothing. Which edits are refused, and with what error, is only tested.
 - No answer removes an event with causes, evidence or a response unless its `drop` names that event,
   or it's a merged guess whose response's words are now the other event's. That permission is only asked

@@ -2,7 +2,8 @@
 part proofs/answers
 
 import ./meaning {
-  is_answered, is_carried_over, is_meant, is_merged, is_rearranged, keeps_work, records,
+  has_merged_response, is_answered, is_carried_over, is_higher_guess, is_meant, is_merged,
+  is_rearranged, keeps_work, records,
 }
 import ./tree {
   are_copies, Event, Finding, Flaw, is_same, Likelihood, names_differ, numbers_differ, Needs,
@@ -270,6 +271,12 @@ fn merge(edit events: List<Event>, duplicate: Size, into: Size) {
   // Its own causes would be dropped, though nobody had withdrawn them.
   if not events[duplicate].causes().is_empty() { fail Mistake.has_causes(number) }
 
+  // Nobody has examined either of two guesses, so the higher one stands.
+  if (events[duplicate].finding, events[into].finding) is (:guess(given), :guess(kept))
+      and given > kept {
+    revise(edit events[into], :guess(given))
+  }
+
   if events[into].response is none {
     events[into].response = carried_over(events[duplicate], events[into].finding)
   }
@@ -282,12 +289,16 @@ spec fn are_swapped(events: [Event], before: [Event], duplicate: Size, into: Siz
     was = before[at]
     event.number == was.number
       and event.name == was.name
-      and (if at == into and was.response is none {
-        is_carried_over(event.response, before[duplicate], event.finding)
+      and (if at == into {
+        has_merged_response(event, was, before[duplicate])
       } else {
         identical(event.response, was.response)
       })
-      and is_swapped(event.finding, was.finding, duplicate, into)
+      and if at == into and is_higher_guess(before[duplicate].finding, was.finding) {
+        identical(event.finding, before[duplicate].finding)
+      } else {
+        is_swapped(event.finding, was.finding, duplicate, into)
+      }
   }
 }
 

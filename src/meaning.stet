@@ -100,7 +100,12 @@ spec fn lacks_response(events: [Event], number: Int) -> Bool {
 }
 
 // The harm to rule out: a merge of two guesses lowers the risk, though nobody has examined either.
-pub spec fn lowers_no_guess(after: [Event], before: [Event], answered: Int, answer: Answer) -> Bool {
+pub spec fn lowers_no_guess(
+  after: [Event],
+  before: [Event],
+  answered: Int,
+  answer: Answer,
+) -> Bool {
   :same_as(into) = answer else return true
   merged = before.filter(event => event.number == answered or event.number == into)
   if every original in merged { original.finding is :guess(_) } {
@@ -152,20 +157,33 @@ pub spec fn is_meant(event: Event, cause: Cause, first_new: Int) -> Bool {
 }
 
 // Whether the event numbered `into` has taken the place of `duplicate` in every branch, and has
-// taken its response if it had none.
+// taken its response if it had none, and its guess if that was the higher of two.
 pub spec fn is_merged(after: [Event], before: [Event], duplicate: Event, into: Int) -> Bool {
   every event in after {
     any original in before {
       event.number == original.number
         and event.name == original.name
-        and (if event.number == into and original.response is none {
-          is_carried_over(event.response, duplicate, event.finding)
+        and (if event.number == into {
+          has_merged_response(event, original, duplicate)
         } else {
           identical(event.response, original.response)
         })
-        and is_redirected(event, after, original, before, duplicate.number, into)
+        and if event.number == into and is_higher_guess(duplicate.finding, original.finding) {
+          identical(event.finding, duplicate.finding)
+        } else {
+          is_redirected(event, after, original, before, duplicate.number, into)
+        }
     }
   }
+}
+
+pub spec fn has_merged_response(event: Event, original: Event, duplicate: Event) -> Bool {
+  source = if original.response is none { duplicate } else { original }
+  is_carried_over(event.response, source, event.finding)
+}
+
+pub spec fn is_higher_guess(finding: Finding, other: Finding) -> Bool {
+  finding is :guess(higher) and other is :guess(lower) and higher > lower
 }
 
 pub spec fn is_redirected(

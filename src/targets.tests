@@ -192,7 +192,7 @@ test "a merge moves a figure only with its response" {
     expect answer(ann, dropped, 3, `{"kind":"same_as","event":2,"drop":[3]}`).status() == 200
     expect ann.get(dropped).text_at("events.1.response") == "Redesign it"
     expect not ann.get(dropped).contains("likelihood_after")
-    expect likelihood_after(ann, dropped) == 0.01
+    expect likelihood_after(ann, dropped) == 0.02
   })
 }
 

@@ -89,7 +89,9 @@ proof fn arranging_keeps_the_merge(
 
   prove every event in arranged.events {
     every at, original in tree.events {
-      if is_same(event, arranged.events, edited[at], edited) {
+      if is_same(event, arranged.events, edited[at], edited)
+          and not (at == into
+            and is_higher_guess(tree.events[duplicate].finding, original.finding)) {
         meaning.is_redirected(
           event,
           arranged.events,
@@ -119,6 +121,7 @@ proof fn redirects_one(
   require duplicate < before.size, into < before.size, duplicate != into, at < before.size
   require are_swapped(edited, before, duplicate, into), counts_allow_merge(before, duplicate, into)
   require is_same(event, arranged.events, edited[at], edited)
+  require not (at == into and is_higher_guess(before[duplicate].finding, before[at].finding))
 
   claim meaning.is_redirected(
     event,
