@@ -338,6 +338,36 @@ test "a cause can't be entered twice by spacing its name differently" {
   })
 }
 
+// Returns an answer that any one of these new causes is enough.
+fn any_named(names: [Str]) -> Text {
+  causes = names.map(name => json.object().put("name", name).put("likelihood", 0.001).finish())
+  `{"kind":"any","causes":[` + causes.join(",") + "]}"
+}
+
+fn rename(engineer: TestClient, review: Str, event: Int, name: Str) -> Reply {
+  engineer.put("{review}/events/{event}/name", json.object().put("name", name).finish())
+}
+
+test "a cause can't be entered twice by pasting another kind of hyphen or apostrophe" {
+  with_server(() => {
+    ann = sign_up("ann")
+    review = new_review(ann)
+    _ = answer(ann, review, 1, two_pumps)
+    _ = answer(ann, review, 2, any_named(["O-ring leaks"]))
+    for name in ["O\u{2011}ring leaks", "O\u{2013}ring leaks"] {
+      for reply in [answer(ann, review, 3, any_named([name])), rename(ann, review, 3, name)] {
+        expect reply.status() == 409 and reply.text_at("error") == "name_taken"
+      }
+    }
+
+    both = answer(ann, review, 3, any_named(["Pump's seal leaks", "Pump\u{2019}s seal leaks"]))
+    expect both.status() == 400 and both.text_at("error") == "named_twice"
+    expect answer(ann, review, 3, any_named(["O ring leaks"])).status() == 200
+    expect rename(ann, review, 4, "O\u{2011}ring leaks").status() == 200
+    expect ann.get(review).text_at("events.3.name") == "O\u{2011}ring leaks"
+  })
+}
+
 pub fn respond(engineer: TestClient, review: Str, event: Int) -> Reply {
   engineer.put("{review}/events/{event}/response", `{"response":"Redesign it"}`)
 }
