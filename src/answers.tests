@@ -153,6 +153,35 @@ test "names clash just when they read the same" (first: Spelling, second: Spelli
   expect added.events[position(added, 10)].name == other
 }
 
+// Each of these has the ways to write one mark.
+const same_marks: List<Text> = [
+  "-\u{2010}\u{2011}\u{2012}\u{2013}\u{2014}\u{2015}\u{2212}",
+  "'\u{2018}\u{2019}",
+  "\"\u{201c}\u{201d}",
+]
+
+// These are like those, or next to them in Unicode, but each makes a different name.
+const other_marks = " _`\u{b4}\u{2016}\u{2017}\u{201a}\u{201b}\u{201e}\u{2032}\u{2211}\u{2213}"
+
+test "names with a mark clash just when it's the same dash or quote" (spelling: Spelling) {
+  marks = (same_marks.join("") + other_marks).char_list()
+  for first in marks {
+    tree = rename(two_paths(), position(two_paths(), 4), "o{first}ring{first}s leak")
+    for second in marks {
+      name: Name = spelling.of("o#ring#s leak").replace("#", "{second}")
+      answer = Answer.caused(:any_one, [:new(name, 0.1)])
+      if first == second
+          or same_marks.any(ways => ways.contains("{first}") and ways.contains("{second}")) {
+        expect answered(tree, 3, answer) fails Mistake.name_taken(4)
+        expect rename(tree, position(tree, 3), name) fails Mistake.name_taken(4)
+      } else {
+        added = answered(tree, 3, answer)
+        expect added.events[position(added, 10)].name == name
+      }
+    }
+  }
+}
+
 test "a saved tree with names that would now be refused can still be edited" {
   tree = tree_of([
     Event { ..all_of(0, [1, 2]), name: "\u{200b}", response: Response { text: "\u{200b}" } },
