@@ -78,6 +78,15 @@ A `count` is a whole number from 1 to the number of different causes, and any ot
 just one of its causes or all of them. If one of the two was entered twice, correct that event to leave
 it out. If one brings about the other, give it as the other's cause, and both then count when it happens.
 
+Two events of a review can't have the same name. One that's in use gets 409 `name_taken`, and one that an
+answer gives twice gets 400 `named_twice`. Names are shown as they were given, but comparing them ignores
+case, invisible characters, outer spaces, the kind and number of spaces between words, and whether an
+accent is a character of its own. U+2010 to U+2015 and U+2212 count as `-`, U+2018 and U+2019 as `'`, and
+U+201C and U+201D as `"`. **The matching stops there.** "O-ring", "O ring" and "Oring" are three names.
+Other marks, such as a prime (′), and letters that look alike, such as a Latin and a Cyrillic O, also make
+different names. A cause that's entered under two names counts as two, which can hide a single point, so
+look through the question's `elsewhere` before you add one.
+
 When both events of a merge are guesses, the one that stays takes the higher guess. In every other merge
 it keeps what was known of it, even if the duplicate was likelier.
 

@@ -18,7 +18,21 @@ pub type SavedNote = Text
     "must have 1 to 2,000 bytes, and not be blank"
 
 // Two names have the same key if they read the same, apart from case.
-pub fn name_key(name: Str) -> Text { unicode.name_key(as_read(name)) }
+pub fn name_key(name: Str) -> Text {
+  var typed = ""
+  for c in as_read(name).chars { typed.push_char(as_typed(c)) }
+  unicode.name_key(typed)
+}
+
+// A word processor puts these dashes and quotes in place of the keyboard's.
+fn as_typed(c: Char) -> Char {
+  match c {
+    '\u{2010}'..='\u{2015}' | '\u{2212}' => '-'
+    '\u{2018}' | '\u{2019}' => '\''
+    '\u{201c}' | '\u{201d}' => '"'
+    else => c
+  }
+}
 
 // Returns the words that a reader sees, with one space between each. Text that's pasted from a
 // document often has other spaces, and characters that show as nothing.
