@@ -192,6 +192,17 @@ test "a saved tree with names that would now be refused can still be edited" {
   expect rename(tree, position(tree, 2), "Seal leak").events[1].name == "Seal leak"
 }
 
+test "of two saved names that now count as one, neither event can be given the other's" {
+  (typed, pasted): (Name, Name) = ("O-ring leaks", "O\u{2011}ring leaks")
+  tree = tree_of([
+    all_of(0, [1, 2]),
+    Event { ..guess(1), name: typed },
+    Event { ..guess(2), name: pasted },
+  ])
+  expect rename(tree, position(tree, 1), pasted) fails Mistake.name_taken(2)
+  expect rename(tree, position(tree, 2), typed) fails Mistake.name_taken(1)
+}
+
 test "an answer needs causes that exist" {
   expect answered(two_paths(), 3, :caused(:all_together, [])) fails Mistake.no_causes
   expect answered(two_paths(), 3, :caused(:any_one, [:existing(10)])) fails Mistake.unknown_event(
