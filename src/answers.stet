@@ -199,6 +199,13 @@ pub fn rename(tree: Tree, at: Size, name: Name) -> Tree {
 
   claim if succeeds and names_differ(tree.events) { names_differ(result.events) }
 
+  // This holds even if the tree was saved with two names that now count as one.
+  claim if succeeds {
+    every other, event in tree.events {
+      other == at or words.name_key(event.name) != words.name_key(name)
+    }
+  }
+
   if numbers_by_name(tree).get(words.name_key(name)) is some(number) {
     if number != tree.events[at].number { fail Mistake.name_taken(number) }
   }
