@@ -55,6 +55,7 @@
 - A guess that's in no smallest combination is still asked about, last.
 - A question's `elsewhere` lists the events that can be linked as causes without making a loop.
 - Two names that count as the same, and are already stored, stay until they're merged or renamed.
+  Renaming either to another spelling of that name gets 409 `name_taken`.
 - `POST` of an answer to an event that's already explored gets 409, so that it can't overwrite one.
 - An event that an answer lists twice is one cause. So at least 2 of events 2, 2 and 3 needs both 2 and
   3, and at least 3 of them gets 400 `bad_count`.

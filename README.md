@@ -151,8 +151,8 @@ JSON. These gaps apply to all of the rules below:
   numbered in the order they're given is only tested.
 - A `count` is from 1 to the number of its event's causes, and none of those is listed twice. Two of them
   can only be merged if the count is 1, or is all of them. In the second case it falls by one.
-- If a review's names all differ, no edit makes two of them the same. Which names count as the same, and
-  which text counts as blank, is only tested.
+- If a review's names all differ, no edit makes two of them the same. Even if they don't, no rename gives
+  an event another's name. Which names count as the same, and which text counts as blank, is only tested.
 - An answer, correction, merge, rename, response or target that's accepted is recorded as it was given.
   The other events that still lead to the failure stay as they were, except as a merge requires. The
   target only changes when it's set or removed.

@@ -206,8 +206,9 @@ pub fn rename(tree: Tree, at: Size, name: Name) -> Tree {
     }
   }
 
-  if numbers_by_name(tree).get(words.name_key(name)) is some(number) {
-    if number != tree.events[at].number { fail Mistake.name_taken(number) }
+  key = words.name_key(name)
+  for other, event in tree.events {
+    if other != at and words.name_key(event.name) == key { fail Mistake.name_taken(event.number) }
   }
 
   var events = copy tree.events
