@@ -783,6 +783,24 @@ test "an old session needs the password to delete the account" {
   })
 }
 
+test "a new session needs the password too, and its reviewers lose nothing without it" {
+  with_server(() => {
+    (ann, bob) = (sign_up("ann"), sign_up("bob"))
+    review = new_review(ann)
+    _ = respond(ann, review, 1)
+    expect ann.post("{review}/close", "").status() == 200
+    _ = ann.put("{review}/reviewers/bob", "")
+
+    for body in [`{"password":"not my password"}`, `{}`, ""] {
+      expect ann.call("DELETE", "/me", body).status() == 403
+    }
+
+    wait(1m)
+    expect ann.get(review).status() == 200 and bob.get("{review}/report").status() == 200
+    expect ann.call("DELETE", "/me", `{"password":"ann password"}`).status() == 204
+  })
+}
+
 test "a deleted account's reviews are gone, even for someone who takes its name" {
   with_server(() => {
     (ann, bo) = (sign_up("ann"), sign_up("bo"))
