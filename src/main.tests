@@ -801,6 +801,33 @@ test "a new session needs the password too, and its reviewers lose nothing witho
   })
 }
 
+table NotHers | body: Str {
+  no_body     | ""
+  no_field    | `{}`
+  null        | `{"password":null}`
+  empty       | `{"password":""}`
+  cut_short   | `{"password":"ann passwor"}`
+  other_case  | `{"password":"Ann password"}`
+  anothers    | `{"password":"bo password"}`
+}
+
+test "only its own password deletes an account, however old the session is" (
+  seconds: u16,
+  logs_in_again: Bool,
+  sent: NotHers,
+) {
+  with_server(() => {
+    (joined, _) = (sign_up("ann"), sign_up("bo"))
+    ann = if logs_in_again { log_in("ann") } else { joined }
+    review = new_review(ann)
+    wait(Duration.from_seconds(seconds))
+    expect ann.call("DELETE", "/me", sent.body).status() == 403
+    expect ann.get(review).status() == 200
+    expect ann.call("DELETE", "/me", `{"password":"ann password"}`).status() == 204
+    expect ann.get(review).status() == 401
+  })
+}
+
 test "a deleted account's reviews are gone, even for someone who takes its name" {
   with_server(() => {
     (ann, bo) = (sign_up("ann"), sign_up("bo"))
