@@ -94,6 +94,8 @@
 - Anyone who can reach the server can sign up, but not with an @ after the name's first character
   (400 `bad_name`), since it can't confirm an email address. Someone who already has such a name can
   log in, but needs a new account to be a reviewer.
+- A wrong password sent to `DELETE /me` counts toward a limit on guessing. After five, further tries are
+  slowed, and one that can't wait gets 429. A body that can't be read gets 400 or 415. None deletes anything.
 - Deleting an account deletes its reviews, a moment after the reply. They leave shared lists at once.
 - A reviewer's write gets 403, and a review that isn't yours to see gets 404.
 - Only its engineer can list a review's reviewers. A reviewer who tries gets 404.

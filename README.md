@@ -47,7 +47,8 @@ api $review/close --json '{"justification": "Accepted for the prototype only"}'
 ## Routes
 | Route | What it does |
 |-|-|
-| `POST /join`, `/login` | Take `{name, password}`, and return a `token`. The name can't be an email address. `POST /logout` ends it, and `DELETE /me` deletes the account |
+| `POST /join`, `/login` | Take `{name, password}`, and return a `token`. The name can't be an email address. `POST /logout` ends it |
+| `DELETE /me` | Deletes the account and its reviews. It always needs `{password}`, and a wrong or missing one gets 403 |
 | `POST /reviews` | Starts a review of `{failure}`, which is event 1 |
 | `GET /reviews`, `/shared-reviews` | List your own reviews, and those you review, which have the name of their `engineer`. Take `limit`, and the last page's `next` as `from` |
 | `GET`, `DELETE /reviews/:id` | Show the whole tree, or delete the review |
@@ -233,6 +234,7 @@ and a review at most 50 reviewers.
   with any kind of answer.
 - Accepted answers survive crashes, disk faults and races.
 - Whoever can sign up can be named as a reviewer, and a deleted account's reviews are deleted.
+- Only its own password deletes an account, however new the session is.
 - The built server works out the largest review that's allowed, with a figure on every cause
   (test/run.stet). That report was timed by hand, at under 0.2 s. It refuses 10 of 20 within a second.
 - It opens stores that four earlier versions wrote (test/upgrade.stet, test/upgrade_responses.stet,

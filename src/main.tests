@@ -836,7 +836,7 @@ test "a deleted account's reviews are gone, even for someone who takes its name"
     _ = bo.put("{other}/reviewers/ann", "")
     expect bo.get(review).status() == 200 and ann.get(other).status() == 200
 
-    expect ann.delete("/me").status() == 204
+    expect ann.call("DELETE", "/me", `{"password":"ann password"}`).status() == 204
     expect bo.get("/shared-reviews").int_at("reviews.size") == 0
     wait(1m)
     expect bo.get(review).status() == 404 and bo.get("/shared-reviews").int_at("reviews.size") == 0
@@ -918,6 +918,12 @@ fn set_up_customer(name: Str, first_kind: Str, second_kind: Str) -> Customer {
   _ = engineer.put("{small}/target", `{"likelihood":0.5}`)
   _ = engineer.post("{small}/close", `{"justification":"Accepted for now"}`)
   _ = engineer.post("{small}/reopen", "")
+
+  // The tests can't guess a password. This one is the engineer's too, so a copy works for them.
+  password = "password={name}+password"
+  leaving =
+    as_user("{name}4").with_login(anonymous().post("/join", "name={name}4&{password}", :form))
+  _ = leaving.call("DELETE", "/me", password, :form)
 
   Customer {
     people: [engineer, reviewer],
