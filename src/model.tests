@@ -176,7 +176,8 @@ pub fn Model.meets_target(self) -> Bool? {
 }
 
 pub fn Model.after_closing(self, justification: Text? = none) -> Model {
-  if not @needing_responses().is_empty() { fail Refused { code: "needs_responses" } }
+  gaps = @needing_responses().sorted()
+  if not gaps.is_empty() { fail Refused { code: "needs_responses", events: gaps } }
   if @is_closed or @meets_target() != false { return Model { ..self, is_closed: true } }
   if justification is none { fail Refused { code: "misses_target" } }
   Model { ..self, is_closed: true, justification }

@@ -86,6 +86,9 @@ fn follow(edit expected: Model, reply: Reply, step: fn(Model) -> Model fails Ref
   expected = step(expected) catch refused {
     expect reply.text_at("error") == refused.code
     expect json.decode<Refusal>(reply.body).events == refused.events
+
+    // A number in its message could be taken for one of those events.
+    expect refused.events.is_empty() or not reply.text_at("message").bytes.any(byte => byte.is_digit())
     return
   }
 
