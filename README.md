@@ -102,7 +102,8 @@ Each answer, rename, response, change of target, close and reopen replies with `
 `likelihood_at_most`, `likelihood_after`, `meets_target` and the next `question`. Its `ask` is `causes`
 while any is unexplored, then `response` for each single point of failure, and then `close`, or if the
 target is missed, `reduce` and then `justify`. A closed review's question is null.
-A refusal has an `error` code and a `message`. A write that repeats an `Idempotency-Key` header gets
+A refusal has an `error` code and a `message`. Closing gets 409 `needs_responses` while any single point of
+failure has no response, with all their numbers in `events`, in rising order. A write that repeats an `Idempotency-Key` header gets
 its first reply again.
 
 An answer gets 422 if the tree would have over 200 events, or would take over 5,000 combinations or
@@ -204,7 +205,7 @@ JSON. These gaps apply to all of the rules below:
 
 **Closing**
 - A review only closes with a response for every single point of failure, and keeps those while it's
-  closed.
+  closed. Which events a refusal lists is only tested.
 - A review has a justification just while it's closed with its target missed. It's the one that it was
   closed with, and its report has it.
 - Nothing but those two rules stops a review from closing, so long as its combinations can be worked out.

@@ -7,7 +7,7 @@ import ./access
 import ./answers { Answer, Cause, Mistake }
 import ./combinations { TooManyCombinations }
 import ./progress { Progress }
-import ./review { Refusal, Review, WouldDropWork }
+import ./review { NeedsResponses, Refusal, Review, WouldDropWork }
 import ./state { database, State }
 import ./tree { Figure, Flaw, Likelihood, max_events }
 import ./words { Name, Note }
@@ -177,7 +177,7 @@ fn change(
   make_edit: pure fn(
     edit Review,
     Moment,
-  ) fails Refusal | Mistake | Flaw | TooManyCombinations | WouldDropWork,
+  ) fails Refusal | Mistake | Flaw | TooManyCombinations | WouldDropWork | NeedsResponses,
 ) -> Response {
   database.write(request, caller, (state, tx) => {
     var review = access.review_to_change(state, tx, id)
@@ -188,6 +188,7 @@ fn change(
         Flaw(flaw) => flaw_error(flaw)
         TooManyCombinations(_) => progress.too_complex()
         WouldDropWork(work) => return ask_permission(work)
+        NeedsResponses(gaps) => return ask_for_responses(gaps)
       }
     }
 
@@ -197,14 +198,24 @@ fn change(
   })
 }
 
-data WorkRefusal is Json { error: Text, message: Text, events: List<Int> }
+// The library's errors have no room for a list, so these refusals are responses of their own.
+data EventsRefusal is Json { error: Text, message: Text, events: List<Int> }
 
-// The library's errors have no room for a list, so this refusal is a response of its own.
 fn ask_permission(work: WouldDropWork) -> Response {
-  refusal = WorkRefusal {
+  refusal = EventsRefusal {
     error: "would_drop_work",
     message: "this would remove events that have causes, evidence or a response, so to go ahead, send it again with their numbers in drop",
     events: work.events,
+  }
+
+  http.json(409, json.encode(refusal))
+}
+
+fn ask_for_responses(gaps: NeedsResponses) -> Response {
+  refusal = EventsRefusal {
+    error: "needs_responses",
+    message: "these events are single points of failure, and need responses before the review can close",
+    events: gaps.events,
   }
 
   http.json(409, json.encode(refusal))
@@ -214,8 +225,6 @@ fn refusal_error(refusal: Refusal) -> error.Error {
   match refusal {
     :no_such_event => error.not_found()
     :is_closed => error.conflict("this review is closed, so reopen it first", code: "closed")
-    :needs_responses(count) =>
-      error.conflict("single points of failure with no response: {count}", code: "needs_responses")
     :misses_target => error.conflict(
       "this review misses its target, so it needs a justification to close",
       code: "misses_target",

@@ -88,7 +88,8 @@ fn follow(edit expected: Model, reply: Reply, step: fn(Model) -> Model fails Ref
     expect json.decode<Refusal>(reply.body).events == refused.events
 
     // A number in its message could be taken for one of those events.
-    expect refused.events.is_empty() or not reply.text_at("message").bytes.any(byte => byte.is_digit())
+    expect refused.events.is_empty()
+      or not reply.text_at("message").bytes.any(byte => byte.is_digit())
     return
   }
 

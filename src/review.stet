@@ -101,15 +101,13 @@ pub fn Review.new(failure: Name, now: Moment) -> Review {
 
 pub fn Review.failure(self) -> Str { @tree.events[@tree.top()].name }
 
-pub type Refusal =
-  | no_such_event
-  | already_answered
-  | is_closed
-  | needs_responses(Int)
-  | misses_target
+pub type Refusal = no_such_event | already_answered | is_closed | misses_target
 
 // An answer needs permission to remove these events, which have causes, evidence or a response.
 pub data WouldDropWork { events: List<Int> }
+
+// A review can't close until these single points of failure have responses.
+pub data NeedsResponses { events: List<Int> }
 
 // Takes the first answer for an unexplored event, which needn't be the one that was asked about.
 pub fn Review.answer(edit self, number: Int, answer: Answer, drop: [Int] = []) {
@@ -218,7 +216,10 @@ pub fn Review.close(edit self, now: Moment, justification: Note? = none) {
   }
 
   open = single_points.without_responses(@tree)
-  if not open.is_empty() { fail Refusal.needs_responses(open.size) }
+  if not open.is_empty() {
+    fail NeedsResponses { events: open.map(at => @tree.events[at].number).sorted() }
+  }
+
   if @closed is not none { return }
 
   if @target is not none and Outlook.of(@tree, Ranking.of(@tree)).meets(@target) == false {
