@@ -1,11 +1,7 @@
 # Notes
 
 ## Open questions about the spec
-- What should a merge do to two causes of the same `at_least` event? If two of three pumps must stop,
-  and "Pump B stops" is `same_as` "Pump A stops", either one pump was entered twice, or one event stops
-  both and is a single point of failure. Counting it once could hide that point, and counting it twice
-  breaks rule 1. So for now the merge gets 409 `counted_twice`, and the engineer says which was meant.
-  It goes ahead if the `count` is 1 or all of the causes, where it makes no difference.
+None.
 
 ## Rules that must always hold
 1. A cause shared by several branches counts as one event. No event counts twice toward a `count`.
