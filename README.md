@@ -103,8 +103,8 @@ Each answer, rename, response, change of target, close and reopen replies with `
 while any is unexplored, then `response` for each single point of failure, and then `close`, or if the
 target is missed, `reduce` and then `justify`. A closed review's question is null.
 A refusal has an `error` code and a `message`. Closing gets 409 `needs_responses` while any single point of
-failure has no response, with all their numbers in `events`, in rising order. A write that repeats an `Idempotency-Key` header gets
-its first reply again.
+failure has no response, with all their numbers in `events`, in rising order. A write that repeats an
+`Idempotency-Key` header gets its first reply again.
 
 An answer gets 422 if the tree would have over 200 events, or would take over 5,000 combinations or
 about 0.2 s to work out. Those limits apply at every stage of the calculation, so they can refuse a
@@ -180,7 +180,8 @@ JSON. These gaps apply to all of the rules below:
 - Once the responses are carried out, each cause counts at the lower of its likelihood and any figure.
   The combinations stay the same, in the same order, and are multiplied and added up in the same way.
 - No answer or merge leaves a figure counting for a cause that it made likelier, or whose causes it
-  withdrew, or moves one to a likelier cause. An event that stays keeps its figure in every other case.
+  withdrew. A figure that a merge moves never counts for a cause that's likelier than the duplicate was.
+  In every other case, a figure stays or moves with its response.
 - The review's likelihood after is never above today's, even with rounding.
 - The target is met just when the likelihood after is at most the target.
 - Today's combinations, likelihoods, single points and guesses take no account of figures or the target.
