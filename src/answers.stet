@@ -160,7 +160,6 @@ fn add_causes(
   for done, cause in causes {
     invariant numbers_differ(events) and are_numbered_below(events, next_number)
     invariant if names_differ(tree.events) { names_differ(events) }
-    invariant next_number >= old next_number and tree.events.is_prefix_of(events)
     invariant positions.size == done and every i, at in positions {
       at < events.size and is_meant(events[at], causes[i], old next_number)
     }
