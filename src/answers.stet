@@ -383,7 +383,15 @@ fn check_names(tree: Tree, causes: [Cause]) {
 
   taken = numbers_by_name(tree)
   var new_names = Set<Text>()
-  for cause in causes {
+  for done, cause in causes {
+    // Without these, the proof takes a long search.
+    invariant have_new_names(causes[..done], tree.events)
+    invariant every key: Text {
+      new_names.has(key) == any earlier in causes[..done] {
+        earlier is :new(name, _) and words.name_key(name) == key
+      }
+    }
+
     :new(name, _) = cause else continue
     key = words.name_key(name)
     if taken.get(key) is some(number) { fail Mistake.name_taken(number) }
