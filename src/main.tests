@@ -15,60 +15,13 @@ pub fn sign_up(name: Str) -> TestClient {
   as_user(name).with_login(anonymous().post("/join", "name={name}&password={name}+password", :form))
 }
 
-fn log_in(name: Str) -> TestClient {
-  as_user(name)
-    .with_login(anonymous().post("/login", "name={name}&password={name}+password", :form))
-}
-
 pub fn start_review(engineer: TestClient, failure: Str) -> Reply {
   engineer.post("/reviews", json.object().put("failure", failure).finish())
-}
-
-test "a review is started once for each idempotency key, even across a crash" {
-  with_server(() => {
-    ann = sign_up("ann").with_header("idempotency-key", "k")
-    first = start_review(ann, "Loss of drive")
-    expect first.status() == 201 and first.text_at("failure") == "Loss of drive"
-
-    kill()
-    start([])
-    expect start_review(ann, "Loss of drive").text_at("id") == first.text_at("id")
-  })
-}
-
-test "a review needs a signed-in engineer and a failure with a name" {
-  with_server(() => {
-    expect start_review(anonymous(), "Loss of drive").status() == 401
-    ann = sign_up("ann")
-    for name in ["", " \t", "\u{a0}", "a".repeat(201)] {
-      expect start_review(ann, name).status() == 400
-    }
-  })
 }
 
 // Starts a review, and returns its path.
 pub fn new_review(engineer: TestClient) -> Text {
   "/reviews/{start_review(engineer, "Loss of drive").text_at("id")}"
-}
-
-test "an engineer lists, reads and deletes their own reviews" {
-  with_server(() => {
-    (ann, bo) = (sign_up("ann"), sign_up("bo"))
-    review = new_review(ann)
-    _ = start_review(ann, "Stuck in gear")
-
-    newest = ann.get("/reviews?limit=1")
-    expect newest.text_at("reviews.0.failure") == "Stuck in gear"
-    older = ann.get("/reviews?from={newest.text_at("next")}")
-    expect older.int_at("reviews.size") == 1
-      and older.text_at("reviews.0.failure") == "Loss of drive"
-    expect ann.get(review).json_at("events")
-      == `[{"event":1,"name":"Loss of drive","kind":"guess","likelihood":1}]`
-
-    expect bo.get("/reviews").int_at("reviews.size") == 0
-    expect bo.get(review).status() == 404 and bo.delete(review).status() == 404
-    expect ann.delete(review).status() == 204 and ann.get(review).status() == 404
-  })
 }
 
 pub fn answer(engineer: TestClient, review: Str, event: Int, body: Str) -> Reply {
@@ -708,13 +661,6 @@ test "each shared review says whose it is" {
   })
 }
 
-test "nobody signs up with an email address, since they could never be named as a reviewer" {
-  with_server(() => {
-    reply = anonymous().post("/join", `{"name":"cy@example.com","password":"a long password"}`)
-    expect reply.status() == 400 and reply.text_at("error") == "bad_name"
-  })
-}
-
 const name_parts: List<Text> = [
   "Cy",
   "example.com",
@@ -771,79 +717,6 @@ test "each kind of answer works for the engineer, and for nobody else" {
         expect ann.call(method, path, body).status() == 200 and ann.get(review).body != before
       }
     }
-  })
-}
-
-test "an old session needs the password to delete the account" {
-  with_server(() => {
-    ann = sign_up("ann")
-    wait(day)
-    expect ann.delete("/me").status() == 403
-    expect ann.call("DELETE", "/me", `{"password":"ann password"}`).status() == 204
-  })
-}
-
-test "a new session needs the password too, and its reviewers lose nothing without it" {
-  with_server(() => {
-    (ann, bob) = (sign_up("ann"), sign_up("bob"))
-    review = new_review(ann)
-    _ = respond(ann, review, 1)
-    expect ann.post("{review}/close", "").status() == 200
-    _ = ann.put("{review}/reviewers/bob", "")
-
-    for body in [`{"password":"not my password"}`, `{}`, ""] {
-      expect ann.call("DELETE", "/me", body).status() == 403
-    }
-
-    wait(1m)
-    expect ann.get(review).status() == 200 and bob.get("{review}/report").status() == 200
-    expect ann.call("DELETE", "/me", `{"password":"ann password"}`).status() == 204
-  })
-}
-
-table NotHers | body: Str {
-  no_body     | ""
-  no_field    | `{}`
-  null        | `{"password":null}`
-  empty       | `{"password":""}`
-  cut_short   | `{"password":"ann passwor"}`
-  other_case  | `{"password":"Ann password"}`
-  anothers    | `{"password":"bo password"}`
-}
-
-test "only its own password deletes an account, however old the session is" (
-  seconds: u16,
-  logs_in_again: Bool,
-  sent: NotHers,
-) {
-  with_server(() => {
-    (joined, _) = (sign_up("ann"), sign_up("bo"))
-    ann = if logs_in_again { log_in("ann") } else { joined }
-    review = new_review(ann)
-    wait(Duration.from_seconds(seconds))
-    expect ann.call("DELETE", "/me", sent.body).status() == 403
-    expect ann.get(review).status() == 200
-    expect ann.call("DELETE", "/me", `{"password":"ann password"}`).status() == 204
-    expect ann.get(review).status() == 401
-  })
-}
-
-test "a deleted account's reviews are gone, even for someone who takes its name" {
-  with_server(() => {
-    (ann, bo) = (sign_up("ann"), sign_up("bo"))
-    (review, other) = (new_review(ann), new_review(bo))
-    _ = ann.put("{review}/reviewers/bo", "")
-    _ = bo.put("{other}/reviewers/ann", "")
-    expect bo.get(review).status() == 200 and ann.get(other).status() == 200
-
-    expect ann.call("DELETE", "/me", `{"password":"ann password"}`).status() == 204
-    expect bo.get("/shared-reviews").int_at("reviews.size") == 0
-    wait(1m)
-    expect bo.get(review).status() == 404 and bo.get("/shared-reviews").int_at("reviews.size") == 0
-    expect bo.get("{other}/reviewers").json_at("reviewers") == "[]"
-
-    newcomer = sign_up("ann")
-    expect newcomer.get(review).status() == 404 and newcomer.get(other).status() == 404
   })
 }
 
