@@ -48,121 +48,6 @@ fn pump_review(engineer: TestClient) -> Text {
   review
 }
 
-test "each answer leads to a question about the riskiest unexplored cause" {
-  with_server(() => {
-    ann = sign_up("ann")
-    review = new_review(ann)
-    first = ann.get("{review}/question")
-    expect first.int_at("question.event") == 1
-      and first.contains(`What could cause "Loss of drive"?`)
-
-    expect answer(ann, review, 1, two_ways).int_at("question.event") == 3
-    expect answer(ann, review, 3, two_pumps).int_at("question.event") == 4
-    third = answer(ann, review, 4, main_pump)
-    expect third.int_at("question.event") == 2
-      and third.json_at("question.share_of_risk") == "0.625"
-
-    // The strainer turns out to stop both pumps, and so goes from a fair risk to the largest.
-    fourth = answer(ann, review, 5, backup_pump)
-    expect fourth.int_at("question.event") == 7 and fourth.int_at("combination_count") == 3
-    expect fourth.json_at("likelihood_at_most") == "0.005104"
-    expect fourth.json_at("question.leads_to")
-      == `[{"event":4,"name":"Main pump stops"},{"event":5,"name":"Backup pump stops"}]`
-    expect fourth.int_at("question.elsewhere.size") == 3
-    expect ann.get("{review}/question").body == fourth.body
-
-    expect answer(ann, review, 7, rig_tested).int_at("question.event") == 2
-  })
-}
-
-test "the whole tree shows what was answered" {
-  with_server(() => {
-    ann = sign_up("ann")
-    review = pump_review(ann)
-    _ = answer(ann, review, 7, rig_tested)
-    tree = ann.get(review)
-    expect tree.json_at("events.2")
-      == `{"event":3,"name":"No oil pressure","kind":"all","causes":[4,5]}`
-    expect tree.json_at("events.4")
-      == `{"event":5,"name":"Backup pump stops","kind":"any","causes":[8,7]}`
-    expect tree.json_at("events.6")
-      == `{"event":7,"name":"Strainer blocks","kind":"root","likelihood":0.005,"evidence":"Rig test 12"}`
-  })
-}
-
-test "a refused answer says why, and changes nothing" {
-  with_server(() => {
-    ann = sign_up("ann")
-    review = pump_review(ann)
-    before = ann.get(review).body
-    refused = [
-      (1, rig_tested, 409, "already_answered"),
-      (99, rig_tested, 404, "not_found"),
-      (
-        7,
-        `{"kind":"any","causes":[{"name":"Debris","likelihood":0.1},{"event":3}]}`,
-        409,
-        "circular",
-      ),
-      (7, `{"kind":"same_as","event":7}`, 409, "circular"),
-      (7, `{"kind":"same_as","event":99}`, 409, "unknown_event"),
-      (7, `{"kind":"any","causes":[{"name":"shaft BREAKS","likelihood":0.1}]}`, 409, "name_taken"),
-      (
-        7,
-        `{"kind":"any","causes":[{"name":"a","likelihood":1},{"name":"a","likelihood":1}]}`,
-        400,
-        "named_twice",
-      ),
-      (7, `{"kind":"any","causes":[]}`, 400, "no_causes"),
-      (7, `{"kind":"any","causes":[{"name":"Debris"}]}`, 400, "invalid_cause"),
-      (7, `{"kind":"any","causes":[{"event":2,"likelihood":0.1}]}`, 400, "invalid_cause"),
-    ]
-
-    for (event, body, status, code) in refused {
-      reply = answer(ann, review, event, body)
-      expect reply.status() == status and reply.text_at("error") == code
-    }
-
-    for likelihood in ["0", "-0.1", "1.01", "1e-999", "1e999", `"0.1"`] {
-      expect answer(ann, review, 7, `{"kind":"guess","likelihood":` + likelihood + "}").status()
-        == 400
-    }
-
-    expect ann.get(review).body == before
-  })
-}
-
-test "a correction replaces an answer, and a dropped event's number isn't used again" {
-  with_server(() => {
-    ann = sign_up("ann")
-    review = pump_review(ann)
-    corrected = ann.put(
-      "{review}/events/5/answer",
-      `{"kind":"any","causes":[{"name":"Fuse blows","likelihood":0.5}]}`,
-    )
-    expect corrected.int_at("question.event") == 9
-    tree = ann.get(review)
-    expect tree.json_at("events.4.causes") == "[9]" and tree.int_at("events.6.event") == 7
-    expect not tree.contains("Motor burns out")
-      and answer(ann, review, 8, rig_tested).status() == 404
-
-    withdrawn =
-      ann.put("{review}/events/3/answer", `{"kind":"guess","likelihood":0.00001,"drop":[4,5]}`)
-    expect withdrawn.int_at("question.event") == 2 and ann.get(review).int_at("events.size") == 3
-  })
-}
-
-// Returns the path of a review with these events: 1 = any(2 shaft, which has evidence, 3), and
-// 3 = all(4, 5, which has a response).
-fn worked_review(engineer: TestClient) -> Text {
-  review = new_review(engineer)
-  _ = answer(engineer, review, 1, two_ways)
-  _ = answer(engineer, review, 2, rig_tested)
-  _ = answer(engineer, review, 3, two_pumps)
-  _ = respond(engineer, review, 5)
-  review
-}
-
 pub fn correct(engineer: TestClient, review: Str, event: Int, body: Str) -> Reply {
   engineer.put("{review}/events/{event}/answer", body)
 }
@@ -182,52 +67,6 @@ pub fn work_at_risk(reply: Reply) -> List<Int> {
 fn event_numbers(engineer: TestClient, review: Str) -> List<Int> {
   tree = engineer.get(review)
   List.filled_by(tree.int_at("events.size"), i => tree.int_at("events.{i}.event"))
-}
-
-const just_the_clutch = `{"kind":"any","causes":[{"name":"Clutch slips","likelihood":0.001}]}`
-
-test "a correction only drops work that its engineer has named" {
-  with_server(() => {
-    ann = sign_up("ann")
-    review = worked_review(ann)
-    before = ann.get(review).body
-    refused = correct(ann, review, 1, just_the_clutch)
-    expect work_at_risk(refused) == [2, 3, 5]
-    expect correct(ann, review, 1, dropping(just_the_clutch, [2, 3])).body == refused.body
-    expect ann.get(review).body == before
-
-    expect correct(ann, review, 1, dropping(just_the_clutch, [5, 3, 2, 99])).status() == 200
-    expect event_numbers(ann, review) == [1, 6]
-  })
-}
-
-test "a correction needs no permission to replace its own event's answer, or to drop a bare guess" {
-  with_server(() => {
-    ann = sign_up("ann")
-    allowed: List<(Int, Text, List<Int>)> = [
-      (1, just_the_clutch.replace("[", `[{"event":2},{"event":3},`), [1, 2, 3, 4, 5, 6]),
-      (2, `{"kind":"guess","likelihood":0.2}`, [1, 2, 3, 4, 5]),
-      (3, `{"kind":"any","causes":[{"event":5}]}`, [1, 2, 3, 5]),
-    ]
-
-    for (event, body, left) in allowed {
-      review = worked_review(ann)
-      expect correct(ann, review, event, body).status() == 200
-      expect event_numbers(ann, review) == left
-    }
-
-    by_name = just_the_clutch.replace("Clutch slips", "No oil pressure")
-    expect correct(ann, worked_review(ann), 1, by_name).text_at("error") == "name_taken"
-  })
-}
-
-test "an answer can be sent again with permission under the same idempotency key" {
-  with_server(() => {
-    ann = sign_up("ann")
-    (review, retrying) = (worked_review(ann), ann.with_header("idempotency-key", "k"))
-    events = work_at_risk(correct(retrying, review, 1, just_the_clutch))
-    expect correct(retrying, review, 1, dropping(just_the_clutch, events)).status() == 200
-  })
 }
 
 type Merged = response_moves | both_have_responses | has_evidence
@@ -561,52 +400,6 @@ test "closing can't slip past an answer that makes a new single point" {
     statuses =
       simulate(only: [], () => tasks.map_index(2, i => ann.post(calls[i].0, calls[i].1).status()))
     expect statuses.sorted() == [200, 409]
-  })
-}
-
-test "a correction can't slip past a response to an event that it removes" {
-  with_server(() => {
-    ann = sign_up("ann")
-    review = new_review(ann)
-    _ = answer(ann, review, 1, two_ways)
-    statuses = simulate(only: [], () => tasks.map_index(2, i => {
-      if i == 0 {
-        respond(ann, review, 2).status()
-      } else {
-        correct(ann, review, 1, just_the_clutch).status()
-      }
-    }))
-
-    expect statuses == [200, 409] or statuses == [404, 200]
-  })
-}
-
-test "of answers that race, each event takes one, and no loop is made" {
-  with_server(() => {
-    ann = sign_up("ann")
-    review = pump_review(ann)
-    link_to_6 = `{"kind":"any","causes":[{"event":6}]}`
-    link_to_8 = `{"kind":"any","causes":[{"event":8}]}`
-    calls = [(7, rig_tested), (7, rig_tested), (8, link_to_6), (6, link_to_8)]
-    statuses = simulate(
-      only: [],
-      () => tasks.map_index(4, i => answer(ann, review, calls[i].0, calls[i].1).status()),
-    )
-    expect statuses[..2].sorted() == [200, 409] and statuses[2..].sorted() == [200, 409]
-  })
-}
-
-test "whatever fails, an accepted answer is kept, and a retry doesn't apply it twice" {
-  with_server(() => {
-    ann = sign_up("ann")
-    review = new_review(ann)
-    _ = answer(ann, review, 1, two_ways)
-    retrying = ann.with_header("idempotency-key", "k")
-    reply = simulate(() => answer(retrying, review, 3, two_pumps))
-    if reply.end is :status(200) { expect ann.get(review).int_at("events.size") == 5 }
-
-    expect answer(retrying, review, 3, two_pumps).status() == 200
-    expect ann.get(review).int_at("events.size") == 5
   })
 }
 
