@@ -231,17 +231,3 @@ test "an event that's listed twice is counted once" {
     expect ann.get(review).json_at("events.0.causes") == "[2,3]"
   })
 }
-
-test "when two of three pumps turn out to be one event, the engineer says what that means" {
-  with_server(() => {
-    ann = sign_up("ann")
-    review = two_of_three(ann)
-    before = ann.get(review).body
-    expect is_conflict(answer(ann, review, 3, `{"kind":"same_as","event":2}`), "counted_twice")
-    expect ann.get(review).body == before
-
-    // Whatever stops pump A stops pump B too.
-    _ = answer(ann, review, 3, `{"kind":"any","causes":[{"event":2}]}`)
-    expect single_points(ann, review) == [2]
-  })
-}

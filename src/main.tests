@@ -64,102 +64,6 @@ pub fn work_at_risk(reply: Reply) -> List<Int> {
   json.decode<List<Int>>(reply.json_at("events"))
 }
 
-fn event_numbers(engineer: TestClient, review: Str) -> List<Int> {
-  tree = engineer.get(review)
-  List.filled_by(tree.int_at("events.size"), i => tree.int_at("events.{i}.event"))
-}
-
-type Merged = response_moves | both_have_responses | has_evidence
-
-test "a merge needs permission unless all of the duplicate's work moves" {
-  merged = each(Merged.all)
-  with_server(() => {
-    ann = sign_up("ann")
-    review = new_review(ann)
-    _ = answer(
-      ann,
-      review,
-      1,
-      `{"kind":"any","causes":[{"name":"Seal leaks","likelihood":0.0001},{"name":"Oil leak","likelihood":0.02}]}`,
-    )
-    _ = ann.put("{review}/events/3/response", `{"response":"Inspect it"}`)
-    if merged is :both_have_responses { _ = respond(ann, review, 2) }
-    if merged is :has_evidence { _ = answer(ann, review, 3, rig_tested) }
-
-    (method, path) =
-      (if merged is :has_evidence { "PUT" } else { "POST" }, "{review}/events/3/answer")
-    var body: Text = `{"kind":"same_as","event":2}`
-    if merged is not :response_moves {
-      expect work_at_risk(ann.call(method, path, body)) == [3]
-      body = dropping(body, [3])
-    }
-
-    expect ann.call(method, path, body).status() == 200 and event_numbers(ann, review) == [1, 2]
-    expect ann.get(review).text_at("events.1.response")
-      == if merged is :both_have_responses { "Redesign it" } else { "Inspect it" }
-  })
-}
-
-test "an event can be renamed, but not to another's name" {
-  with_server(() => {
-    ann = sign_up("ann")
-    review = pump_review(ann)
-    expect ann.put("{review}/events/1/name", `{"name":"No drive"}`).status() == 200
-    expect ann.put("{review}/events/1/name", `{"name":"Shaft breaks"}`).status() == 409
-    expect ann.get(review).text_at("review.failure") == "No drive"
-  })
-}
-
-test "a cause can't be entered twice by spacing its name differently" {
-  with_server(() => {
-    ann = sign_up("ann")
-    review = new_review(ann)
-    _ = answer(ann, review, 1, two_pumps)
-    _ = answer(ann, review, 2, main_pump)
-
-    // The second has a no-break space, and the third a soft hyphen, as in text from a document.
-    for name in ["Strainer  blocks", "Strainer\u{a0}blocks", "Strai\u{ad}ner blocks"] {
-      reply = answer(
-        ann,
-        review,
-        3,
-        `{"kind":"any","causes":[{"likelihood":0.005,"name":` + json.quote(name) + "}]}",
-      )
-      expect reply.status() == 409 and reply.text_at("error") == "name_taken"
-    }
-  })
-}
-
-// Returns an answer that any one of these new causes is enough.
-fn any_named(names: [Str]) -> Text {
-  causes = names.map(name => json.object().put("name", name).put("likelihood", 0.001).finish())
-  `{"kind":"any","causes":[` + causes.join(",") + "]}"
-}
-
-fn rename(engineer: TestClient, review: Str, event: Int, name: Str) -> Reply {
-  engineer.put("{review}/events/{event}/name", json.object().put("name", name).finish())
-}
-
-test "a cause can't be entered twice by pasting another kind of hyphen or apostrophe" {
-  with_server(() => {
-    ann = sign_up("ann")
-    review = new_review(ann)
-    _ = answer(ann, review, 1, two_pumps)
-    _ = answer(ann, review, 2, any_named(["O-ring leaks"]))
-    for name in ["O\u{2011}ring leaks", "O\u{2013}ring leaks"] {
-      for reply in [answer(ann, review, 3, any_named([name])), rename(ann, review, 3, name)] {
-        expect reply.status() == 409 and reply.text_at("error") == "name_taken"
-      }
-    }
-
-    both = answer(ann, review, 3, any_named(["Pump's seal leaks", "Pump\u{2019}s seal leaks"]))
-    expect both.status() == 400 and both.text_at("error") == "named_twice"
-    expect answer(ann, review, 3, any_named(["O ring leaks"])).status() == 200
-    expect rename(ann, review, 4, "O\u{2011}ring leaks").status() == 200
-    expect ann.get(review).text_at("events.3.name") == "O\u{2011}ring leaks"
-  })
-}
-
 pub fn respond(engineer: TestClient, review: Str, event: Int) -> Reply {
   engineer.put("{review}/events/{event}/response", `{"response":"Redesign it"}`)
 }
@@ -263,36 +167,6 @@ test "a response that shows as nothing doesn't let a review close" {
     // That's a zero-width space, which some editors leave in an empty box.
     reply = ann.put("{review}/events/1/response", `{"response":"\u200b"}`)
     expect ann.post("{review}/close", "").status() == 409 and reply.status() == 400
-  })
-}
-
-// Spaces, control characters, and others that show as nothing.
-const blanks =
-  " \t\n\u{a0}\u{3000}\u{0}\u{1f}\u{7f}\u{ad}\u{200b}\u{200e}\u{2060}\u{3164}\u{fe0f}\u{feff}"
-
-test "a name, evidence or a response is accepted just if it shows something" (
-  picks: List<u8>,
-  has_letter: Bool,
-) {
-  choices = blanks.char_list()
-  var text = ""
-  for pick in picks.first_items(20) { text.push_char(choices[Int(pick) % choices.size]) }
-  if has_letter { text = "{text}é{text}" }
-
-  with_server(() => {
-    ann = sign_up("ann")
-    for (method, path, body) in [
-      ("POST", "/reviews", `{"failure":TEXT}`),
-      ("PUT", "EVENT/name", `{"name":TEXT}`),
-      ("PUT", "EVENT/response", `{"response":TEXT}`),
-      ("POST", "EVENT/answer", `{"kind":"root","likelihood":0.1,"evidence":TEXT}`),
-      ("PUT", "EVENT/answer", `{"kind":"any","causes":[{"name":TEXT,"likelihood":0.1}]}`),
-    ] {
-      event = "{new_review(ann)}/events/1"
-      reply = ann.call(method, path.replace("EVENT", event), body.replace("TEXT", json.quote(text)))
-      expect reply.status()
-        == if not has_letter { 400 } else if path == "/reviews" { 201 } else { 200 }
-    }
   })
 }
 

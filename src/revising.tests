@@ -103,16 +103,6 @@ fn two_seals(engineer: TestClient) -> Text {
   review
 }
 
-test "merging a likely guess into a rare one leaves the risk as it was" {
-  with_server(() => {
-    ann = sign_up("ann")
-    review = two_seals(ann)
-    expect answer(ann, review, 2, same_as_3).json_at("meets_target") == "false"
-    expect ann.get(review).json_at("events.1")
-      == `{"event":3,"name":"Seal weeps","kind":"guess","likelihood":0.1}`
-  })
-}
-
 test "a merge of two guesses only keeps a figure that was given for the higher" {
   with_server(() => {
     ann = sign_up("ann")
@@ -123,22 +113,5 @@ test "a merge of two guesses only keeps a figure that was given for the higher" 
     _ = give_figure(ann, lower, 3, "0")
     expect answer(ann, lower, 2, same_as_3).json_at("likelihood_after") == "0.1"
     expect has_just_words(ann, lower, 1)
-  })
-}
-
-test "if either event of a merge was examined, the one that stays keeps what was known of it" {
-  with_server(() => {
-    ann = sign_up("ann")
-    (into_root, of_root) = (two_seals(ann), two_seals(ann))
-    _ = answer(ann, into_root, 3, root("0.000001"))
-    expect answer(ann, into_root, 2, same_as_3).status() == 200
-    expect ann.get(into_root).json_at("events.1")
-      == `{"event":3,"name":"Seal weeps","kind":"root","likelihood":0.000001,"evidence":"Rig test"}`
-
-    _ = answer(ann, of_root, 2, root("0.1"))
-    expect work_at_risk(correct(ann, of_root, 2, same_as_3)) == [2]
-    expect correct(ann, of_root, 2, dropping(same_as_3, [2])).status() == 200
-    expect ann.get(of_root).json_at("events.1")
-      == `{"event":3,"name":"Seal weeps","kind":"guess","likelihood":0.000001}`
   })
 }

@@ -23,8 +23,8 @@ pub fn needs_at_least(count: Int, causes: [Cause]) -> Text {
   of_kind("at_least").put("count", count).put("causes", causes).finish()
 }
 
-pub fn root_at(likelihood: F64) -> Text {
-  of_kind("root").put("likelihood", likelihood).put("evidence", "Rig test").finish()
+pub fn root_at(likelihood: F64, evidence: Str = "Rig test") -> Text {
+  of_kind("root").put("likelihood", likelihood).put("evidence", evidence).finish()
 }
 
 pub fn guess_at(likelihood: F64) -> Text { of_kind("guess").put("likelihood", likelihood).finish() }

@@ -1,6 +1,6 @@
 // The answers and reviews that the scenes of several subjects start from.
 import server/scenarios { TestClient }
-import ./bodies { cause, link, needs_all, needs_any, root_at }
+import ./bodies { cause, Cause, link, needs_all, needs_any, needs_at_least, root_at }
 import ./requests { new_review, ReviewClient }
 
 pub const shaft_or_oil = needs_any([cause("Shaft breaks", 0.0001), cause("No oil pressure", 0.002)])
@@ -29,4 +29,22 @@ pub fn pump_review(engineer: TestClient) -> ReviewClient {
     (4, rotor_or_strainer),
     (5, motor_or(7)),
   ])
+}
+
+pub fn three_pumps() -> List<Cause> {
+  [cause("Pump A stops", 0.01), cause("Pump B stops", 0.02), cause("Pump C stops", 0.03)]
+}
+
+// Event 1 needs at least 2 of the pumps 2, 3 and 4.
+pub fn two_of_three(engineer: TestClient) -> ReviewClient {
+  review_with(engineer, [(1, needs_at_least(2, three_pumps()))])
+}
+
+// Event 1 needs any of two guesses, of 0.1 (2) and 0.000001 (3). Only the second is within its
+// target.
+pub fn two_seals(engineer: TestClient) -> ReviewClient {
+  seals = needs_any([cause("Seal leaks", 0.1), cause("Seal weeps", 0.000001)])
+  review = review_with(engineer, [(1, seals)])
+  _ = review.set_target(0.0001)
+  review
 }
