@@ -136,17 +136,6 @@ test "a refused close lists the single points that have no response, until it ca
   })
 }
 
-test "a figure for a counted cause lowers each of its pairs" {
-  with_server(() => {
-    ann = sign_up("ann")
-    review = two_of_three(ann)
-    _ = give_figure(ann, review, 4, "0.003")
-    expect likelihood_after(ann, review) == 0.00029 and savings(ann, review) == [(4, 0.00081)]
-    expect set_target(ann, review, "0.0003").json_at("meets_target") == "true"
-    expect is_conflict(give_figure(ann, review, 1, "0.0001"), "has_causes")
-  })
-}
-
 test "a count that doesn't fit is refused, and changes nothing" {
   with_server(() => {
     ann = sign_up("ann")

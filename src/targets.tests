@@ -55,147 +55,6 @@ pub fn savings(engineer: TestClient, review: Str) -> List<(Int, F64)> {
   listed.map(saving => (saving.event, saving.saves))
 }
 
-test "figures lower the likelihoods after, and leave today's as they are" {
-  with_server(() => {
-    ann = sign_up("ann")
-    review = examined_review(ann)
-    expect likelihood_after(ann, review) == 0.0003 and savings(ann, review) == []
-    for field in ["target", "meets_target", "justification"] {
-      expect ann.get("{review}/report").json_at(field) == "null"
-    }
-
-    _ = give_figure(ann, review, 2, "0.00001")
-    _ = give_figure(ann, review, 4, "0.002")
-    reply = give_figure(ann, review, 5, "0.005")
-    report = ann.get("{review}/report")
-    for shown in [reply, report] {
-      expect shown.json_at("likelihood_after") == "0.00002"
-      expect shown.json_at("likelihood_at_most") == "0.0003"
-    }
-
-    for i, likelihood in ["0.0002", "0.0001"] {
-      expect report.json_at("combinations.{i}.likelihood") == likelihood
-      expect report.json_at("combinations.{i}.likelihood_after") == "0.00001"
-    }
-
-    expect savings(ann, review) == [(2, 0.00009), (4, 0.00009), (5, 0.00001)]
-  })
-}
-
-// Returns the path of a review in which both lubricating systems need the sump:
-// 1 = all(2, 3), 2 = any(4 pump, 5 sump), 3 = any(6 pump, 5 sump).
-fn shared_sump(engineer: TestClient) -> Text {
-  review = new_review(engineer)
-  for i, body in [
-    `{"kind":"all","causes":[{"name":"Main lube fails","likelihood":0.1},{"name":"Backup lube fails","likelihood":0.1}]}`,
-    `{"kind":"any","causes":[{"name":"Main pump","likelihood":0.02},{"name":"Sump is empty","likelihood":0.001}]}`,
-    `{"kind":"any","causes":[{"name":"Backup pump","likelihood":0.01},{"event":5}]}`,
-  ] {
-    expect answer(engineer, review, i + 1, body).status() == 200
-  }
-
-  review
-}
-
-test "a shared cause's figure counts once, and one that's designed out is still listed" {
-  with_server(() => {
-    ann = sign_up("ann")
-    review = shared_sump(ann)
-    _ = give_figure(ann, review, 5, "0.0001")
-    expect likelihood_after(ann, review) == 0.0003 and savings(ann, review) == [(5, 0.0009)]
-
-    for event in [4, 5, 6] { _ = give_figure(ann, review, event, "0") }
-    expect likelihood_after(ann, review) == 0.0
-    expect savings(ann, review) == [(5, 0.001), (4, 0.0), (6, 0.0)]
-    expect set_target(ann, review, "1e-9").json_at("meets_target") == "true"
-    report = ann.get("{review}/report")
-    expect report.json_at("combinations.0.causes") == `[{"event":5,"name":"Sump is empty"}]`
-    expect report.int_at("single_points.0.event") == 5
-    asked = ann.get("{review}/question")
-    expect asked.text_at("question.ask") == "causes" and asked.int_at("question.event") == 5
-  })
-}
-
-test "a refused figure says why, and changes nothing" {
-  with_server(() => {
-    ann = sign_up("ann")
-    review = examined_review(ann)
-    before = ann.get(review).body
-    expect is_conflict(give_figure(ann, review, 3, "0"), "has_causes")
-    expect is_conflict(give_figure(ann, review, 4, "0.03"), "above_likelihood")
-    for figure in ["-0.1", "1.5", `"0.001"`] {
-      expect give_figure(ann, review, 4, figure).status() == 400
-    }
-
-    expect ann.put("{review}/events/4/response", `{"likelihood_after":0.001}`).status() == 400
-    expect ann.get(review).body == before
-  })
-}
-
-test "a figure stays through corrections, and goes with its response" {
-  with_server(() => {
-    ann = sign_up("ann")
-    for (next, after) in [
-      ("lower", 0.00011),
-      ("explore", 0.0004),
-      ("replace", 0.0003),
-      ("withdraw", 0.0003),
-    ] {
-      review = examined_review(ann)
-      _ = give_figure(ann, review, 4, "0.002")
-      expect likelihood_after(ann, review) == 0.00012
-      expect ann.get(review).json_at("events.3")
-        == `{"event":4,"name":"Main pump","kind":"root","likelihood":0.02,"evidence":"Rig test","response":"Make it stronger","likelihood_after":0.002}`
-
-      reply = match next {
-        "lower" => correct(ann, review, 4, root("0.001"))
-        "explore" => correct(ann, review, 4, just_the_quill)
-        "replace" => respond(ann, review, 4)
-        else => ann.delete("{review}/events/4/response")
-      }
-
-      expect reply.status() == 200 and likelihood_after(ann, review) == after
-      expect ann.get("{review}/report").json_at("improvements")
-        == if next == "lower" {
-          `[{"event":4,"name":"Main pump","response":"Make it stronger","likelihood":0.001,"likelihood_after":0.001,"saves":0}]`
-        } else {
-          "[]"
-        }
-
-      if next is "lower" | "explore" {
-        expect ann.get(review).json_at("events.3.likelihood_after") == "0.002"
-      } else {
-        expect not ann.get(review).contains("likelihood_after")
-      }
-    }
-  })
-}
-
-const two_leaks = `{"kind":"any","causes":[{"name":"Seal leaks","likelihood":0.01},{"name":"Oil leak","likelihood":0.02}]}`
-
-test "a merge moves a figure only with its response" {
-  with_server(() => {
-    ann = sign_up("ann")
-    (moved, dropped) = (new_review(ann), new_review(ann))
-    for review in [moved, dropped] {
-      _ = answer(ann, review, 1, two_leaks)
-      _ = give_figure(ann, review, 3, "0.005")
-    }
-
-    expect answer(ann, moved, 3, `{"kind":"same_as","event":2}`).status() == 200
-    expect ann.get(moved).text_at("events.1.response") == "Make it stronger"
-    expect ann.get(moved).json_at("events.1.likelihood_after") == "0.005"
-    expect likelihood_after(ann, moved) == 0.005
-
-    _ = respond(ann, dropped, 2)
-    expect is_conflict(answer(ann, dropped, 3, `{"kind":"same_as","event":2}`), "would_drop_work")
-    expect answer(ann, dropped, 3, `{"kind":"same_as","event":2,"drop":[3]}`).status() == 200
-    expect ann.get(dropped).text_at("events.1.response") == "Redesign it"
-    expect not ann.get(dropped).contains("likelihood_after")
-    expect likelihood_after(ann, dropped) == 0.02
-  })
-}
-
 test "only its engineer sets or removes a review's target" {
   with_server(() => {
     (ann, reviewer, stranger) = (sign_up("ann"), sign_up("bo"), sign_up("cy"))

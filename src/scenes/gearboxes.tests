@@ -48,3 +48,15 @@ pub fn two_seals(engineer: TestClient) -> ReviewClient {
   _ = review.set_target(0.0001)
   review
 }
+
+// Every cause is examined: 1 = any(2 shaft, 3), 3 = all(4 pump, 5 pump). Its combinations are {4,
+// 5} at 0.0002 and {2} at 0.0001.
+pub fn examined_review(engineer: TestClient) -> ReviewClient {
+  review_with(engineer, [
+    (1, shaft_or_oil),
+    (3, both_pumps),
+    (2, root_at(0.0001)),
+    (4, root_at(0.02)),
+    (5, root_at(0.01)),
+  ])
+}
