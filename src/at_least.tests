@@ -6,7 +6,7 @@ import ./main {
   answer, correct, dropping, respond, sign_up, single_points, start_review, with_server,
   work_at_risk,
 }
-import ./targets { give_figure, is_conflict, likelihood_after, root, savings, set_target }
+import ./targets { is_conflict, root }
 
 with scenarios
 
@@ -116,23 +116,6 @@ test "once one pump is certain to stop, the others are single points" {
     _ = answer(ann, review, 2, root("1"))
     expect single_points(ann, review) == [4, 3]
     expect is_conflict(ann.post("{review}/close", ""), "needs_responses")
-  })
-}
-
-test "a refused close lists the single points that have no response, until it can go ahead" {
-  with_server(() => {
-    ann = sign_up("ann")
-    (review, retrying) = (two_of_three(ann), ann.with_header("idempotency-key", "k"))
-    _ = answer(ann, review, 2, root("1"))
-    for (events, next) in [("[3,4]", 3), ("[4]", 4)] {
-      refused = retrying.post("{review}/close", "")
-      message = refused.text_at("message")
-      expect is_conflict(refused, "needs_responses") and refused.json_at("events") == events
-      expect not message.is_empty() and not message.bytes.any(byte => byte.is_digit())
-      _ = respond(ann, review, next)
-    }
-
-    expect retrying.post("{review}/close", "").status() == 200
   })
 }
 

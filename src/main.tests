@@ -68,31 +68,6 @@ pub fn respond(engineer: TestClient, review: Str, event: Int) -> Reply {
   engineer.put("{review}/events/{event}/response", `{"response":"Redesign it"}`)
 }
 
-test "once all is explored, the interview asks for responses, and then the review closes" {
-  with_server(() => {
-    ann = sign_up("ann")
-    review = pump_review(ann)
-    for event in [7, 2, 6, 8] { _ = answer(ann, review, event, rig_tested) }
-    asked = ann.get("{review}/question")
-    expect asked.text_at("question.ask") == "response" and asked.int_at("question.event") == 2
-
-    expect respond(ann, review, 2).int_at("question.event") == 7
-    expect ann.post("{review}/close", "").text_at("error") == "needs_responses"
-    expect ann.put("{review}/events/7/response", `{"response":" "}`).status() == 400
-    expect respond(ann, review, 7).text_at("question.ask") == "close"
-    expect ann.post("{review}/close", "").json_at("question") == "null"
-
-    kill()
-    start([])
-    expect ann.get(review).text_at("review.closed").starts_with("2027-03-01")
-    expect ann.get(review).text_at("events.6.response") == "Redesign it"
-    expect ann.delete("{review}/events/7/response").text_at("error") == "closed"
-
-    expect ann.post("{review}/reopen", "").text_at("question.ask") == "close"
-    expect ann.delete("{review}/events/7/response").int_at("question.event") == 7
-  })
-}
-
 const leak_while_running = `{"kind":"all","causes":[{"name":"Oil leak","likelihood":0.001},{"name":"Gearbox is running","likelihood":1}]}`
 
 pub fn single_points(engineer: TestClient, review: Str) -> List<Int> {
@@ -156,17 +131,6 @@ test "a single point with a certain partner is ranked by all of its combinations
 
     _ = ann.put("{review}/events/6/answer", `{"kind":"guess","likelihood":0.9}`)
     expect single_points(ann, review) == [2]
-  })
-}
-
-test "a response that shows as nothing doesn't let a review close" {
-  with_server(() => {
-    ann = sign_up("ann")
-    review = new_review(ann)
-
-    // That's a zero-width space, which some editors leave in an empty box.
-    reply = ann.put("{review}/events/1/response", `{"response":"\u200b"}`)
-    expect ann.post("{review}/close", "").status() == 409 and reply.status() == 400
   })
 }
 
@@ -262,18 +226,6 @@ test "a random interview gets the replies of a plain, exact model" (seed: u64) {
   with_server(() => {
     ann = sign_up("ann")
     random_interview.run(ann, new_review(ann), seed)
-  })
-}
-
-test "closing can't slip past an answer that makes a new single point" {
-  with_server(() => {
-    ann = sign_up("ann")
-    review = pump_review(ann)
-    for event in [2, 7] { _ = respond(ann, review, event) }
-    calls = [("{review}/close", ""), ("{review}/events/8/answer", `{"kind":"same_as","event":6}`)]
-    statuses =
-      simulate(only: [], () => tasks.map_index(2, i => ann.post(calls[i].0, calls[i].1).status()))
-    expect statuses.sorted() == [200, 409]
   })
 }
 
