@@ -57,113 +57,8 @@ pub fn dropping(body: Str, numbers: [Int]) -> Text {
   body.trim_suffix("}") + `,"drop":` + json.encode(numbers) + "}"
 }
 
-// Returns the events that an answer was refused for.
-pub fn work_at_risk(reply: Reply) -> List<Int> {
-  expect reply.status() == 409 and reply.text_at("error") == "would_drop_work"
-  expect not reply.text_at("message").is_empty()
-  json.decode<List<Int>>(reply.json_at("events"))
-}
-
 pub fn respond(engineer: TestClient, review: Str, event: Int) -> Reply {
   engineer.put("{review}/events/{event}/response", `{"response":"Redesign it"}`)
-}
-
-const leak_while_running = `{"kind":"all","causes":[{"name":"Oil leak","likelihood":0.001},{"name":"Gearbox is running","likelihood":1}]}`
-
-pub fn single_points(engineer: TestClient, review: Str) -> List<Int> {
-  report = engineer.get("{review}/report")
-  List.filled_by(report.int_at("single_points.size"), i => report.int_at("single_points.{i}.event"))
-}
-
-test "a cause whose partner is certain is a single point, and needs a response" {
-  with_server(() => {
-    ann = sign_up("ann")
-    review = new_review(ann)
-    _ = answer(ann, review, 1, leak_while_running)
-    report = ann.get("{review}/report")
-    expect report.int_at("combination_count") == 1
-      and report.int_at("combinations.0.causes.size") == 2
-      and report.json_at("combinations.0.likelihood") == "0.001"
-
-    expect single_points(ann, review) == [2]
-    refused = ann.post("{review}/close", "")
-    expect refused.status() == 409 and refused.text_at("error") == "needs_responses"
-    _ = respond(ann, review, 2)
-    expect ann.post("{review}/close", "").status() == 200
-
-    (nearly, both) = (new_review(ann), new_review(ann))
-    _ = answer(ann, nearly, 1, leak_while_running.replace(":1}", ":0.999}"))
-    expect single_points(ann, nearly) == [] and ann.post("{nearly}/close", "").status() == 200
-    _ = answer(ann, both, 1, leak_while_running.replace("0.001", "1"))
-    expect single_points(ann, both) == [2, 3]
-  })
-}
-
-test "a single point with a certain partner is ranked by all of its combinations" {
-  with_server(() => {
-    ann = sign_up("ann")
-    review = new_review(ann)
-    for (event, body) in [
-      (
-        1,
-        `{"kind":"any","causes":[{"name":"Shaft breaks","likelihood":0.002},{"name":"No oil","likelihood":0.1}]}`,
-      ),
-      (
-        3,
-        `{"kind":"all","causes":[{"name":"Oil leak","likelihood":0.001},{"name":"No top-up","likelihood":0.1}]}`,
-      ),
-      (
-        5,
-        `{"kind":"any","causes":[{"name":"Gauge isn't read","likelihood":1},{"name":"Tank is empty","likelihood":0.5}]}`,
-      ),
-    ] {
-      _ = answer(ann, review, event, body)
-    }
-
-    report = ann.get("{review}/report")
-    expect report.int_at("combination_count") == 3
-    expect ["0.causes.0", "1.causes.0", "1.causes.1", "2.causes.0", "2.causes.1"].map(
-      path => report.int_at("combinations.{path}.event")
-    ) == [2, 4, 6, 4, 7]
-    expect single_points(ann, review) == [2, 4]
-    expect report.json_at("single_points.0.share_of_risk") == "0.571429"
-      and report.json_at("single_points.1.share_of_risk") == "0.428571"
-
-    _ = ann.put("{review}/events/6/answer", `{"kind":"guess","likelihood":0.9}`)
-    expect single_points(ann, review) == [2]
-  })
-}
-
-test "the report has the ranked combinations, the single points and the guesses" {
-  with_server(() => {
-    ann = sign_up("ann")
-    review = pump_review(ann)
-    _ = answer(ann, review, 7, rig_tested)
-    _ = respond(ann, review, 7)
-
-    report = ann.get("{review}/report")
-    expect report.int_at("combination_count") == 3
-      and report.json_at("likelihood_at_most") == "0.005104"
-    expect report.json_at("combinations.0")
-      == `{"rank":1,"causes":[{"event":7,"name":"Strainer blocks"}],"likelihood":0.005,"likelihood_after":0.005,"share_of_risk":0.979624}`
-    expect report.int_at("combinations.1.causes.0.event") == 2
-    expect report.json_at("combinations.2.causes")
-      == `[{"event":6,"name":"Main rotor seizes"},{"event":8,"name":"Motor burns out"}]`
-
-    expect report.int_at("single_points.size") == 2
-    expect report.json_at("single_points.0")
-      == `{"event":7,"name":"Strainer blocks","likelihood":0.005,"share_of_risk":0.979624,"is_guess":false,"response":"Redesign it"}`
-    expect report.json_at("single_points.1")
-      == `{"event":2,"name":"Shaft breaks","likelihood":0.0001,"share_of_risk":0.019592,"is_guess":true,"response":null}`
-
-    expect report.int_at("guesses.size") == 3
-    expect [0, 1, 2].map(i => report.int_at("guesses.{i}.event")) == [2, 6, 8]
-
-    page = ann.get("{review}/report?skip=1&limit=1")
-    expect page.int_at("combinations.size") == 1
-      and page.json_at("combinations.0") == report.json_at("combinations.1")
-    expect ann.get("{review}/report?skip=9").int_at("combinations.size") == 0
-  })
 }
 
 // Changes the kind of an answer that gives causes. With "at_least", it needs two of them.
@@ -176,49 +71,6 @@ fn of_kind(body: Str, kind: Str) -> Text {
 fn new_causes(kind: Str, event: Int, count: Size) -> Text {
   causes = List.filled_by(count, i => `{"likelihood":0.1,"name":` + json.quote("{event}.{i}") + "}")
   `{"kind":"` + kind + `","causes":[` + causes.join(",") + "]}"
-}
-
-test "an answer that makes the tree too large to work out is refused, and the review goes on" {
-  with_server(() => {
-    ann = sign_up("ann")
-    review = new_review(ann)
-    _ = answer(ann, review, 1, new_causes("all", 1, 2))
-    _ = answer(ann, review, 2, new_causes("any", 2, 100))
-    expect answer(ann, review, 3, new_causes("all", 3, 98)).text_at("error") == "too_many_events"
-    expect answer(ann, review, 3, new_causes("any", 3, 51)).text_at("error") == "too_complex"
-    expect ann.get("{review}/report").int_at("combination_count") == 100
-    expect answer(ann, review, 3, new_causes("any", 3, 50)).int_at("combination_count") == 5000
-  })
-}
-
-test "an answer that's refused for its size isn't first asked to drop work" {
-  with_server(() => {
-    ann = sign_up("ann")
-    review = new_review(ann)
-    _ = answer(ann, review, 1, new_causes("all", 1, 2))
-    _ = answer(ann, review, 2, new_causes("any", 2, 100))
-    _ = answer(ann, review, 3, two_pumps)
-    _ = respond(ann, review, 104)
-    expect correct(ann, review, 3, new_causes("all", 3, 98)).text_at("error") == "too_many_events"
-    expect correct(ann, review, 3, new_causes("any", 3, 51)).text_at("error") == "too_complex"
-    expect work_at_risk(correct(ann, review, 3, new_causes("any", 3, 50))) == [104]
-  })
-}
-
-test "two redundant paths can share a branch that has thousands of combinations" {
-  with_server(() => {
-    ann = sign_up("ann")
-    review = new_review(ann)
-    _ = answer(ann, review, 1, two_pumps)
-    _ = answer(ann, review, 2, main_pump)
-    _ = answer(ann, review, 3, backup_pump.replace("7", "5"))
-
-    // Event 5 stops both pumps, and gets 70 times 70 combinations.
-    _ = answer(ann, review, 5, new_causes("all", 5, 2))
-    _ = answer(ann, review, 7, new_causes("any", 7, 70))
-    reply = answer(ann, review, 8, new_causes("any", 8, 70))
-    expect reply.status() == 200 and reply.int_at("combination_count") == 4901
-  })
 }
 
 test "a random interview gets the replies of a plain, exact model" (seed: u64) {

@@ -16,12 +16,15 @@ pub fn many(count: Size, name: Str, likelihood: F64 = 0.1) -> List<Cause> {
   List.filled_by(count, i => cause("{name} {i}", likelihood))
 }
 
-pub fn needs_any(causes: [Cause]) -> Text { of_kind("any").put("causes", causes).finish() }
-pub fn needs_all(causes: [Cause]) -> Text { of_kind("all").put("causes", causes).finish() }
+pub fn needs_any(causes: [Cause]) -> Text { listing("any", causes) }
+pub fn needs_all(causes: [Cause]) -> Text { listing("all", causes) }
 
 pub fn needs_at_least(count: Int, causes: [Cause]) -> Text {
-  of_kind("at_least").put("count", count).put("causes", causes).finish()
+  with_field(listing("at_least", causes), "count", "{count}")
 }
+
+// An answer with just a kind and these causes.
+pub fn listing(kind: Str, causes: [Cause]) -> Text { of_kind(kind).put("causes", causes).finish() }
 
 pub fn root_at(likelihood: F64, evidence: Str = "Rig test") -> Text {
   of_kind("root").put("likelihood", likelihood).put("evidence", evidence).finish()
