@@ -5,12 +5,14 @@ import ./requests { delete_account, join, log_in, new_review, sign_up }
 
 with scenarios
 
-test "a form signs up and logs in, as JSON does" {
+test "a form signs up, logs in and deletes an account, as JSON does" {
   with_server(() => {
     for path in ["/join", "/login"] {
       reply = anonymous().post(path, "name=ann&password=ann+password", :form)
       expect as_user("ann").with_login(reply).get("/reviews").status() == 200
     }
+
+    expect log_in("ann").call("DELETE", "/me", "password=ann+password", :form).status() == 204
   })
 }
 
