@@ -1,42 +1,52 @@
 // Sends random edits to a server and to the model in model.tests, and compares all that they show.
 import json { Json }
 import random { Rng }
-import server/scenarios { kill, Reply, start, TestClient }
+import server/scenarios { kill, Reply, start }
+import /src/main { with_server }
+import ./bodies { dropping, guess_at, listing, needs_at_least, root_at, same_as }
 import ./model { Edit, Exact, Given, Kind, Model, Node, Refused, Said }
+import ./requests { new_review, ReviewClient, sign_up }
 
-// `review` is the path of a new review of "Loss of drive".
-pub fn run(engineer: TestClient, review: Str, seed: u64) {
+with scenarios
+
+test "a random interview gets the replies of a plain, exact model" (seed: u64) {
+  set_time_limit(2m)
+  with_server(() => interview(seed))
+}
+
+fn interview(seed: u64) {
+  review = new_review(sign_up("ann"), "Loss of drive")
   var rng = random.new(seed), expected = Model("Loss of drive")
   for _ in 0..56 {
     (event, change) = draw_edit(edit rng, expected)
     drop = draw_drop(edit rng, expected)
     if is_too_large(expected, event, change, drop) { continue }
-    reply = send(engineer, "{review}/events/{event}", change, drop)
+    reply = send(review, event, change, drop)
     follow(edit expected, reply, before => before.after_edit(event, change, drop))
   }
 
-  check_review(engineer, review, expected, edit rng)
+  check_review(review, expected, edit rng)
 
   // Finish the interview, trying to close it too early and to edit it too late.
   for event in expected.guesses() {
     change = Edit.answer(:likelihood(:root, draw_likelihood(edit rng)))
-    reply = send(engineer, "{review}/events/{event}", change)
+    reply = send(review, event, change)
     follow(edit expected, reply, before => before.after_edit(event, change))
   }
 
   for event in expected.needing_responses() + [1] {
-    follow(edit expected, engineer.post("{review}/close", ""), before => before.after_closing())
+    follow(edit expected, review.close(), before => before.after_closing())
     change = Edit.respond("Redesign it", none)
-    reply = send(engineer, "{review}/events/{event}", change)
+    reply = send(review, event, change)
     follow(edit expected, reply, before => before.after_edit(event, change))
   }
 
-  chase_target(engineer, review, edit expected, edit rng)
+  chase_target(review, edit expected, edit rng)
 
   kill()
   start([])
   expect expected.is_closed
-  check_review(engineer, review, expected, edit rng)
+  check_review(review, expected, edit rng)
 }
 
 // The model takes minutes over a review with thousands of combinations, which a few runs would
@@ -48,25 +58,24 @@ fn is_too_large(before: Model, event: Int, change: Edit, drop: [Int]) -> Bool {
 
 // Reopens a finished review, and gives figures against a few targets, trying to close it after
 // each.
-fn chase_target(engineer: TestClient, review: Str, edit expected: Model, edit rng: Rng) {
+fn chase_target(review: ReviewClient, edit expected: Model, edit rng: Rng) {
   for _ in 0..3 {
-    follow(edit expected, engineer.post("{review}/reopen", ""), before => before.after_reopening())
+    follow(edit expected, review.reopen(), before => before.after_reopening())
     target = draw_target(edit rng, expected)
     reply = match target {
-      some(given) =>
-        engineer.put("{review}/target", json.object().put("likelihood", given.to_float()).finish())
-      none => engineer.delete("{review}/target")
+      some(given) => review.set_target(given.to_float())
+      none => review.remove_target()
     }
 
     follow(edit expected, reply, before => before.with_target(target))
     for event in expected.needing_figures().first_items(4) {
       change = Edit.respond("Make it stronger", draw_figure(edit rng, expected, event))
-      figured = send(engineer, "{review}/events/{event}", change)
+      figured = send(review, event, change)
       follow(edit expected, figured, before => before.after_edit(event, change))
     }
 
-    follow(edit expected, engineer.post("{review}/close", ""), before => before.after_closing())
-    justified = engineer.post("{review}/close", `{"justification":"It's a prototype"}`)
+    follow(edit expected, review.close(), before => before.after_closing())
+    justified = review.close("It's a prototype")
     follow(edit expected, justified, before => before.after_closing("It's a prototype"))
   }
 }
@@ -79,13 +88,13 @@ fn draw_target(edit rng: Rng, expected: Model) -> Exact? {
   Exact.of(1 + rng.below(1_500), 2 - (total.log10().floor().to_int() else 0))
 }
 
-data Refusal is Json { events: List<Int> = [] }
+data ShownRefusal is Json { events: List<Int> = [] }
 
 // Takes a step in the model, and expects the server to have taken or refused the same one.
 fn follow(edit expected: Model, reply: Reply, step: fn(Model) -> Model fails Refused) {
   expected = step(expected) catch refused {
     expect reply.text_at("error") == refused.code
-    expect json.decode<Refusal>(reply.body).events == refused.events
+    expect json.decode<ShownRefusal>(reply.body).events == refused.events
 
     // A number in its message could be taken for one of those events.
     expect refused.events.is_empty()
@@ -197,53 +206,33 @@ fn draw_answer(edit rng: Rng, expected: Model) -> Said {
   }
 }
 
-fn send(engineer: TestClient, event_path: Str, change: Edit, drop: [Int] = []) -> Reply {
+fn send(review: ReviewClient, event: Int, change: Edit, drop: [Int] = []) -> Reply {
   match change {
-    :answer(said) => engineer.post("{event_path}/answer", body_of(said, drop))
-    :correct(said) => engineer.put("{event_path}/answer", body_of(said, drop))
-    :rename(name) => engineer.put("{event_path}/name", json.object().put("name", name).finish())
-    :respond(response, figure) => {
-      sent = SentResponse { response, likelihood_after: figure?.to_float() }
-      engineer.put("{event_path}/response", json.encode(sent))
-    }
-    :withdraw => engineer.delete("{event_path}/response")
+    :answer(said) => review.answer(event, body_of(said, drop))
+    :correct(said) => review.correct(event, body_of(said, drop))
+    :rename(name) => review.rename(event, name)
+    :respond(words, figure) => review.respond(event, words, figure?.to_float())
+    :withdraw => review.withdraw_response(event)
   }
 }
-
-data SentResponse is Json { response: Text, likelihood_after: F64? }
-
-data SentAnswer is Json {
-  kind: Text,
-  count: Int? = none,
-  causes: List<SentCause>? = none,
-  likelihood: F64? = none,
-  evidence: Text? = none,
-  event: Int? = none,
-  drop: List<Int>? = none,
-}
-
-data SentCause { name: Text? = none, likelihood: F64? = none, event: Int? = none }
 
 fn body_of(said: Said, drop: [Int]) -> Text {
-  var sent = match said {
-    :same_as(event) => SentAnswer { kind: "same_as", event }
-    :likelihood(kind, likelihood) => SentAnswer {
-      kind: kind.name,
-      likelihood: likelihood.to_float(),
-      evidence: if kind is :root { "Rig test" } else { none },
-    }
-    :causes(kind, count, given) => SentAnswer {
-      kind: kind.name,
-      count,
-      causes: given.map(cause => match cause {
-        :new(name, likelihood) => SentCause { name, likelihood: likelihood.to_float() }
-        :existing(event) => SentCause { event }
-      }),
-    }
+  body = match said {
+    :same_as(event) => same_as(event)
+    :likelihood(:root, likelihood) => root_at(likelihood.to_float())
+    :likelihood(_, likelihood) => guess_at(likelihood.to_float())
+    :causes(_, some(count), given) => needs_at_least(count, causes_of(given))
+    :causes(kind, none, given) => listing(kind.name, causes_of(given))
   }
 
-  if not drop.is_empty() { sent.drop = copy drop }
-  json.encode(sent)
+  if drop.is_empty() { body } else { dropping(body, drop) }
+}
+
+fn causes_of(given: [Given]) -> List<bodies.Cause> {
+  given.map(cause => match cause {
+    :new(name, likelihood) => bodies.cause(name, likelihood.to_float())
+    :existing(event) => bodies.link(event)
+  })
 }
 
 // The model's combinations, and the risk in them.
@@ -283,10 +272,10 @@ data Progress is Json {
   likelihood_at_most: F64,
   likelihood_after: F64,
   meets_target: Bool?,
-  question: Question?,
+  question: ShownQuestion?,
 }
 
-data Question {
+data ShownQuestion {
   ask: Text,
   event: Int = 0,
   text: Text,
@@ -386,9 +375,9 @@ data ShownCause {
   response: Text?,
 }
 
-fn check_review(engineer: TestClient, review: Str, expected: Model, edit rng: Rng) {
-  check_progress(json.decode<Progress>(engineer.get("{review}/question").body), expected)
-  expect json.decode<WholeTree>(engineer.get(review).body).events
+fn check_review(review: ReviewClient, expected: Model, edit rng: Rng) {
+  check_progress(json.decode<Progress>(review.question().body), expected)
+  expect json.decode<WholeTree>(review.tree().body).events
     == expected.nodes.keys().sorted().map(event => {
       Node { name, kind, likelihood, count, causes, response, figure } = expected.nodes[event]
       ShownEvent {
@@ -404,7 +393,7 @@ fn check_review(engineer: TestClient, review: Str, expected: Model, edit rng: Rn
     })
 
   (risks, after) = (Risks.of(expected), Risks.of(expected.carried_out()))
-  report = json.decode<Report>(engineer.get("{review}/report").body)
+  report = json.decode<Report>(review.report().body)
   expect report.combination_count == risks.of_combinations.size
   expect is_about(report.likelihood_at_most, min(risks.total.to_float(), 1.0))
   expect is_about(report.likelihood_after, min(after.total.to_float(), 1.0))
@@ -420,7 +409,7 @@ fn check_review(engineer: TestClient, review: Str, expected: Model, edit rng: Rn
   limit = min(1 + rng.below(3) + report.combination_count / 4, 200)
   var listed = List<ShownCombination>()
   for skip in 0..report.combination_count + limit by limit {
-    page = engineer.get("{review}/report?skip={skip}&limit={limit}")
+    page = review.report("?skip={skip}&limit={limit}")
     listed.append(json.decode<Report>(page.body).combinations)
   }
 
