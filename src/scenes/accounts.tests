@@ -1,7 +1,8 @@
 // Signing up, logging in and out, and deleting an account.
-import server/scenarios { anonymous, as_user, day, wait }
+import server/scenarios { anonymous, as_user, day, kill, start, wait }
 import /src/main { with_server }
-import ./requests { delete_account, join, log_in, new_review, sign_up }
+import ./replies { is_refused }
+import ./requests { delete_account, join, log_in, new_review, sign_up, with_key }
 
 with scenarios
 
@@ -19,7 +20,28 @@ test "a form signs up, logs in and deletes an account, as JSON does" {
 test "nobody signs up with an email address, since they could never be named as a reviewer" {
   with_server(() => {
     reply = join(anonymous(), "cy@example.com", "a long password")
-    expect reply.status() == 400 and reply.text_at("error") == "bad_name"
+    expect is_refused(reply, 400, "bad_name")
+  })
+}
+
+test "a sign-up that's repeated under its idempotency key finds the name taken" {
+  with_server(() => {
+    visitor = with_key(anonymous())
+    expect join(visitor, "cy", "a long password").status() == 200
+    expect is_refused(join(visitor, "cy", "a long password"), 409, "taken")
+  })
+}
+
+test "logging out ends just that session, even after a restart" {
+  with_server(() => {
+    (first, second) = (sign_up("ann"), log_in("ann"))
+    expect second.post("/logout", "").status() == 204
+    for _ in 0..2 {
+      expect second.get("/reviews").status() == 401 and first.get("/reviews").status() == 200
+
+      kill()
+      start([])
+    }
   })
 }
 

@@ -12,7 +12,7 @@ pub fn link(event: Int) -> Cause { Cause { event } }
 pub fn links(events: [Int]) -> List<Cause> { events.map(event => link(event)) }
 
 // Returns this many new causes, with names such as "Bolt 0" and "Bolt 1".
-pub fn many(count: Size, name: Str, likelihood: F64 = 0.1) -> List<Cause> {
+pub fn many(count: Size, name: Str, likelihood: F64 = 0.001) -> List<Cause> {
   List.filled_by(count, i => cause("{name} {i}", likelihood))
 }
 

@@ -2,8 +2,8 @@
 import server/scenarios { kill, start }
 import /src/main { with_server }
 import ./bodies {
-  cause, Cause, dropping, guess_at, links, listing, many, needs_all, needs_any, needs_at_least,
-  root_at, same_as, with_field,
+  cause, Cause, dropping, guess_at, link, links, listing, many, needs_all, needs_any,
+  needs_at_least, root_at, same_as, with_field,
 }
 import ./gearboxes { three_pumps, two_of_three }
 import ./replies { combinations, is_refused, single_points, work_at_risk }
@@ -128,5 +128,18 @@ test "an event that's listed twice is counted once" {
     _ = review.correct(1, needs_at_least(2, links([2, 2, 3])))
     expect combinations(review.report()) == [([2, 3], 0.0002)]
     expect review.tree().json_at("events.0.causes") == "[2,3]"
+  })
+}
+
+test "a count is checked before the names and links, unless only a repeated cause makes it too high" {
+  with_server(() => {
+    review = two_of_three(sign_up("ann"))
+    for (body, status, code) in [
+      (needs_at_least(4, [link(2), link(3), cause("Pump C stops")]), 400, "bad_count"),
+      (needs_at_least(3, [link(2), link(2), cause("Pump C stops")]), 409, "name_taken"),
+      (needs_at_least(3, links([2, 2, 1])), 409, "circular"),
+    ] {
+      expect is_refused(review.correct(1, body), status, code)
+    }
   })
 }

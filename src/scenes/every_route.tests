@@ -60,7 +60,7 @@ fn set_up_customer(name: Str, first_kind: Str, second_kind: Str) -> Customer {
   review = new_review(engineer, "{name} loses drive")
   for member in ["{name}2", "{name}3"] { _ = review.add_reviewer(member) }
 
-  _ = review.answer(1, needing(first_kind, many(12, "Bolt")))
+  _ = review.answer(1, needing(first_kind, many(12, "Bolt", 0.1)))
   others: List<Text> = [rig_tested, guess_at(0.2), same_as(2)]
   answers: List<Text> = [
     needing(first_kind, [cause("Shaft breaks", 0.0001), cause("No oil pressure", 0.002)]),

@@ -227,3 +227,21 @@ test "a merge of two guesses only keeps a figure that was given for the higher" 
     expect has_just_words(lower.tree(), 1, "Design it out")
   })
 }
+
+test "a figure that's merged into an event with causes never counts" {
+  with_server(() => {
+    review = review_with(sign_up("ann"), [
+      (1, needs_any([cause("Seal weeps"), cause("Seal leaks", 0.1)])),
+      (3, needs_any([cause("Lip wears", 0.01)])),
+    ])
+    _ = review.respond(2, "Better lip", 0.0005)
+
+    expect review.answer(2, same_as(3)).status() == 200
+    expect review.tree().json_at("events.1")
+      == `{"event":3,"name":"Seal leaks","kind":"any","causes":[4],"response":"Better lip","likelihood_after":0.0005}`
+    expect savings(review.report()) == [] and likelihood_after(review.report()) == 0.01
+
+    expect review.correct(3, guess_at(0.001)).status() == 200
+    expect has_just_words(review.tree(), 1, "Better lip")
+  })
+}

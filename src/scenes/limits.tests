@@ -1,9 +1,9 @@
-// How large a tree may be. test/run.stet has the largest, on the built server.
+// How large a tree or a request may be. test/run.stet has the largest tree, on the built server.
 import server/scenarios { TestClient }
 import /src/main { with_server }
-import ./bodies { many, needs_all, needs_any, needs_at_least }
+import ./bodies { link, links, many, needs_all, needs_any, needs_at_least }
 import ./gearboxes { both_pumps, motor_or, review_with, rotor_or_strainer }
-import ./replies { work_at_risk }
+import ./replies { is_refused, work_at_risk }
 import ./requests { new_review, ReviewClient, sign_up }
 
 with scenarios
@@ -59,5 +59,34 @@ test "two of eight bolts and 19 of 20 fit the limits" {
 
     most = new_review(ann).answer(1, needs_at_least(19, many(20, "Bolt", 0.01)))
     expect most.int_at("combination_count") == 20
+  })
+}
+
+test "the order of an event's causes can decide whether a tree is too complex" {
+  with_server(() => {
+    review = review_with(sign_up("ann"), [
+      (1, needs_all(many(3, "Path"))),
+      (2, needs_any(many(71, "Tooth"))),
+      (4, needs_any([link(5)])),
+    ])
+    bolts = needs_any(many(71, "Bolt"))
+    expect is_refused(review.answer(3, bolts), 422, "too_complex")
+
+    expect review.correct(1, needs_all(links([4, 2, 3]))).status() == 200
+    reply = review.answer(3, bolts)
+    expect reply.status() == 200 and reply.int_at("combination_count") == 71
+  })
+}
+
+test "a name has at most 200 bytes, and a request 64 KiB" {
+  with_server(() => {
+    review = new_review(sign_up("ann"))
+    expect review.rename(1, "\u{e9}".repeat(100)).status() == 200
+    expect review.rename(1, "\u{e9}".repeat(101)).status() == 400
+
+    for (size, status) in [(65_536, 200), (65_537, 413)] {
+      padded = `{"response":"x"}`.pad_end(size)
+      expect review.call("PUT", "/events/1/response", padded).status() == status
+    }
   })
 }

@@ -75,3 +75,13 @@ test "when two of three pumps turn out to be one event, the engineer says what t
     expect single_points(review.report()) == [2]
   })
 }
+
+test "a merge is only refused as counted twice if nothing else is wrong with it" {
+  with_server(() => {
+    review = two_of_three(sign_up("ann"))
+    expect review.answer(3, needs_any([link(2)])).status() == 200
+    expect is_refused(review.answer(2, same_as(3)), 409, "circular")
+    expect is_refused(review.answer(2, same_as(4)), 409, "counted_twice")
+    expect is_refused(review.correct(3, same_as(4)), 409, "has_causes")
+  })
+}

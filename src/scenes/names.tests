@@ -44,6 +44,19 @@ test "a cause can't be entered twice by pasting another kind of hyphen or apostr
   })
 }
 
+test "an accent's case and encoding are ignored, but not the accent or the alphabet" {
+  with_server(() => {
+    review =
+      review_with(sign_up("ann"), [(1, needs_any([cause("\u{d6}l leaks"), cause("Pump stops")]))])
+    for name in ["\u{f6}l leaks", "O\u{308}l leaks"] {
+      expect is_refused(review.answer(3, needs_any([cause(name)])), 409, "name_taken")
+    }
+
+    // The second starts with a Cyrillic O.
+    expect review.answer(3, needs_any([cause("Ol leaks"), cause("\u{41e}l leaks")])).status() == 200
+  })
+}
+
 // Spaces, control characters, and others that show as nothing.
 const blanks =
   " \t\n\u{a0}\u{3000}\u{0}\u{1f}\u{7f}\u{ad}\u{200b}\u{200e}\u{2060}\u{3164}\u{fe0f}\u{feff}"

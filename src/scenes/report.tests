@@ -2,7 +2,7 @@
 import server/scenarios
 import /src/main { with_server }
 import ./gearboxes { pump_review, rig_tested }
-import ./requests { sign_up }
+import ./requests { new_review, sign_up }
 
 with scenarios
 
@@ -34,5 +34,16 @@ test "the report has the ranked combinations, the single points and the guesses"
     expect page.int_at("combinations.size") == 1
       and page.json_at("combinations.0") == report.json_at("combinations.1")
     expect review.report("?skip=9").int_at("combinations.size") == 0
+  })
+}
+
+test "a page has 1 to 200 combinations, and can't start before the first" {
+  with_server(() => {
+    review = new_review(sign_up("ann"))
+    for query in ["?limit=0", "?limit=201", "?skip=-1"] {
+      expect review.report(query).status() == 400
+    }
+
+    expect review.report("?limit=200").status() == 200
   })
 }

@@ -3,6 +3,7 @@ import server/scenarios { anonymous, as_user, Reply }
 import /src/main { with_server }
 import ./bodies { cause, guess_at, link, needs_all, needs_any, needs_at_least, same_as }
 import ./gearboxes { pump_review, rig_tested }
+import ./replies { is_refused }
 import ./requests { join, new_review, ReviewClient, sign_up }
 
 with scenarios
@@ -39,6 +40,22 @@ test "a reviewer reads a review but can't change it, until they're removed or le
     _ = review.add_reviewer("bo")
     expect shared.stop_reviewing().status() == 204
     expect shared.tree().status() == 404 and review.tree().status() == 200
+  })
+}
+
+test "a closed review can be shared and deleted, and its reviewer can't reopen it" {
+  with_server(() => {
+    (ann, bob) = (sign_up("ann"), sign_up("bob"))
+    review = new_review(ann)
+    _ = review.respond(1)
+    expect review.close().status() == 200 and review.add_reviewer("bob").status() == 204
+    expect review.call("POST", "/close", `{"reason": "x"}`).status() == 400
+
+    shared = review.by(bob)
+    expect shared.reviewers().status() == 404 and is_refused(shared.reopen(), 403, "read_only")
+
+    expect review.tree().json_at("review.closed") != "null" and review.delete().status() == 204
+    expect shared.report().status() == 404 and bob.get("/shared-reviews").json_at("reviews") == "[]"
   })
 }
 
