@@ -230,7 +230,7 @@ and a review at most 50 reviewers.
 
 ### Only tested
 - Random interviews get the same replies, refusals, whole tree and report from the server as from a
-  plain model with exact arithmetic (src/model.tests). They reach about 50 events, and up to 700
+  plain model with exact arithmetic (src/scenes/model.tests). They reach about 50 events, and up to 700
   combinations.
 - No list or other reply tells an outsider of a review, and no route lets one engineer reach another's,
   with any kind of answer.
@@ -239,5 +239,4 @@ and a review at most 50 reviewers.
 - Only its own password deletes an account, however new the session is.
 - The built server works out the largest review that's allowed, with a figure on every cause
   (test/run.stet). That report was timed by hand, at under 0.2 s. It refuses 10 of 20 within a second.
-- It opens stores that four earlier versions wrote (test/upgrade.stet, test/upgrade_responses.stet,
-  test/upgrade_counts.stet, test/upgrade_merges.stet).
+- It opens stores that four earlier versions wrote (the store_ scripts in test/).

@@ -1,13 +1,10 @@
-// Takes the built server through the largest review that its limits allow, and a kill. It runs in
-// an empty folder, with the program's path in PROGRAM and its address in URL.
+// Takes the built server through the largest review that its limits allow, and a kill.
 import exec
 import json { Json }
-import settings
 import unix
 import web
+import ./built_server
 
-data Login is Json { name: Text, password: Text }
-data Joined is Json { token: Text }
 data Started is Json { id: Text }
 data Answer is Json { kind: Text, count: Int? = none, causes: List<Cause> }
 data Cause is Json { name: Text, likelihood: F64 }
@@ -21,15 +18,6 @@ data Report is Json {
   combinations: List<Combination>,
   guesses: List<Named>,
   improvements: List<Named>,
-}
-
-// Starts the server, and waits until it says that it's ready.
-fn start() -> exec.Child {
-  program = settings.program("PROGRAM") else panic("PROGRAM isn't set")
-  options = exec.Start { output: :pipe, error: :inherit, overrides: exec.any_environment() }
-  :started(server) = exec.start(program, options) else panic("the server didn't start")
-  if Exec.stream(server, :output)?.next() is none { panic("the server didn't start") }
-  server
 }
 
 // Gives an event new causes with the longest names, and returns the number of combinations.
@@ -52,7 +40,7 @@ fn improvements(api: web.Client, id: Str) -> List<Int> {
 }
 
 // Answers that the failure needs at least `count` of this many new causes.
-fn needs_at_least(api: web.Client, id: Str, count: Int, size: Size) -> web.Response {
+fn answer_at_least(api: web.Client, id: Str, count: Int, size: Size) -> web.Response {
   causes = List.filled_by(size, i => Cause { name: "Bolt {i}", likelihood: 0.01 })
   body = json.encode(Answer { kind: "at_least", count, causes })
   request = web.Request { method: "POST", body: :json(body) }
@@ -67,7 +55,7 @@ fn try_counts(api: web.Client) {
   before = api.get("/reviews/{id}").body
   for (count, size) in [(10, 20), (100, 199)] {
     sent = Clock.monotonic()
-    reply = needs_at_least(api, id, count, size)
+    reply = answer_at_least(api, id, count, size)
     if Clock.monotonic() - sent > 1s { panic("the refusal took over a second") }
     if reply.status != 422 or json.decode<Refusal>(reply.body).error != "too_complex" {
       panic("too many combinations weren't refused")
@@ -75,17 +63,14 @@ fn try_counts(api: web.Client) {
   }
 
   if api.get("/reviews/{id}").body != before { panic("a refusal changed the tree") }
-  if json.decode<Progress>(needs_at_least(api, id, 98, 100).body).combination_count != 4950 {
+  if json.decode<Progress>(answer_at_least(api, id, 98, 100).body).combination_count != 4950 {
     panic("98 of 100 has the wrong combinations")
   }
 }
 
 fn main() {
-  url = settings.url("URL") else panic("URL isn't set")
-  var api = web.Client { site: web.site(url) }, server = start()
-  login = Login { name: "ann", password: "a long password" }
-  token = api.post_json<Joined>("/join", json.encode(login)).token
-  api.auth = web.bearer_from_secret(copy token, url)
+  var server = built_server.start()
+  api = built_server.as_ann("/join")
   id = api.post_json<Started>("/reviews", `{"failure":"Loss of drive"}`).id
 
   // That's 200 events, and 5,000 combinations of 144 causes, each far too rare for a float.
@@ -100,7 +85,7 @@ fn main() {
   for event in causes[171..] { respond(api, id, event, 0.000377) }
 
   _ = exec.stop(server, :kill, 0s)
-  server = start()
+  server = built_server.start()
   report = api.get_json<Report>("/reviews/{id}/report?skip=4800&limit=200")
   last = report.combinations.last() else panic("the review is lost")
   if last.rank != 5000 or last.causes.size != 144 { panic("the last combination is wrong") }

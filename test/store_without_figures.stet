@@ -1,14 +1,11 @@
 // Starts the built server on a store that was written when a response was only text. In it, Ann has
 // two reviews of the same tree, with "TBD" as the response to event 2. The newer is closed.
-import exec
-import io
 import json { Json }
-import settings
 import web
+import ./built_server
 
-const old_store = embed "version2/"
+const old_store = embed "store_without_figures/"
 
-data Joined is Json { token: Text }
 data Summary is Json { id: Text, closed: Text? }
 data Page is Json { reviews: List<Summary> }
 data WholeTree is Json { events: json.RawJson }
@@ -16,20 +13,9 @@ data Report is Json { likelihood_after: F64, target: F64?, justification: Text? 
 
 const old_events = `[{"event":1,"name":"Loss of drive","kind":"any","causes":[2,3]},{"event":2,"name":"Shaft breaks","kind":"root","likelihood":0.0001,"evidence":"Rig test","response":"TBD"},{"event":3,"name":"No oil","kind":"all","causes":[4,5]},{"event":4,"name":"Main pump","kind":"root","likelihood":0.02,"evidence":"Rig test"},{"event":5,"name":"Backup pump","kind":"root","likelihood":0.01,"evidence":"Rig test"}]`
 
-fn main() {
-  io.make_folders("data")
-  for (name, contents) in old_store { io.save("data/{name}", contents) }
+fn main() { built_server.with_old_store(old_store, check) }
 
-  program = settings.program("PROGRAM") else panic("PROGRAM isn't set")
-  options = exec.Start { output: :pipe, error: :inherit, overrides: exec.any_environment() }
-  :started(server) = exec.start(program, options) else panic("the server didn't start")
-  if Exec.stream(server, :output)?.next() is none { panic("the server didn't start") }
-
-  url = settings.url("URL") else panic("URL isn't set")
-  var api = web.Client { site: web.site(url) }
-  token = api.post_json<Joined>("/login", `{"name":"ann","password":"ann password"}`).token
-  api.auth = web.bearer_from_secret(copy token, url)
-
+fn check(api: web.Client) {
   [closed, open] = api.get_json<Page>("/reviews").reviews else panic("a review is lost")
   if closed.closed != "2027-01-07T12:46:42.423Z" { panic("a review lost its closing time") }
   if open.closed is not none { panic("an open review has closed") }
@@ -43,6 +29,4 @@ fn main() {
       panic("the report is wrong")
     }
   }
-
-  _ = exec.stop(server, :term, 10s)
 }

@@ -1,14 +1,11 @@
 // Starts the built server on a store that was written when Review was at version 1. In it, Ann has
 // closed two reviews in which "Oil leak" needs only a certain partner. The newer has a response.
-import exec
-import io
 import json { Json }
-import settings
 import web
+import ./built_server
 
-const old_store = embed "version1/"
+const old_store = embed "store_with_hidden_single_point/"
 
-data Joined is Json { token: Text }
 data Summary is Json { id: Text, closed: Text? }
 data Page is Json { reviews: List<Summary> }
 data WholeTree is Json { events: json.RawJson }
@@ -17,20 +14,9 @@ data Report is Json { single_points: List<Named> }
 
 const old_events = `[{"event":1,"name":"Loss of drive","kind":"all","causes":[2,3]},{"event":2,"name":"Oil leak","kind":"guess","likelihood":0.001},{"event":3,"name":"Gearbox is running","kind":"guess","likelihood":1}]`
 
-fn main() {
-  io.make_folders("data")
-  for (name, contents) in old_store { io.save("data/{name}", contents) }
+fn main() { built_server.with_old_store(old_store, check) }
 
-  program = settings.program("PROGRAM") else panic("PROGRAM isn't set")
-  options = exec.Start { output: :pipe, error: :inherit, overrides: exec.any_environment() }
-  :started(server) = exec.start(program, options) else panic("the server didn't start")
-  if Exec.stream(server, :output)?.next() is none { panic("the server didn't start") }
-
-  url = settings.url("URL") else panic("URL isn't set")
-  var api = web.Client { site: web.site(url) }
-  token = api.post_json<Joined>("/login", `{"name":"ann","password":"ann password"}`).token
-  api.auth = web.bearer_from_secret(copy token, url)
-
+fn check(api: web.Client) {
   [covered, exposed] = api.get_json<Page>("/reviews").reviews else panic("a review is lost")
   if covered.closed != "2027-01-07T11:33:33.185Z" { panic("a review lost its closing time") }
   if exposed.closed is not none { panic("a review is still closed over a single point") }
@@ -48,6 +34,4 @@ fn main() {
   if refusal.status != 409 or not refusal.body.contains("needs_responses") {
     panic("the review closed again")
   }
-
-  _ = exec.stop(server, :term, 10s)
 }

@@ -1,15 +1,12 @@
 // Starts the built server on a store that was written when a figure outlasted a rise in its cause's
 // likelihood, and each kind of hyphen made a different name. In it, Ann has closed a review whose
 // target is met by such a figure. In another, events 4 and 5 differ only in their hyphens.
-import exec
-import io
 import json { Json }
-import settings
 import web
+import ./built_server
 
-const old_store = embed "version4/"
+const old_store = embed "store_with_stale_figure/"
 
-data Joined is Json { token: Text }
 data SinglePoint is Json { event: Int, likelihood: F64 }
 data Report is Json { single_points: List<SinglePoint> }
 
@@ -22,20 +19,9 @@ const seal_report = `{"review":{"id":"06647db3987678f1357cf98e43476d16","failure
 const pumps_tree = `{"review":{"id":"06647db39891d07d88e7bed9e3812b7e","failure":"Loss of drive","started":"2027-01-07T16:55:07.074Z","closed":null},"events":[{"event":1,"name":"Loss of drive","kind":"all","causes":[2,3]},{"event":2,"name":"Pump A stops","kind":"any","causes":[4]},{"event":3,"name":"Pump B stops","kind":"any","causes":[5]},{"event":4,"name":"O-ring leaks","kind":"guess","likelihood":0.001},{"event":5,"name":"O‑ring leaks","kind":"guess","likelihood":0.001}]}`
 const pumps_report = `{"review":{"id":"06647db39891d07d88e7bed9e3812b7e","failure":"Loss of drive","started":"2027-01-07T16:55:07.074Z","closed":null},"likelihood_at_most":0.000001,"likelihood_after":0.000001,"target":null,"meets_target":null,"justification":null,"combination_count":1,"combinations":[{"rank":1,"causes":[{"event":4,"name":"O-ring leaks"},{"event":5,"name":"O‑ring leaks"}],"likelihood":0.000001,"likelihood_after":0.000001,"share_of_risk":1}],"single_points":[],"guesses":[{"event":4,"name":"O-ring leaks","likelihood":0.001,"share_of_risk":1,"is_guess":true,"response":null},{"event":5,"name":"O‑ring leaks","likelihood":0.001,"share_of_risk":1,"is_guess":true,"response":null}],"improvements":[]}`
 
-fn main() {
-  io.make_folders("data")
-  for (name, contents) in old_store { io.save("data/{name}", contents) }
+fn main() { built_server.with_old_store(old_store, check) }
 
-  program = settings.program("PROGRAM") else panic("PROGRAM isn't set")
-  options = exec.Start { output: :pipe, error: :inherit, overrides: exec.any_environment() }
-  :started(server) = exec.start(program, options) else panic("the server didn't start")
-  if Exec.stream(server, :output)?.next() is none { panic("the server didn't start") }
-
-  url = settings.url("URL") else panic("URL isn't set")
-  var api = web.Client { site: web.site(url) }
-  token = api.post_json<Joined>("/login", `{"name":"ann","password":"ann password"}`).token
-  api.auth = web.bearer_from_secret(copy token, url)
-
+fn check(api: web.Client) {
   for (id, tree, report) in [
     (seal_id, seal_tree, seal_report),
     (pumps_id, pumps_tree, pumps_report),
@@ -53,6 +39,4 @@ fn main() {
   if points != [SinglePoint { event: 4, likelihood: 0.001 }] {
     panic("the single points are wrong")
   }
-
-  _ = exec.stop(server, :term, 10s)
 }
