@@ -10,12 +10,12 @@ import server/members
 import server/private_rows
 import server/saved_state
 import ./access
-import ./accounts
-import ./answering
+import ./routes/accounts
+import ./routes/interview
 import ./privacy
-import ./report
-import ./reviewers
-import ./reviews
+import ./routes/report
+import ./routes/reviewers
+import ./routes/reviews
 import ./state { database }
 
 // Only these two can look inside a stored review, and each claims whom it does that for.
@@ -24,7 +24,7 @@ claim never uses private_rows.read_as except [access.visible_review, access.revi
 fn add_routes(edit router: http.Router<Text>) {
   accounts.add_routes(edit router)
   reviews.add_routes(edit router)
-  answering.add_routes(edit router)
+  interview.add_routes(edit router)
   report.add_routes(edit router)
   reviewers.add_routes(edit router)
   router.health("/healthz", () => true)

@@ -1,15 +1,15 @@
 // Proves that a request about one review tells its caller nothing of any that they may not see.
-// Nothing calls this code. The lists of reviews and of reviewers are left to main.tests.
+// Nothing calls this code. The lists of reviews and of reviewers are left to the scenes.
 import error
 import server/http { SignedIn }
 import server/private_rows { Private }
 import server/saved_state { Tx }
 import ./access
-import ./answering
+import ./routes/interview
 import ./progress { Progress }
-import ./report { Report }
+import ./routes/report { Report }
 import ./review { Review }
-import ./reviews { WholeTree }
+import ./routes/reviews { WholeTree }
 import ./state { State }
 
 type Outcome<T> = replied(T) | refused(error.Error)
@@ -26,7 +26,7 @@ type View = tree(WholeTree) | question(Progress) | report(Report)
 fn reply_to(state: State, caller: SignedIn<Text>, id: Str, asked: Read) -> View {
   match asked {
     :tree => :tree(reviews.tree_for(state, caller, id))
-    :question => :question(answering.question_for(state, caller, id))
+    :question => :question(interview.question_for(state, caller, id))
     :report(wanted) => :report(report.report_for(state, caller, id, wanted))
   }
 }

@@ -1,7 +1,7 @@
 // Where an interview stands, and its next question, as they're sent to a client.
 import error
 import json { Json }
-import ./interview
+import ./questions
 import ./outlook { Outlook }
 import ./ranking { Ranking }
 import ./review { Review }
@@ -91,7 +91,7 @@ pub fn Progress.of(review: Review) -> Progress {
       )
       and result.meets_target == Outlook.of(review.tree, ranking).meets(review.target)
       and match (
-        interview.next_question(review, ranking, Outlook.of(review.tree, ranking)),
+        questions.next_question(review, ranking, Outlook.of(review.tree, ranking)),
         result.question,
       ) {
         (:explore(at), some(:causes(asked))) => asked.event == review.tree.events[at].number
@@ -99,7 +99,7 @@ pub fn Progress.of(review: Review) -> Progress {
           and identical(asked.likelihood, guessed)
           and identical(asked.share_of_risk, ranking.share(at))
           and names_just(asked.leads_to, review.tree, review.tree.direct_effects(at))
-          and names_just(asked.elsewhere, review.tree, interview.possible_causes(review.tree, at))
+          and names_just(asked.elsewhere, review.tree, questions.possible_causes(review.tree, at))
         (:respond(at), some(:response(asked))) => asked.event == review.tree.events[at].number
           and identical(asked.share_of_risk, ranking.share(at))
         (:reduce(at), some(:reduce(asked))) => asked.event == review.tree.events[at].number
@@ -116,7 +116,7 @@ pub fn Progress.of(review: Review) -> Progress {
     likelihood_at_most: ranking.upper_bound().to_float(),
     likelihood_after: outlook.upper_bound().to_float(),
     meets_target: outlook.meets(review.target),
-    question: match interview.next_question(review, ranking, outlook) {
+    question: match questions.next_question(review, ranking, outlook) {
       :explore(at) => :causes(about_causes(review.tree, ranking, at))
       :respond(at) => :response(about_response(review, ranking, at))
       :reduce(at) => :reduce(about_reducing(review.tree, outlook, at))
@@ -141,7 +141,7 @@ fn about_causes(tree: Tree, ranking: Ranking, at: Size) -> AboutCauses {
     likelihood: event.likelihood() else panic("an unexplored event has a likelihood"),
     share_of_risk: ranking.share(at),
     leads_to: named(tree, tree.direct_effects(at)),
-    elsewhere: named(tree, interview.possible_causes(tree, at)),
+    elsewhere: named(tree, questions.possible_causes(tree, at)),
   }
 }
 

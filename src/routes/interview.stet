@@ -3,14 +3,14 @@ import error
 import json { Json }
 import server/http { Request, Response, SignedIn }
 import server/verbs { Verbs }
-import ./access
-import ./answers { Answer, Cause, Mistake }
-import ./combinations { TooManyCombinations }
-import ./progress { Progress }
-import ./review { NeedsResponses, Refusal, Review, WouldDropWork }
-import ./state { database, State }
-import ./tree { Figure, Flaw, Likelihood, max_events }
-import ./words { Name, Note }
+import ../access
+import ../answers { Answer, Cause, Mistake }
+import ../combinations { TooManyCombinations }
+import ../progress { Progress }
+import ../review { NeedsResponses, Refusal, Review, WouldDropWork }
+import ../state { database, State }
+import ../tree { Figure, Flaw, Likelihood, max_events }
+import ../words { Name, Note }
 
 pub fn add_routes(edit router: http.Router<Text>) {
   router.read("GET /reviews/:id/question", show_question)

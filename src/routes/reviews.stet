@@ -3,11 +3,11 @@ import json { Json }
 import server/http { Created, Reply, Request, Response, SignedIn }
 import server/private_rows { Private }
 import server/verbs { Verbs }
-import ./access
-import ./review { Review }
-import ./state { database, State }
-import ./tree { Event, Tree }
-import ./words { Name }
+import ../access
+import ../review { Review }
+import ../state { database, State }
+import ../tree { Event, Tree }
+import ../words { Name }
 
 pub fn add_routes(edit router: http.Router<Text>) {
   router.write("POST /reviews", start)

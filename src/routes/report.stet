@@ -1,18 +1,18 @@
-// What reviewers get: the ranked combinations, the single points of failure, the guesses, and what
-// the responses save.
+// The route of the report that reviewers get: the ranked combinations, the single points of
+// failure, the guesses, and what the responses save.
 import json { Json }
 import server/http { Request, SignedIn }
 import server/verbs { Verbs }
-import ./access
-import ./improvements { Improvements }
-import ./outlook { Outlook }
-import ./progress { Named, names_just }
-import ./ranking { Ranking }
-import ./review { Review }
+import ../access
+import ../improvements { Improvements }
+import ../outlook { Outlook }
+import ../progress { Named, names_just }
+import ../ranking { Ranking }
+import ../review { Review }
 import ./reviews { Summary }
-import ./single_points { is_single_point }
-import ./state { database, State }
-import ./tree { Tree }
+import ../single_points { is_single_point }
+import ../state { database, State }
+import ../tree { Tree }
 
 pub fn add_routes(edit router: http.Router<Text>) { router.read("GET /reviews/:id/report", show) }
 

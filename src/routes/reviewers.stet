@@ -4,9 +4,9 @@ import format
 import json { Json }
 import server/http { Request, Response, SignedIn }
 import server/verbs { Verbs }
-import ./access
+import ../access
 import ./reviews { Summary, Wanted }
-import ./state { database, Seat }
+import ../state { database, Seat }
 
 pub fn add_routes(edit router: http.Router<Text>) {
   router.read("GET /reviews/:id/reviewers", list)
