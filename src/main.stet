@@ -10,9 +10,9 @@ import server/members
 import server/private_rows
 import server/saved_state
 import ./access
+import ./privacy
 import ./routes/accounts
 import ./routes/interview
-import ./privacy
 import ./routes/report
 import ./routes/reviewers
 import ./routes/reviews

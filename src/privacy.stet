@@ -5,10 +5,10 @@ import server/http { SignedIn }
 import server/private_rows { Private }
 import server/saved_state { Tx }
 import ./access
-import ./routes/interview
 import ./progress { Progress }
-import ./routes/report { Report }
 import ./review { Review }
+import ./routes/interview
+import ./routes/report { Report }
 import ./routes/reviews { WholeTree }
 import ./state { State }
 
@@ -19,7 +19,7 @@ fn outcome<T>(reply: fn() -> T fails error.Error) -> Outcome<T> {
 }
 
 // Each route that shows a review. Add a case for a new one.
-pub type Read = tree | question | report(report.Wanted)
+pub type Read = tree | question | report(report.ReportQuery)
 
 type View = tree(WholeTree) | question(Progress) | report(Report)
 
@@ -27,7 +27,7 @@ fn reply_to(state: State, caller: SignedIn<Text>, id: Str, asked: Read) -> View 
   match asked {
     :tree => :tree(reviews.tree_for(state, caller, id))
     :question => :question(interview.question_for(state, caller, id))
-    :report(wanted) => :report(report.report_for(state, caller, id, wanted))
+    :report(query) => :report(report.report_for(state, caller, id, query))
   }
 }
 

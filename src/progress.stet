@@ -1,8 +1,8 @@
 // Where an interview stands, and its next question, as they're sent to a client.
 import error
 import json { Json }
-import ./questions
 import ./outlook { Outlook }
+import ./questions
 import ./ranking { Ranking }
 import ./review { Review }
 import ./tree { Tree }

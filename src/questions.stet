@@ -7,9 +7,9 @@ import ./single_points { is_single_point }
 import ./tree { Event, Tree }
 
 // The first three hold the position of the event that they're about.
-pub type Question = explore(Size) | respond(Size) | reduce(Size) | justify | close | nothing_more
+pub type NextStep = explore(Size) | respond(Size) | reduce(Size) | justify | close | nothing_more
 
-pub fn next_question(review: Review, ranking: Ranking, outlook: Outlook) -> Question {
+pub fn next_question(review: Review, ranking: Ranking, outlook: Outlook) -> NextStep {
   require ranking.contributions.size == review.tree.events.size
   require outlook.contributions.size == review.tree.events.size
   proved require ranking.has_single_points_of(review.tree)

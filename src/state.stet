@@ -40,7 +40,7 @@ pub fn State.remove_member(edit self, edit tx: Tx, _member_id: Str) -> Bool {
 
 pub fn State.replace_review(edit self, engineer: Text, id: Text, take review: Review) {
   proved require review_at(self, (engineer, id)) is some(was) and may_become(was, review)
-  claim keeps_closed_trees(old self, self)
+  claim keeps_closed_reviews(old self, self)
 
   @reviews.put((engineer, id), Private(engineer, review))
 }
@@ -93,14 +93,14 @@ pub State is saved_state.Stored {
 
     // Code can't look inside a review here, so this rule is only proved, and never runs.
     if not tx.skips_proof {
-      proved require keeps_closed_trees(before, after)
+      proved require keeps_closed_reviews(before, after)
     }
   }
 }
 
 // A change may reopen a closed review or delete it, but can't also edit its tree or its target, or
 // leave it closed with another justification.
-spec fn keeps_closed_trees(before: State, after: State) -> Bool {
+spec fn keeps_closed_reviews(before: State, after: State) -> Bool {
   every key: (Text, Text) {
     if review_at(before, key) is some(was) and review_at(after, key) is some(now) {
       may_become(was, now)

@@ -73,7 +73,7 @@ pub spec fn numbers_differ(events: [Event]) -> Bool {
 }
 
 // Each change to a Review claims to keep this. It isn't a claim of Tree, which saved trees are
-// tested against as they're read, since a later version of Unicode could give two saved names one
+// tested against as they're read, since some were saved with two names that have come to share a
 // key.
 pub spec fn names_differ(events: [Event]) -> Bool {
   keys = events.map(event => words.name_key(event.name))

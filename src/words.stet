@@ -17,7 +17,9 @@ pub type SavedNote = Text
   where it.size <= 2000 and not unicode.trim(it).is_empty(),
     "must have 1 to 2,000 bytes, and not be blank"
 
-// Two names have the same key if they read the same, apart from case.
+// Two names have the same key if they only differ in case, spacing, invisible characters, how an
+// accent is encoded, or the dashes and quotes below. Others that look alike, such as a Latin and a
+// Cyrillic O, have different keys.
 pub fn name_key(name: Str) -> Text {
   var typed = ""
   for c in as_read(name).chars { typed.push_char(as_typed(c)) }

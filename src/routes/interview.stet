@@ -1,7 +1,7 @@
 // The routes of the interview itself.
 import error
 import json { Json }
-import server/http { Request, Response, SignedIn }
+import server/http { Request, SignedIn }
 import server/verbs { Verbs }
 import ../access
 import ../answers { Answer, Cause, Mistake }
@@ -96,7 +96,7 @@ fn answer(
   id: Str,
   event: Int,
   sent: SentAnswer,
-) -> Response {
+) -> http.Response {
   given = sent.checked()
   change(caller, request, id, (review, _) => review.answer(event, given, sent.may_drop()))
 }
@@ -107,7 +107,7 @@ fn correct(
   id: Str,
   event: Int,
   sent: SentAnswer,
-) -> Response {
+) -> http.Response {
   given = sent.checked()
   change(caller, request, id, (review, _) => review.correct(event, given, sent.may_drop()))
 }
@@ -120,7 +120,7 @@ fn rename(
   id: Str,
   event: Int,
   sent: SentName,
-) -> Response {
+) -> http.Response {
   change(caller, request, id, (review, _) => review.rename(event, sent.name))
 }
 
@@ -132,22 +132,32 @@ fn respond(
   id: Str,
   event: Int,
   sent: SentResponse,
-) -> Response {
+) -> http.Response {
   response = tree.Response { text: sent.response, figure: sent.likelihood_after }
   change(caller, request, id, (review, _) => review.respond(event, response))
 }
 
-fn withdraw_response(caller: SignedIn<Text>, request: Request, id: Str, event: Int) -> Response {
+fn withdraw_response(
+  caller: SignedIn<Text>,
+  request: Request,
+  id: Str,
+  event: Int,
+) -> http.Response {
   change(caller, request, id, (review, _) => review.respond(event, none))
 }
 
 data SentTarget is Json { likelihood: Likelihood }
 
-fn set_target(caller: SignedIn<Text>, request: Request, id: Str, sent: SentTarget) -> Response {
+fn set_target(
+  caller: SignedIn<Text>,
+  request: Request,
+  id: Str,
+  sent: SentTarget,
+) -> http.Response {
   change(caller, request, id, (review, _) => review.set_target(sent.likelihood))
 }
 
-fn remove_target(caller: SignedIn<Text>, request: Request, id: Str) -> Response {
+fn remove_target(caller: SignedIn<Text>, request: Request, id: Str) -> http.Response {
   change(caller, request, id, (review, _) => review.set_target(none))
 }
 
@@ -159,12 +169,12 @@ fn close(
   id: Str,
   body: http.Body,
   sent: http.Later<SentClosing>,
-) -> Response {
+) -> http.Response {
   justification = if body.bytes.trim().is_empty() { none } else { sent.read().justification }
   change(caller, request, id, (review, now) => review.close(now, justification))
 }
 
-fn reopen(caller: SignedIn<Text>, request: Request, id: Str) -> Response {
+fn reopen(caller: SignedIn<Text>, request: Request, id: Str) -> http.Response {
   change(caller, request, id, (review, _) => review.reopen())
 }
 
@@ -178,7 +188,7 @@ fn change(
     edit Review,
     Moment,
   ) fails Refusal | Mistake | Flaw | TooManyCombinations | WouldDropWork | NeedsResponses,
-) -> Response {
+) -> http.Response {
   database.write(request, caller, (state, tx) => {
     var review = access.review_to_change(state, tx, id)
     make_edit(edit review, tx.now) catch e {
@@ -198,10 +208,10 @@ fn change(
   })
 }
 
-// The library's errors have no room for a list, so these refusals are responses of their own.
+// The library's errors have no room for a list, so these refusals are replies of their own.
 data EventsRefusal is Json { error: Text, message: Text, events: List<Int> }
 
-fn ask_permission(work: WouldDropWork) -> Response {
+fn ask_permission(work: WouldDropWork) -> http.Response {
   refusal = EventsRefusal {
     error: "would_drop_work",
     message: "this would remove events that have causes, evidence or a response, so to go ahead, send it again with their numbers in drop",
@@ -211,7 +221,7 @@ fn ask_permission(work: WouldDropWork) -> Response {
   http.json(409, json.encode(refusal))
 }
 
-fn ask_for_responses(gaps: NeedsResponses) -> Response {
+fn ask_for_responses(gaps: NeedsResponses) -> http.Response {
   refusal = EventsRefusal {
     error: "needs_responses",
     message: "these events are single points of failure, and need responses before the review can close",

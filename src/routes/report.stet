@@ -9,10 +9,10 @@ import ../outlook { Outlook }
 import ../progress { Named, names_just }
 import ../ranking { Ranking }
 import ../review { Review }
-import ./reviews { Summary }
 import ../single_points { is_single_point }
 import ../state { database, State }
 import ../tree { Tree }
+import ./reviews { Summary }
 
 pub fn add_routes(edit router: http.Router<Text>) { router.read("GET /reviews/:id/report", show) }
 
@@ -61,17 +61,17 @@ pub data RankedImprovement {
 }
 
 // Which of the combinations to show. The other lists are always whole.
-pub data Wanted is http.Query { skip: Size = 0, limit: reviews.PageSize = 50 }
+pub data ReportQuery is http.Query { skip: Size = 0, limit: reviews.PageSize = 50 }
 
-fn show(caller: SignedIn<Text>, request: Request, id: Str, wanted: Wanted) -> Report {
-  database.read(request, state => report_for(state, caller, id, wanted))
+fn show(caller: SignedIn<Text>, request: Request, id: Str, query: ReportQuery) -> Report {
+  database.read(request, state => report_for(state, caller, id, query))
 }
 
-pub fn report_for(state: State, caller: SignedIn<Text>, id: Str, wanted: Wanted) -> Report {
-  Report.of(id, access.review_to_read(state, caller, id), wanted)
+pub fn report_for(state: State, caller: SignedIn<Text>, id: Str, query: ReportQuery) -> Report {
+  Report.of(id, access.review_to_read(state, caller, id), query)
 }
 
-fn Report.of(id: Str, review: Review, wanted: Wanted) -> Report {
+fn Report.of(id: Str, review: Review, query: ReportQuery) -> Report {
   spec tree = review.tree
   claim if Ranking.of(tree) returns ranking {
     succeeds
@@ -81,10 +81,15 @@ fn Report.of(id: Str, review: Review, wanted: Wanted) -> Report {
       and identical(result.target, review.target)
       and result.meets_target == Outlook.of(tree, ranking).meets(review.target)
       and result.justification == review.justification
-      and is_page(result.combinations, tree, ranking, Outlook.of(tree, ranking), wanted)
-      and describe(result.single_points, tree, ranking, ranked_single_points(tree, ranking))
-      and describe(result.guesses, tree, ranking, ranking.guesses(tree))
-      and show_savings(
+      and is_page(result.combinations, tree, ranking, Outlook.of(tree, ranking), query)
+      and are_ranked_causes(
+        result.single_points,
+        tree,
+        ranking,
+        ranked_single_points(tree, ranking),
+      )
+      and are_ranked_causes(result.guesses, tree, ranking, ranking.guesses(tree))
+      and are_ranked_improvements(
         result.improvements,
         tree,
         Outlook.of(tree, ranking),
@@ -102,7 +107,7 @@ fn Report.of(id: Str, review: Review, wanted: Wanted) -> Report {
     meets_target: outlook.meets(review.target),
     justification: review.justification,
     combination_count: ranking.combinations.size,
-    combinations: page_of_combinations(review.tree, ranking, outlook, wanted),
+    combinations: page_of_combinations(review.tree, ranking, outlook, query),
     single_points: ranked_causes(review.tree, ranking, ranked_single_points(review.tree, ranking)),
     guesses: ranked_causes(review.tree, ranking, ranking.guesses(review.tree)),
     improvements: ranked_improvements(review.tree, outlook, Improvements.of(review.tree, outlook)),
@@ -116,22 +121,27 @@ spec fn is_page(
   tree: Tree,
   ranking: Ranking,
   outlook: Outlook,
-  wanted: Wanted,
+  query: ReportQuery,
 ) -> Bool {
-  page.size == min(wanted.limit, max(ranking.combinations.size - wanted.skip, 0))
+  page.size == min(query.limit, max(ranking.combinations.size - query.skip, 0))
     and every i, shown in page {
-      combination = ranking.combinations[wanted.skip + i]
-      shown.rank == wanted.skip + i + 1
+      combination = ranking.combinations[query.skip + i]
+      shown.rank == query.skip + i + 1
         and names_just(shown.causes, tree, combination.causes.list())
         and identical(shown.likelihood, combination.likelihood.to_float())
-        and outlook.combinations.get(wanted.skip + i) is some(after)
+        and outlook.combinations.get(query.skip + i) is some(after)
         and identical(shown.likelihood_after, after.likelihood.to_float())
         and identical(shown.share_of_risk, combination.likelihood.share_of(ranking.total))
     }
 }
 
 // Whether these entries are for the events at these positions, in the same order.
-spec fn describe(entries: [RankedCause], tree: Tree, ranking: Ranking, positions: [Size]) -> Bool {
+spec fn are_ranked_causes(
+  entries: [RankedCause],
+  tree: Tree,
+  ranking: Ranking,
+  positions: [Size],
+) -> Bool {
   entries.size == positions.size and every i, entry in entries {
     tree.events.get(positions[i]) is some(event)
       and entry.event == event.number
@@ -156,13 +166,13 @@ fn page_of_combinations(
   tree: Tree,
   ranking: Ranking,
   outlook: Outlook,
-  wanted: Wanted,
+  query: ReportQuery,
 ) -> List<RankedCombination> {
-  claim is_page(result, tree, ranking, outlook, wanted)
+  claim is_page(result, tree, ranking, outlook, query)
 
   var page = List<RankedCombination>()
   for index, combination in ranking.combinations {
-    if index < wanted.skip or page.size == wanted.limit { continue }
+    if index < query.skip or page.size == query.limit { continue }
     page.push(RankedCombination {
       rank: index + 1,
       causes: progress.named(tree, combination.causes.list()),
@@ -176,7 +186,7 @@ fn page_of_combinations(
 }
 
 fn ranked_causes(tree: Tree, ranking: Ranking, positions: [Size]) -> List<RankedCause> {
-  claim describe(result, tree, ranking, positions)
+  claim are_ranked_causes(result, tree, ranking, positions)
 
   positions.map(at => ranked_cause(tree, ranking, at))
 }
@@ -194,7 +204,7 @@ fn ranked_cause(tree: Tree, ranking: Ranking, at: Size) -> RankedCause {
 }
 
 // Whether these entries are for the improvements that were found, in the same order.
-spec fn show_savings(
+spec fn are_ranked_improvements(
   entries: [RankedImprovement],
   tree: Tree,
   outlook: Outlook,
@@ -219,7 +229,7 @@ fn ranked_improvements(
   outlook: Outlook,
   found: Improvements,
 ) -> List<RankedImprovement> {
-  claim show_savings(result, tree, outlook, found)
+  claim are_ranked_improvements(result, tree, outlook, found)
 
   found.ranked.map(at => {
     event = tree.events[at]

@@ -2,11 +2,11 @@
 import error
 import format
 import json { Json }
-import server/http { Request, Response, SignedIn }
+import server/http { Request, SignedIn }
 import server/verbs { Verbs }
 import ../access
-import ./reviews { Summary, Wanted }
 import ../state { database, Seat }
+import ./reviews { Summary, ListQuery }
 
 pub fn add_routes(edit router: http.Router<Text>) {
   router.read("GET /reviews/:id/reviewers", list)
@@ -24,7 +24,7 @@ fn list(caller: SignedIn<Text>, request: Request, id: Str) -> Reviewers {
   Reviewers { reviewers: ids.filter_map(reviewer => members.get(reviewer)?.name).sorted() }
 }
 
-fn add(caller: SignedIn<Text>, request: Request, id: Str, member: Str) -> Response {
+fn add(caller: SignedIn<Text>, request: Request, id: Str, member: Str) -> http.Response {
   database.write(request, caller, (state, tx) => {
     _ = access.review_to_change(state, tx, id)
     reviewer = error.found(tx.members.by_name(member))
@@ -37,7 +37,7 @@ fn add(caller: SignedIn<Text>, request: Request, id: Str, member: Str) -> Respon
   })
 }
 
-fn remove(caller: SignedIn<Text>, request: Request, id: Str, member: Str) -> Response {
+fn remove(caller: SignedIn<Text>, request: Request, id: Str, member: Str) -> http.Response {
   database.write(request, caller, (state, tx) => {
     _ = access.review_to_change(state, tx, id)
     state.seats.remove((error.found(tx.members.by_name(member)).id, id))
@@ -50,11 +50,11 @@ data SharedPage { reviews: List<SharedReview>, next: Text? }
 SharedPage is Json { writes_null = true }
 
 // A deleted account has no name, so its reviews are left out for the moment until they're deleted.
-fn list_shared(caller: SignedIn<Text>, request: Request, wanted: Wanted) -> SharedPage {
+fn list_shared(caller: SignedIn<Text>, request: Request, query: ListQuery) -> SharedPage {
   members = database.members()
   database.read(request, state => {
     rows = state.seats.all().under(caller.id).reversed()
-    page = rows.page(wanted.from, wanted.limit, ((_, id), seat) => {
+    page = rows.page(query.from, query.limit, ((_, id), seat) => {
       summary = reviews.summary(id, try access.visible_review(state, caller, id))
       SharedReview { summary: format.Flat(summary), engineer: try members.get(seat.engineer)?.name }
     })
@@ -63,7 +63,7 @@ fn list_shared(caller: SignedIn<Text>, request: Request, wanted: Wanted) -> Shar
   })
 }
 
-fn leave(caller: SignedIn<Text>, request: Request, id: Str) -> Response {
+fn leave(caller: SignedIn<Text>, request: Request, id: Str) -> http.Response {
   database.write(request, caller, (state, tx) => {
     if not state.seats.has((tx.user_id, id)) { fail error.not_found() }
     state.seats.remove((tx.user_id, id))

@@ -1,6 +1,6 @@
 // The routes that start, list, show and delete reviews.
 import json { Json }
-import server/http { Created, Reply, Request, Response, SignedIn }
+import server/http { Created, Reply, Request, SignedIn }
 import server/private_rows { Private }
 import server/verbs { Verbs }
 import ../access
@@ -25,7 +25,7 @@ pub fn summary(id: Str, review: Review) -> Summary {
 
 data NewReview is Json { failure: Name }
 
-fn start(caller: SignedIn<Text>, request: Request, new: NewReview) -> Response {
+fn start(caller: SignedIn<Text>, request: Request, new: NewReview) -> http.Response {
   database.write(request, caller, (state, tx) => {
     id = tx.new_id()
     review = Review(new.failure, tx.now)
@@ -35,17 +35,17 @@ fn start(caller: SignedIn<Text>, request: Request, new: NewReview) -> Response {
 }
 
 pub type PageSize = Int where 1 <= it <= 200
-pub data Wanted is http.Query { from: Text = "", limit: PageSize = 50 }
+pub data ListQuery is http.Query { from: Text = "", limit: PageSize = 50 }
 
 data Page { reviews: List<Summary>, next: Text? }
 Page is Json { writes_null = true }
 
-fn list(caller: SignedIn<Text>, request: Request, wanted: Wanted) -> Page {
+fn list(caller: SignedIn<Text>, request: Request, query: ListQuery) -> Page {
   database.read(request, state => {
     rows = state.reviews.all().under(caller.id).reversed()
     page = rows.page(
-      wanted.from,
-      wanted.limit,
+      query.from,
+      query.limit,
       ((_, id), _) => summary(id, try access.visible_review(state, caller, id)),
     )
     Page { reviews: page.items, next: page.next }
@@ -108,7 +108,7 @@ pub fn tree_for(state: State, caller: SignedIn<Text>, id: Str) -> WholeTree {
   WholeTree { review: summary(id, review), events }
 }
 
-fn delete(caller: SignedIn<Text>, request: Request, id: Str) -> Response {
+fn delete(caller: SignedIn<Text>, request: Request, id: Str) -> http.Response {
   database.write(request, caller, (state, tx) => {
     _ = access.review_to_change(state, tx, id)  // This fails unless the caller has such a review.
     state.remove_review(tx.user_id, id)
