@@ -5,9 +5,10 @@ import ./meaning {
   has_merged_response, is_answered, is_carried_over, is_higher_guess, is_meant, is_merged,
   is_rearranged, keeps_work, records,
 }
+import ./refusal { Refusal }
 import ./tree {
-  are_copies, Event, Finding, Flaw, is_same, Likelihood, names_differ, numbers_differ, Needs,
-  Response, Tree,
+  are_copies, Event, Finding, is_same, Likelihood, names_differ, numbers_differ, Needs, Response,
+  Tree,
 }
 import ./words { Name, Note }
 
@@ -18,17 +19,6 @@ pub type Answer =
   | same_as(Int)  // It turns out to be the event with this number.
 
 pub type Cause = new(Name, Likelihood) | existing(Int)
-
-// Each number is an event's.
-pub type Mistake =
-  | no_causes
-  | unknown_event(Int)
-  | name_taken(Int)
-  | named_twice
-  | has_causes(Int)
-  | figure_with_causes(Int)
-  | above_likelihood(Int)
-  | counted_twice(Int)
 
 // Returns the tree with this answer for the event at `at`, in place of what was known of it. New
 // causes are numbered from `next_number`. Events that no longer lead to the failure are dropped.
@@ -49,8 +39,8 @@ pub fn apply(tree: Tree, at: Size, answer: Answer, edit next_number: Int) -> Tre
     :root(likelihood, evidence) => revise(edit events[at], :root(likelihood, evidence))
     :same_as(number) => merge(edit events, at, into: position(tree, number))
     :caused(needs, causes) => {
-      if causes.is_empty() { fail Mistake.no_causes }
-      if needs is :at_least(count) and not 1 <= count <= causes.size { fail Flaw.bad_count }
+      if causes.is_empty() { fail Refusal.no_causes }
+      if needs is :at_least(count) and not 1 <= count <= causes.size { fail Refusal.bad_count }
       check_names(tree, causes)
       positions = add_causes(tree, causes, edit events, edit next_number)
       revise(edit events[at], :caused(needs, positions))
@@ -207,7 +197,7 @@ pub fn rename(tree: Tree, at: Size, name: Name) -> Tree {
 
   key = words.name_key(name)
   for other, event in tree.events {
-    if other != at and words.name_key(event.name) == key { fail Mistake.name_taken(event.number) }
+    if other != at and words.name_key(event.name) == key { fail Refusal.name_taken(event.number) }
   }
 
   var events = copy tree.events
@@ -232,8 +222,8 @@ pub fn respond(tree: Tree, at: Size, response: Response?) -> Tree {
 
   if response?.figure is some(figure) {
     event = tree.events[at]
-    likelihood = event.likelihood() else fail Mistake.figure_with_causes(event.number)
-    if figure > likelihood { fail Mistake.above_likelihood(event.number) }
+    likelihood = event.likelihood() else fail Refusal.figure_with_causes(event.number)
+    if figure > likelihood { fail Refusal.above_likelihood(event.number) }
   }
 
   var events = copy tree.events
@@ -262,7 +252,7 @@ fn rearrange(tree: Tree, events: [Event]) -> Tree {
 }
 
 fn position(tree: Tree, number: Int) -> Size {
-  tree.position(number) else fail Mistake.unknown_event(number)
+  tree.position(number) else fail Refusal.unknown_event(number)
 }
 
 // Makes every branch that has `duplicate` as a cause use `into` instead.
@@ -273,10 +263,10 @@ fn merge(edit events: List<Event>, duplicate: Size, into: Size) {
   }
 
   number = events[duplicate].number
-  if duplicate == into { fail Flaw.causes_itself(number) }
+  if duplicate == into { fail Refusal.causes_itself(number) }
 
   // Its own causes would be dropped, though nobody had withdrawn them.
-  if not events[duplicate].causes().is_empty() { fail Mistake.has_causes(number) }
+  if not events[duplicate].causes().is_empty() { fail Refusal.has_causes(number) }
 
   // Nobody has examined either of two guesses, so the higher one stands.
   if (events[duplicate].finding, events[into].finding) is (:guess(given), :guess(kept))
@@ -361,7 +351,7 @@ fn check_counts(tree: Tree, duplicate: Size, into: Size) {
   for event in tree.events {
     :caused(:at_least(count), causes) = event.finding else continue
     if 1 < count < causes.size and causes.has(duplicate) and causes.has(into) {
-      fail Mistake.counted_twice(event.number)
+      fail Refusal.counted_twice(event.number)
     }
   }
 }
@@ -394,8 +384,8 @@ fn check_names(tree: Tree, causes: [Cause]) {
 
     :new(name, _) = cause else continue
     key = words.name_key(name)
-    if taken.get(key) is some(number) { fail Mistake.name_taken(number) }
-    if not new_names.add(key) { fail Mistake.named_twice }
+    if taken.get(key) is some(number) { fail Refusal.name_taken(number) }
+    if not new_names.add(key) { fail Refusal.named_twice }
   }
 }
 

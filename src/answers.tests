@@ -35,15 +35,15 @@ test "a duplicate is replaced in every branch" {
 }
 
 test "an event with causes can't be merged away" {
-  expect answered(two_paths(), 1, :same_as(2)) fails Mistake.has_causes(1)
+  expect answered(two_paths(), 1, :same_as(2)) fails Refusal.has_causes(1)
 }
 
 test "neither a link nor a merge can make an event cause itself" {
   for above in [3, 1, 0] {
-    expect answered(two_paths(), 3, :caused(:any_one, [:existing(above)])) fails Flaw.causes_itself(
-      _
-    )
-    expect answered(two_paths(), 3, :same_as(above)) fails Flaw.causes_itself(_)
+    expect answered(two_paths(), 3, :caused(:any_one, [
+      :existing(above),
+    ])) fails Refusal.causes_itself(_)
+    expect answered(two_paths(), 3, :same_as(above)) fails Refusal.causes_itself(_)
   }
 }
 
@@ -62,8 +62,8 @@ test "two causes that are counted together only merge if one or all are needed" 
     expect causes_of(tree, 0) == [1, 3] and needs_of(tree, 0) == :at_least(after)
   }
 
-  expect answered(of_three(2), 2, :same_as(1)) fails Mistake.counted_twice(0)
-  expect answered(of_three(2), 3, :same_as(1)) fails Mistake.has_causes(3)
+  expect answered(of_three(2), 2, :same_as(1)) fails Refusal.counted_twice(0)
+  expect answered(of_three(2), 3, :same_as(1)) fails Refusal.has_causes(3)
 }
 
 test "a merge with an event that's counted elsewhere leaves the count as it is" {
@@ -82,7 +82,7 @@ test "a merge never hides a way to fail, or makes one up" (sketch: Sketch, picks
   [duplicate, into] = picks.map(pick => guesses[Int(pick) % guesses.size]) else return
   if duplicate == into { return }
 
-  merged = answered(tree, duplicate, :same_as(into)) catch Mistake.counted_twice(number) {
+  merged = answered(tree, duplicate, :same_as(into)) catch Refusal.counted_twice(number) {
     expect needs_of(tree, number) is some(:at_least(_))
     return
   }
@@ -102,12 +102,12 @@ test "a correction drops only the causes that nothing else needs" {
 test "a name can't be used for two events" {
   expect answered(two_paths(), 3, :caused(:any_one, [
     :new(" EVENT 4", 0.1),
-  ])) fails Mistake.name_taken(4)
+  ])) fails Refusal.name_taken(4)
   expect answered(two_paths(), 3, :caused(:any_one, [
     :new("a", 0.1),
     :new("A", 0.1),
-  ])) fails Mistake.named_twice
-  expect rename(two_paths(), 0, "Event 4") fails Mistake.name_taken(4)
+  ])) fails Refusal.named_twice
+  expect rename(two_paths(), 0, "Event 4") fails Refusal.name_taken(4)
   expect rename(two_paths(), 0, "Event 3").events[0].name == "Event 3"
 }
 
@@ -143,11 +143,11 @@ fn Spelling.of(self, plain: Str) -> Name {
 test "names clash just when they read the same" (first: Spelling, second: Spelling) {
   tree = rename(two_paths(), position(two_paths(), 4), first.of("oil seal leaks"))
   (same, other) = (second.of("oil seal leaks"), second.of("oil seals leak"))
-  expect answered(tree, 3, :caused(:any_one, [:new(same, 0.1)])) fails Mistake.name_taken(4)
-  expect rename(tree, position(tree, 3), same) fails Mistake.name_taken(4)
+  expect answered(tree, 3, :caused(:any_one, [:new(same, 0.1)])) fails Refusal.name_taken(4)
+  expect rename(tree, position(tree, 3), same) fails Refusal.name_taken(4)
 
   both: List<Cause> = [:new(first.of("oil seals leak"), 0.1), :new(other, 0.1)]
-  expect answered(tree, 3, :caused(:any_one, both)) fails Mistake.named_twice
+  expect answered(tree, 3, :caused(:any_one, both)) fails Refusal.named_twice
 
   added = answered(tree, 3, :caused(:any_one, [:new(other, 0.1)]))
   expect added.events[position(added, 10)].name == other
@@ -172,8 +172,8 @@ test "names with a mark clash just when it's the same dash or quote" (spelling: 
       answer = Answer.caused(:any_one, [:new(name, 0.1)])
       if first == second
           or same_marks.any(ways => ways.contains("{first}") and ways.contains("{second}")) {
-        expect answered(tree, 3, answer) fails Mistake.name_taken(4)
-        expect rename(tree, position(tree, 3), name) fails Mistake.name_taken(4)
+        expect answered(tree, 3, answer) fails Refusal.name_taken(4)
+        expect rename(tree, position(tree, 3), name) fails Refusal.name_taken(4)
       } else {
         added = answered(tree, 3, answer)
         expect added.events[position(added, 10)].name == name
@@ -199,16 +199,16 @@ test "of two saved names that now count as one, neither event can be given the o
     Event { ..guess(1), name: typed },
     Event { ..guess(2), name: pasted },
   ])
-  expect rename(tree, position(tree, 1), pasted) fails Mistake.name_taken(2)
-  expect rename(tree, position(tree, 2), typed) fails Mistake.name_taken(1)
+  expect rename(tree, position(tree, 1), pasted) fails Refusal.name_taken(2)
+  expect rename(tree, position(tree, 2), typed) fails Refusal.name_taken(1)
 }
 
 test "an answer needs causes that exist" {
-  expect answered(two_paths(), 3, :caused(:all_together, [])) fails Mistake.no_causes
-  expect answered(two_paths(), 3, :caused(:any_one, [:existing(10)])) fails Mistake.unknown_event(
+  expect answered(two_paths(), 3, :caused(:all_together, [])) fails Refusal.no_causes
+  expect answered(two_paths(), 3, :caused(:any_one, [:existing(10)])) fails Refusal.unknown_event(
     10
   )
-  expect answered(two_paths(), 3, :same_as(-1)) fails Mistake.unknown_event(-1)
+  expect answered(two_paths(), 3, :same_as(-1)) fails Refusal.unknown_event(-1)
 }
 
 type Number = Int where 0 <= it < 6
@@ -258,7 +258,7 @@ test "answers agree with a plain graph, and are refused just when it would loop"
 
     at = position(tree, event)
     if expected.any((number, below) => reachable(expected, below).has(number)) {
-      expect apply(tree, at, answer, edit next_number) fails Flaw.causes_itself(_)
+      expect apply(tree, at, answer, edit next_number) fails Refusal.causes_itself(_)
       continue
     }
 

@@ -7,6 +7,9 @@ import ./tree { Event, happens, how_many_happen, Tree }
 // it fails, since a partial list would hide ways to fail. A step is a comparison of two sets.
 // Each report searches again, so a stored tree must never come to need more steps or room.
 pub data Budget { max_combinations: Int = 5_000, steps: Int = 60_000_000 }
+
+// The upgrade of stored reviews runs this search too, so it has a failure of its own. An edit turns
+// that into `Refusal.too_complex`.
 pub data TooManyCombinations {}
 
 const steps_to_copy = 20

@@ -1,5 +1,4 @@
 // Where an interview stands, and its next question, as they're sent to a client.
-import error
 import json { Json }
 import ./outlook { Outlook }
 import ./questions
@@ -68,15 +67,7 @@ pub fn rank(tree: Tree) -> Ranking {
   claim if Ranking.of(tree) returns ranking { succeeds and identical(result, ranking) }
   claim if succeeds { Ranking.of(tree) succeeds }
 
-  Ranking.of(tree) catch _ { fail too_complex() }
-}
-
-pub fn too_complex() -> error.Error {
-  error.new(
-    422,
-    "that makes too many combinations to work out, so split the review or join some causes",
-    code: "too_complex",
-  )
+  Ranking.of(tree) catch refusal { fail refusal.error() }
 }
 
 pub fn Progress.of(review: Review) -> Progress {

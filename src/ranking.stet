@@ -1,6 +1,7 @@
 // How much risk each combination and each cause of a tree contributes.
 import bitset { BitSet }
 import ./combinations
+import ./refusal { Refusal }
 import ./risk { Risk }
 import ./single_points { is_single_point }
 import ./tree { Tree }
@@ -65,7 +66,7 @@ pub fn Ranking.of(tree: Tree) -> Ranking {
   claim if succeeds { result.adds_up(likelihoods_in(tree)) }
   claim if succeeds { result.has_single_points_of(tree) }
 
-  ranked = ranked_combinations(tree)
+  ranked = ranked_combinations(tree) catch _ { fail Refusal.too_complex }
   (contributions, total) = add_up(ranked, tree.events.size)
   points = single_points.among(tree, ranked.map(combination => combination.causes))
   Ranking { combinations: ranked, contributions, single_points: points, total }

@@ -5,6 +5,7 @@ import ./combinations
 import ./meaning { has_no_stale_figure, is_answered, is_rearranged, keeps_work, lowers_no_guess }
 import ./outlook { Outlook }
 import ./ranking { Ranking }
+import ./refusal { Refusal }
 import ./risk { Risk }
 import ./single_points { all_have_responses }
 import ./tree { Event, Likelihood, names_differ, Response, Tree }
@@ -101,14 +102,6 @@ pub fn Review.new(failure: Name, now: Moment) -> Review {
 
 pub fn Review.failure(self) -> Str { @tree.events[@tree.top()].name }
 
-pub type Refusal = no_such_event | already_answered | is_closed | misses_target
-
-// An answer needs permission to remove these events, which have causes, evidence or a response.
-pub data WouldDropWork { events: List<Int> }
-
-// A review can't close until these single points of failure have responses.
-pub data NeedsResponses { events: List<Int> }
-
 // Takes the first answer for an unexplored event, which needn't be the one that was asked about.
 pub fn Review.answer(edit self, number: Int, answer: Answer, drop: [Int] = []) {
   spec before = (old self).tree
@@ -144,8 +137,8 @@ pub fn Review.correct(edit self, number: Int, answer: Answer, drop: [Int] = []) 
   dropped = answers.work_dropped(@tree, tree, number, answer)
   if not dropped.all(event => drop.has(event)) {
     // Don't ask permission for a tree that would then be refused as too complex.
-    _ = combinations.smallest(tree)
-    fail WouldDropWork { events: dropped }
+    _ = combinations.smallest(tree) catch _ { fail Refusal.too_complex }
+    fail Refusal.would_drop_work(dropped)
   }
 
   @tree = tree
@@ -215,9 +208,9 @@ pub fn Review.close(edit self, now: Moment, justification: Note? = none) {
     })
   }
 
-  open = single_points.without_responses(@tree)
+  open = single_points.without_responses(@tree) catch _ { fail Refusal.too_complex }
   if not open.is_empty() {
-    fail NeedsResponses { events: open.map(at => @tree.events[at].number).sorted() }
+    fail Refusal.needs_responses(open.map(at => @tree.events[at].number).sorted())
   }
 
   if @closed is not none { return }

@@ -12,12 +12,12 @@ fn shaft_or_pumps() -> Review {
 
 test "an unexplored failure is its own single point" {
   var review = Review("Loss of drive", now)
-  expect review.close(now) fails NeedsResponses { events: [1] }
+  expect review.close(now) fails Refusal.needs_responses([1])
 }
 
 test "a review closes once each single point has a response, and then stays as it is" {
   var review = shaft_or_pumps()
-  expect review.close(now) fails NeedsResponses { events: [2] }
+  expect review.close(now) fails Refusal.needs_responses([2])
   review.respond(2, Response { text: "Shot peen it" })
   review.close(now)
 
@@ -30,14 +30,14 @@ test "a review closes once each single point has a response, and then stays as i
 
   review.reopen()
   review.respond(2, none)
-  expect review.close(now) fails NeedsResponses { events: [2] }
+  expect review.close(now) fails Refusal.needs_responses([2])
 }
 
 test "a response doesn't cover the causes that are found beneath it" {
   var review = shaft_or_pumps()
   review.respond(2, Response { text: "Shot peen it" })
   review.answer(2, :caused(:any_one, [:new("Fatigue", 0.1), :new("Overload", 0.1)]))
-  expect review.close(now) fails NeedsResponses { events: [6, 7] }
+  expect review.close(now) fails Refusal.needs_responses([6, 7])
 }
 
 test "a merge can make a single point, and keeps the duplicate's response" {
@@ -45,7 +45,7 @@ test "a merge can make a single point, and keeps the duplicate's response" {
   review.respond(2, Response { text: "Shot peen it" })
   var with_response = copy review
   review.answer(5, :same_as(4))
-  expect review.close(now) fails NeedsResponses { events: [4] }
+  expect review.close(now) fails Refusal.needs_responses([4])
 
   with_response.respond(5, Response { text: "Inspect it" })
   with_response.answer(5, :same_as(4))
@@ -70,7 +70,7 @@ test "a review closes just when no cause without a response can tip it into fail
   for event in sketch.events() {
     var review = Review { tree: with_one_gap(sketch, event.number), started: now, next_number: 100 }
     if points.has(event.number) {
-      expect review.close(now) fails NeedsResponses { events: [event.number] }
+      expect review.close(now) fails Refusal.needs_responses([event.number])
     } else {
       review.close(now)
     }

@@ -2,6 +2,7 @@
 // once, and each of them links to it.
 import bitset { BitSet }
 import server/store
+import ./refusal { Refusal }
 import ./words { SavedName, SavedNote }
 
 pub const max_events = 200
@@ -113,8 +114,6 @@ pub fn Tree.of_one(take event: Event) -> Tree {
   Tree { events: [event] }
 }
 
-pub type Flaw = causes_itself(Int) | too_many_events | bad_count
-
 // Returns the tree of the event at `top`, from events in any order. Those that don't lead to `top`
 // are left out, and a cause that an event lists twice is kept once.
 pub fn Tree.arrange(events: [Event], top: Size) -> Tree {
@@ -125,7 +124,7 @@ pub fn Tree.arrange(events: [Event], top: Size) -> Tree {
 
   var placed = List<Event>(), marks = List.filled(events.size, Mark.unseen)
   _ = place(events, top, edit marks, edit placed)
-  if placed.size > max_events { fail Flaw.too_many_events }
+  if placed.size > max_events { fail Refusal.too_many_events }
   Tree { events: placed }
 }
 
@@ -204,7 +203,7 @@ fn place(events: [Event], at: Size, edit marks: List<Mark>, edit placed: List<Ev
 
   match marks[at] {
     :placed_at(position) => return position
-    :waiting_for_causes => fail Flaw.causes_itself(events[at].number)
+    :waiting_for_causes => fail Refusal.causes_itself(events[at].number)
     :unseen => marks[at] = :waiting_for_causes
   }
 
@@ -236,7 +235,7 @@ fn place(events: [Event], at: Size, edit marks: List<Mark>, edit placed: List<Ev
       positions.push_unique(place(events, cause, edit marks, edit placed))
     }
 
-    if needs is :at_least(count) and not 1 <= count <= positions.size { fail Flaw.bad_count }
+    if needs is :at_least(count) and not 1 <= count <= positions.size { fail Refusal.bad_count }
     event.finding = :caused(needs, positions)
   }
 

@@ -4,12 +4,12 @@ import json { Json }
 import server/http { Request, SignedIn }
 import server/verbs { Verbs }
 import ../access
-import ../answers { Answer, Cause, Mistake }
-import ../combinations { TooManyCombinations }
+import ../answers { Answer, Cause }
 import ../progress { Progress }
-import ../review { NeedsResponses, Refusal, Review, WouldDropWork }
+import ../refusal { Refusal }
+import ../review { Review }
 import ../state { database, State }
-import ../tree { Figure, Flaw, Likelihood, max_events }
+import ../tree { Figure, Likelihood }
 import ../words { Name, Note }
 
 pub fn add_routes(edit router: http.Router<Text>) {
@@ -184,101 +184,14 @@ fn change(
   caller: SignedIn<Text>,
   request: Request,
   id: Str,
-  make_edit: pure fn(
-    edit Review,
-    Moment,
-  ) fails Refusal | Mistake | Flaw | TooManyCombinations | WouldDropWork | NeedsResponses,
+  make_edit: pure fn(edit Review, Moment) fails Refusal,
 ) -> http.Response {
   database.write(request, caller, (state, tx) => {
     var review = access.review_to_change(state, tx, id)
-    make_edit(edit review, tx.now) catch e {
-      fail match e {
-        Refusal(refusal) => refusal_error(refusal)
-        Mistake(mistake) => mistake_error(mistake)
-        Flaw(flaw) => flaw_error(flaw)
-        TooManyCombinations(_) => progress.too_complex()
-        WouldDropWork(work) => return ask_permission(work)
-        NeedsResponses(gaps) => return ask_for_responses(gaps)
-      }
-    }
+    make_edit(edit review, tx.now) catch refusal { return refusal.reply() }
 
     next = Progress.of(review)
     state.replace_review(tx.user_id, id, review)
     http.json_of(200, next)
   })
-}
-
-// The library's errors have no room for a list, so these refusals are replies of their own.
-data EventsRefusal is Json { error: Text, message: Text, events: List<Int> }
-
-fn ask_permission(work: WouldDropWork) -> http.Response {
-  refusal = EventsRefusal {
-    error: "would_drop_work",
-    message: "this would remove events that have causes, evidence or a response, so to go ahead, send it again with their numbers in drop",
-    events: work.events,
-  }
-
-  http.json(409, json.encode(refusal))
-}
-
-fn ask_for_responses(gaps: NeedsResponses) -> http.Response {
-  refusal = EventsRefusal {
-    error: "needs_responses",
-    message: "these events are single points of failure, and need responses before the review can close",
-    events: gaps.events,
-  }
-
-  http.json(409, json.encode(refusal))
-}
-
-fn refusal_error(refusal: Refusal) -> error.Error {
-  match refusal {
-    :no_such_event => error.not_found()
-    :is_closed => error.conflict("this review is closed, so reopen it first", code: "closed")
-    :misses_target => error.conflict(
-      "this review misses its target, so it needs a justification to close",
-      code: "misses_target",
-    )
-    :already_answered =>
-      error.conflict("this event has been answered already", code: "already_answered")
-  }
-}
-
-fn mistake_error(mistake: Mistake) -> error.Error {
-  match mistake {
-    :no_causes => error.bad_request("give at least one cause", code: "no_causes")
-    :named_twice => error.bad_request("two of these causes have the same name", code: "named_twice")
-    :unknown_event(number) =>
-      error.conflict("this review has no event {number}", code: "unknown_event")
-    :name_taken(number) => error.conflict(
-      "event {number} has that name, so link to it if it's the same event, or else choose another name",
-      code: "name_taken",
-    )
-    :has_causes(number) => error.conflict(
-      "event {number} has causes of its own, which merging it would drop",
-      code: "has_causes",
-    )
-    :figure_with_causes(number) => error.conflict(
-      "event {number} has causes, so give a likelihood_after for those instead",
-      code: "has_causes",
-    )
-    :above_likelihood(number) => error.conflict(
-      "likelihood_after can't be above the likelihood of event {number}",
-      code: "above_likelihood",
-    )
-    :counted_twice(number) => error.conflict(
-      "event {number} counts these as two causes, so if one was entered twice, correct event {number} to leave it out, or if one brings about the other, give it as the other's cause",
-      code: "counted_twice",
-    )
-  }
-}
-
-fn flaw_error(flaw: Flaw) -> error.Error {
-  match flaw {
-    :causes_itself(number) => error.conflict("event {number} would cause itself", code: "circular")
-    :too_many_events =>
-      error.new(422, "a review has at most {max_events} events", code: "too_many_events")
-    :bad_count =>
-      error.bad_request("count must be from 1 to the number of different causes", code: "bad_count")
-  }
 }
