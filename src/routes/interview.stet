@@ -1,16 +1,13 @@
 // The routes of the interview itself.
-import error
-import json { Json }
 import server/http { Request, SignedIn }
 import server/verbs { Verbs }
 import ../access
-import ../answers { Answer, Cause }
 import ../progress { Progress }
 import ../refusal { Refusal }
+import ../request_bodies { SentAnswer, SentClosing, SentName, SentResponse, SentTarget }
 import ../review { Review }
 import ../state { database, State }
-import ../tree { Figure, Likelihood }
-import ../words { Name, Note }
+import ../tree { Response }
 
 pub fn add_routes(edit router: http.Router<Text>) {
   router.read("GET /reviews/:id/question", show_question)
@@ -37,59 +34,6 @@ pub fn question_for(state: State, caller: SignedIn<Text>, id: Str) -> Progress {
   Progress.of(access.review_to_read(state, caller, id))
 }
 
-type SentAnswer =
-  | any(SentCauses)
-  | all(SentCauses)
-  | at_least(SentCount)
-  | root(SentRoot)
-  | guess(SentGuess)
-  | same_as(SentLink)
-
-SentAnswer is Json { tag = :member("kind") }
-
-data SentCauses { causes: List<SentCause>, drop: List<Int> = [] }
-data SentCount { count: WholeNumber, causes: List<SentCause>, drop: List<Int> = [] }
-data SentCause { name: Name? = none, likelihood: Likelihood? = none, event: Int? = none }
-data SentRoot { likelihood: Likelihood, evidence: Note, drop: List<Int> = [] }
-data SentGuess { likelihood: Likelihood, drop: List<Int> = [] }
-data SentLink { event: Int, drop: List<Int> = [] }
-
-// It isn't an Int, since a count that's too large for one still gets bad_count.
-type WholeNumber = F64 where it == it.floor(), "must be a whole number"
-
-fn SentAnswer.checked(self) -> Answer {
-  match self {
-    :any(sent) => :caused(:any_one, sent.causes.map(cause => cause.checked()))
-    :all(sent) => :caused(:all_together, sent.causes.map(cause => cause.checked()))
-    :at_least(sent) =>
-      :caused(:at_least(sent.count.to_int_clamped()), sent.causes.map(cause => cause.checked()))
-    :root(sent) => :root(sent.likelihood, sent.evidence)
-    :guess(sent) => :guess(sent.likelihood)
-    :same_as(sent) => :same_as(sent.event)
-  }
-}
-
-fn SentAnswer.may_drop(self) -> [Int] {
-  match self {
-    :any(sent) | :all(sent) => sent.drop
-    :at_least(sent) => sent.drop
-    :root(sent) => sent.drop
-    :guess(sent) => sent.drop
-    :same_as(sent) => sent.drop
-  }
-}
-
-fn SentCause.checked(self) -> Cause {
-  match (@name, @likelihood, @event) {
-    (some(name), some(likelihood), none) => :new(name, likelihood)
-    (none, none, some(number)) => :existing(number)
-    else => fail error.bad_request(
-      "a cause has either a name and a likelihood, or an event",
-      code: "invalid_cause",
-    )
-  }
-}
-
 fn answer(
   caller: SignedIn<Text>,
   request: Request,
@@ -97,8 +41,8 @@ fn answer(
   event: Int,
   sent: SentAnswer,
 ) -> http.Response {
-  given = sent.checked()
-  change(caller, request, id, (review, _) => review.answer(event, given, sent.may_drop()))
+  (given, drop) = sent.checked()
+  change(caller, request, id, (review, _) => review.answer(event, given, drop))
 }
 
 fn correct(
@@ -108,11 +52,9 @@ fn correct(
   event: Int,
   sent: SentAnswer,
 ) -> http.Response {
-  given = sent.checked()
-  change(caller, request, id, (review, _) => review.correct(event, given, sent.may_drop()))
+  (given, drop) = sent.checked()
+  change(caller, request, id, (review, _) => review.correct(event, given, drop))
 }
-
-data SentName is Json { name: Name }
 
 fn rename(
   caller: SignedIn<Text>,
@@ -124,8 +66,6 @@ fn rename(
   change(caller, request, id, (review, _) => review.rename(event, sent.name))
 }
 
-data SentResponse is Json { response: Note, likelihood_after: Figure? = none }
-
 fn respond(
   caller: SignedIn<Text>,
   request: Request,
@@ -133,7 +73,7 @@ fn respond(
   event: Int,
   sent: SentResponse,
 ) -> http.Response {
-  response = tree.Response { text: sent.response, figure: sent.likelihood_after }
+  response = Response { text: sent.response, figure: sent.likelihood_after }
   change(caller, request, id, (review, _) => review.respond(event, response))
 }
 
@@ -145,8 +85,6 @@ fn withdraw_response(
 ) -> http.Response {
   change(caller, request, id, (review, _) => review.respond(event, none))
 }
-
-data SentTarget is Json { likelihood: Likelihood }
 
 fn set_target(
   caller: SignedIn<Text>,
@@ -160,8 +98,6 @@ fn set_target(
 fn remove_target(caller: SignedIn<Text>, request: Request, id: Str) -> http.Response {
   change(caller, request, id, (review, _) => review.set_target(none))
 }
-
-data SentClosing is Json { justification: Note? = none }
 
 fn close(
   caller: SignedIn<Text>,

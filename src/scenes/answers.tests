@@ -79,6 +79,18 @@ test "a refused answer says why, and changes nothing" {
   })
 }
 
+test "of a body's bad fields, the first is reported, even if drop is among them" {
+  with_server(() => {
+    review = new_review(sign_up("ann"))
+    for (body, field) in [
+      (`{"kind":"same_as","event":"two","drop":"all"}`, "event"),
+      (`{"kind":"same_as","drop":"all","event":"two"}`, "drop"),
+    ] {
+      expect review.answer(1, body).text_at("field") == field
+    }
+  })
+}
+
 test "of answers that race, each event takes one, and no loop is made" {
   with_server(() => {
     review = pump_review(sign_up("ann"))
