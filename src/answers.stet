@@ -2,10 +2,12 @@
 part proofs/answers
 
 import ./meaning {
-  has_merged_response, is_answered, is_carried_over, is_higher_guess, is_meant, is_merged,
-  is_rearranged, keeps_work, records,
+  has_merged_response, is_answered, is_carried_over, is_higher_guess, is_meant, is_merged, records,
 }
+import ./names { check_names, have_new_names }
+import ./rearranging
 import ./refusal { Refusal }
+import ./responses { carried_over, revise }
 import ./tree {
   are_copies, Event, Finding, is_same, Likelihood, names_differ, numbers_differ, Needs, Response,
   Tree,
@@ -64,59 +66,6 @@ pub fn apply(tree: Tree, at: Size, answer: Answer, edit next_number: Int) -> Tre
   arranged
 }
 
-// Replaces what's known of an event.
-fn revise(edit event: Event, take finding: Finding) {
-  event.response = carried_over(event, finding)
-  event.finding = finding
-}
-
-// Returns the response of `source`, for an event with this finding. Its figure was judged against
-// the likelihood of `source`, so it says nothing of a cause that may be likelier.
-fn carried_over(source: Event, finding: Finding) -> Response? {
-  claim is_carried_over(result, source, finding)
-
-  response = try source.response
-  :guess(now) | :root(now, _) = finding else return response
-  if source.likelihood() is some(was) and now <= was { return response }
-  Response { ..response, figure: none }
-}
-
-// Returns the numbers of the events whose causes, evidence or response are lost when this answer
-// for the event numbered `answered` turns `before` into `after`. They're in rising order.
-pub fn work_dropped(before: Tree, after: Tree, answered: Int, answer: Answer) -> List<Int> {
-  claim keeps_work(after.events, before.events, answered, answer, result)
-
-  var dropped = List<Int>()
-  for done, event in before.events {
-    invariant every earlier in before.events[..done] {
-      dropped.has(earlier.number)
-        or meaning.work_survives(earlier, after.events, before.events, answered, answer)
-    }
-
-    if after.position(event.number) is not none { continue }
-    if event.finding is :guess(_) {
-      if event.response is none { continue }
-      if event.number == answered
-          and answer is :same_as(into)
-          and takes_response(before, after, into, event) {
-        continue
-      }
-    }
-
-    dropped.push(event.number)
-  }
-
-  dropped.sorted()
-}
-
-// Whether the event numbered `into` had no response, and now has the words of `duplicate`'s.
-fn takes_response(before: Tree, after: Tree, into: Int, duplicate: Event) -> Bool {
-  before.events.any(event => event.number == into and event.response is none)
-    and after.events.any(
-      event => event.number == into and event.response?.text == duplicate.response?.text
-    )
-}
-
 pub spec fn are_numbered_below(events: [Event], limit: Int) -> Bool {
   every event in events { event.number < limit }
 }
@@ -167,88 +116,6 @@ fn add_causes(
   }
 
   positions
-}
-
-spec fn have_new_names(causes: [Cause], events: [Event]) -> Bool {
-  every i, cause in causes {
-    if cause is :new(name, _) {
-      (every event in events { words.name_key(event.name) != words.name_key(name) })
-        and every j in 0..i {
-          if causes[j] is :new(other, _) { words.name_key(other) != words.name_key(name) }
-        }
-    }
-  }
-}
-
-pub fn rename(tree: Tree, at: Size, name: Name) -> Tree {
-  require at < tree.events.size
-  claim if succeeds {
-    is_rearranged(result.events, tree.events.with_item_at(at, Event { ..tree.events[at], name }))
-  }
-
-  claim if succeeds and names_differ(tree.events) { names_differ(result.events) }
-
-  // This holds even if the tree was saved with two names that now count as one.
-  claim if succeeds {
-    every other, event in tree.events {
-      other == at or words.name_key(event.name) != words.name_key(name)
-    }
-  }
-
-  key = words.name_key(name)
-  for other, event in tree.events {
-    if other != at and words.name_key(event.name) == key { fail Refusal.name_taken(event.number) }
-  }
-
-  var events = copy tree.events
-  events[at].name = name
-  rearrange(tree, events)
-}
-
-pub fn respond(tree: Tree, at: Size, response: Response?) -> Tree {
-  require at < tree.events.size
-  claim if succeeds {
-    is_rearranged(result.events, tree.events.with_item_at(at, Event {
-      ..tree.events[at],
-      response,
-    }))
-  }
-
-  claim if succeeds and names_differ(tree.events) { names_differ(result.events) }
-
-  claim if succeeds and response?.figure is some(figure) {
-    tree.events[at].finding is :guess(given) | :root(given, _) and figure <= given
-  }
-
-  if response?.figure is some(figure) {
-    event = tree.events[at]
-    likelihood = event.likelihood() else fail Refusal.figure_with_causes(event.number)
-    if figure > likelihood { fail Refusal.above_likelihood(event.number) }
-  }
-
-  var events = copy tree.events
-  events[at].response = response
-  rearrange(tree, events)
-}
-
-// Returns the tree of `events`, which have the same numbers and findings as those of `tree`.
-fn rearrange(tree: Tree, events: [Event]) -> Tree {
-  proved require events.size == tree.events.size,
-    every at, event in tree.events {
-      events[at].number == event.number and identical(events[at].finding, event.finding)
-    }
-
-  claim if succeeds { is_rearranged(result.events, events) }
-  claim if succeeds and names_differ(events) { names_differ(result.events) }
-
-  arranged = Tree.arrange(events, tree.top())
-  prove every at, original in events {
-    any event in arranged.events { event.number == original.number }
-  } by {
-    keeps_those_above(tree, events, arranged, 0, at)
-  }
-
-  arranged
 }
 
 fn position(tree: Tree, number: Int) -> Size {
@@ -364,31 +231,4 @@ spec fn counts_allow_merge(events: [Event], duplicate: Size, into: Size) -> Bool
       count == 1 or count == causes.size
     }
   }
-}
-
-// A cause that was entered twice would count as two independent events, which can hide a single
-// point of failure. So a name that's in use is refused, and the engineer says which was meant.
-fn check_names(tree: Tree, causes: [Cause]) {
-  claim succeeds == have_new_names(causes, tree.events)
-
-  taken = numbers_by_name(tree)
-  var new_names = Set<Text>()
-  for done, cause in causes {
-    // Without these, the proof takes a long search.
-    invariant have_new_names(causes[..done], tree.events)
-    invariant every key: Text {
-      new_names.has(key) == any earlier in causes[..done] {
-        earlier is :new(name, _) and words.name_key(name) == key
-      }
-    }
-
-    :new(name, _) = cause else continue
-    key = words.name_key(name)
-    if taken.get(key) is some(number) { fail Refusal.name_taken(number) }
-    if not new_names.add(key) { fail Refusal.named_twice }
-  }
-}
-
-fn numbers_by_name(tree: Tree) -> Map<Text, Int> {
-  Map.of(tree.events, event => (words.name_key(event.name), event.number))
 }

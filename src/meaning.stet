@@ -1,5 +1,5 @@
-// What each kind of edit has to do to a tree, for the claims in answers.stet and review.stet.
-// Positions change with every edit, so events are matched by their numbers.
+// What each kind of edit has to do to a tree, for the claims of review.stet and of the edits that
+// it calls. Positions change with every edit, so events are matched by their numbers.
 //
 // Most only have to describe the events that are left. A Tree has just those that lead to its
 // last event, so that event and the causes of each settle which those are.

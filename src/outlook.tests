@@ -1,4 +1,4 @@
-import ./answers
+import ./responses
 import ./sample { any_of, Figures, guess, Sketch, tree_of, with_figure }
 import ./tree { Figure, Response }
 
@@ -30,7 +30,8 @@ test "no figure changes today's ranking, or raises the risk" (
   for i, figure in figures {
     at = tree.position(sketch.gates.size + i) else continue
     likelihood = tree.events[at].likelihood() else panic("it's a guess")
-    tree = answers.respond(tree, at, Response { text: "Redesign it", figure: figure * likelihood })
+    tree =
+      responses.respond(tree, at, Response { text: "Redesign it", figure: figure * likelihood })
     ranking = Ranking.of(tree)
     expect ranking == today and ranking.guesses(tree).map(n => tree.events[n].number) == guesses
     expect outlook_of(tree).upper_bound().to_float() <= today.upper_bound().to_float()

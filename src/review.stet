@@ -2,10 +2,13 @@
 import server/store
 import ./answers { Answer }
 import ./combinations
+import ./dropped_work
 import ./meaning { has_no_stale_figure, is_answered, is_rearranged, keeps_work, lowers_no_guess }
+import ./names
 import ./outlook { Outlook }
 import ./ranking { Ranking }
 import ./refusal { Refusal }
+import ./responses
 import ./risk { Risk }
 import ./single_points { all_have_responses }
 import ./tree { Event, Likelihood, names_differ, Response, Tree }
@@ -134,7 +137,7 @@ pub fn Review.correct(edit self, number: Int, answer: Answer, drop: [Int] = []) 
 
   var next_number = @next_number
   tree = answers.apply(@tree, @position_to_edit(number), answer, edit next_number)
-  dropped = answers.work_dropped(@tree, tree, number, answer)
+  dropped = dropped_work.between(@tree, tree, number, answer)
   if not dropped.all(event => drop.has(event)) {
     // Don't ask permission for a tree that would then be refused as too complex.
     _ = combinations.smallest(tree) catch _ { fail Refusal.too_complex }
@@ -155,7 +158,7 @@ pub fn Review.rename(edit self, number: Int, name: Name) {
       }))
   }
 
-  @tree = answers.rename(@tree, @position_to_edit(number), name)
+  @tree = names.rename(@tree, @position_to_edit(number), name)
 }
 
 // Records what will be done about an event, or with none, withdraws that.
@@ -169,7 +172,7 @@ pub fn Review.respond(edit self, number: Int, response: Response?) {
       }))
   }
 
-  @tree = answers.respond(@tree, @position_to_edit(number), response)
+  @tree = responses.respond(@tree, @position_to_edit(number), response)
 }
 
 // Sets the target, or with none, removes it.

@@ -24,6 +24,10 @@ pub fn with_figure(event: Event, figure: Figure) -> Event {
 // Returns the tree of the first event. Tests number each event by its place in `events`.
 pub fn tree_of(events: [Event]) -> Tree { Tree.arrange(events, 0) }
 
+pub fn position(tree: Tree, number: Int) -> Size {
+  tree.position(number) else panic("there's no event {number}")
+}
+
 // Returns a tree that needs one cause from each of several groups, which have these sizes.
 pub fn one_from_each(group_sizes: [Size]) -> Tree {
   var events: List<Event> = [guess(0)], groups = List<Size>()

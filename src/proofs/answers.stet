@@ -1,28 +1,6 @@
 // Why an edit to a tree's events is still there once they've been arranged.
 part of answers
 
-// An edit only drops events that are below the one whose causes it changes.
-proof fn keeps_those_above(tree: Tree, edited: [Event], arranged: Tree, changed: Size, at: Size) {
-  require changed <= at < tree.events.size <= edited.size, numbers_differ(edited)
-  require every i, event in tree.events {
-    edited[i].number == event.number
-      and (i <= changed or identical(edited[i].finding, event.finding))
-  }
-
-  require are_copies(arranged.events, edited)
-  require arranged.events[arranged.top()].number == tree.events[tree.top()].number
-  claim any event in arranged.events { event.number == tree.events[at].number }
-  decreases tree.events.size - at
-
-  prove every above, event in tree.events {
-    if event.finding is :caused(_, causes) and causes.has(at) {
-      any kept in arranged.events { kept.number == tree.events[at].number }
-    }
-  } by {
-    keeps_those_above(tree, edited, arranged, changed, above)
-  }
-}
-
 proof fn arranging_keeps_the_answer(
   tree: Tree,
   edited: [Event],
@@ -53,7 +31,7 @@ proof fn arranging_keeps_the_answer(
   require arranged.events[arranged.top()].number == tree.events[tree.top()].number
   claim is_answered(arranged.events, tree.events, at, answer, first_new)
 
-  keeps_those_above(tree, edited, arranged, at, at)
+  rearranging.keeps_those_above(tree, edited, arranged, at, at)
   prove every event in arranged.events {
     every original in edited {
       if event.number == original.number { is_same(event, arranged.events, original, edited) }
