@@ -235,6 +235,7 @@ fn place(events: [Event], at: Size, edit marks: List<Mark>, edit placed: List<Ev
       positions.push_unique(place(events, cause, edit marks, edit placed))
     }
 
+    // A cause that was listed twice is now there once, so a count that fitted the list may not fit.
     if needs is :at_least(count) and not 1 <= count <= positions.size { fail Refusal.bad_count }
     event.finding = :caused(needs, positions)
   }

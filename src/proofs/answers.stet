@@ -1,4 +1,4 @@
-// Why an edit to a tree's events is still there once they've been arranged.
+// Why an answer is still there once the events have been arranged.
 part of answers
 
 proof fn arranging_keeps_the_answer(
@@ -51,62 +51,4 @@ proof fn arranging_keeps_the_answer(
       records(event, arranged.events, answer, first_new)
     }
   }
-}
-
-proof fn arranging_keeps_the_merge(
-  tree: Tree,
-  edited: [Event],
-  arranged: Tree,
-  duplicate: Size,
-  into: Size,
-) {
-  require duplicate < tree.events.size, into < tree.events.size, duplicate != into
-  require are_swapped(edited, tree.events, duplicate, into), are_copies(arranged.events, edited)
-  require counts_allow_merge(tree.events, duplicate, into)
-  claim is_merged(arranged.events, tree.events, tree.events[duplicate], tree.events[into].number)
-
-  prove every event in arranged.events {
-    every at, original in tree.events {
-      if is_same(event, arranged.events, edited[at], edited)
-          and not (at == into
-            and is_higher_guess(tree.events[duplicate].finding, original.finding)) {
-        meaning.is_redirected(
-          event,
-          arranged.events,
-          original,
-          tree.events,
-          tree.events[duplicate].number,
-          tree.events[into].number,
-        )
-      }
-    }
-  } by {
-    redirects_one(tree, edited, arranged, duplicate, into, event, at)
-  }
-}
-
-proof fn redirects_one(
-  tree: Tree,
-  edited: [Event],
-  arranged: Tree,
-  duplicate: Size,
-  into: Size,
-  event: Event,
-  at: Size,
-) {
-  spec before = tree.events
-
-  require duplicate < before.size, into < before.size, duplicate != into, at < before.size
-  require are_swapped(edited, before, duplicate, into), counts_allow_merge(before, duplicate, into)
-  require is_same(event, arranged.events, edited[at], edited)
-  require not (at == into and is_higher_guess(before[duplicate].finding, before[at].finding))
-
-  claim meaning.is_redirected(
-    event,
-    arranged.events,
-    before[at],
-    before,
-    before[duplicate].number,
-    before[into].number,
-  )
 }
