@@ -3,6 +3,7 @@ import bitset { BitSet }
 import ./outlook { Outlook }
 import ./ranking
 import ./risk { Risk }
+import ./tally
 import ./tree { Event, Tree }
 
 pub data Improvements {
@@ -41,7 +42,7 @@ fn saving(tree: Tree, after: Outlook, at: Size) -> Risk {
   left = after.likelihoods[at] else panic("it has no causes")
   if left == risk.zero { return risk_if_restored(after, at, today) }
 
-  after.contributions[at].times_ratio(today.minus(left), left)
+  after.tally.contributions[at].times_ratio(today.minus(left), left)
 }
 
 // Returns what a cause that's designed out would contribute at this likelihood. A combination with
@@ -53,9 +54,9 @@ fn risk_if_restored(after: Outlook, at: Size, likelihood: Risk) -> Risk {
     if left == risk.zero { still_out.add(other) }
   }
 
-  for combination in after.combinations {
+  for combination in after.tally.combinations {
     if combination.causes.has(at) and not combination.causes.has_any(still_out) {
-      total = total.plus(ranking.product(combination.causes.list(), likelihoods))
+      total = total.plus(tally.product(combination.causes.list(), likelihoods))
     }
   }
 

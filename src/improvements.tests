@@ -3,7 +3,7 @@ import ./sample { all_of, any_of, Figures, guess, Sketch, tree_of, with_figure }
 
 fn savings(events: [Event]) -> List<(Int, F64)> {
   tree = tree_of(events)
-  found = Improvements.of(tree, Outlook.of(tree, Ranking.of(tree)))
+  found = Improvements.of(tree, Outlook.of(tree, Ranking.of(tree).tally))
   found.ranked.map(at => (tree.events[at].number, found.savings[at].to_float()))
 }
 

@@ -74,38 +74,38 @@ pub fn Progress.of(review: Review) -> Progress {
   claim if succeeds { Ranking.of(review.tree) succeeds }
   claim if Ranking.of(review.tree) returns ranking {
     succeeds
-      and result.combination_count == ranking.combinations.size
-      and identical(result.likelihood_at_most, ranking.upper_bound().to_float())
+      and result.combination_count == ranking.tally.combinations.size
+      and identical(result.likelihood_at_most, ranking.tally.upper_bound().to_float())
       and identical(
         result.likelihood_after,
-        Outlook.of(review.tree, ranking).upper_bound().to_float(),
+        Outlook.of(review.tree, ranking.tally).tally.upper_bound().to_float(),
       )
-      and result.meets_target == Outlook.of(review.tree, ranking).meets(review.target)
+      and result.meets_target == Outlook.of(review.tree, ranking.tally).meets(review.target)
       and match (
-        questions.next_question(review, ranking, Outlook.of(review.tree, ranking)),
+        questions.next_question(review, ranking, Outlook.of(review.tree, ranking.tally)),
         result.question,
       ) {
         (:explore(at), some(:causes(asked))) => asked.event == review.tree.events[at].number
           and review.tree.events[at].finding is :guess(guessed)
           and identical(asked.likelihood, guessed)
-          and identical(asked.share_of_risk, ranking.share(at))
+          and identical(asked.share_of_risk, ranking.tally.share(at))
           and names_just(asked.leads_to, review.tree, review.tree.direct_effects(at))
           and names_just(asked.elsewhere, review.tree, questions.possible_causes(review.tree, at))
         (:respond(at), some(:response(asked))) => asked.event == review.tree.events[at].number
-          and identical(asked.share_of_risk, ranking.share(at))
+          and identical(asked.share_of_risk, ranking.tally.share(at))
         (:reduce(at), some(:reduce(asked))) => asked.event == review.tree.events[at].number
-          and identical(asked.share_of_risk, Outlook.of(review.tree, ranking).share(at))
+          and identical(asked.share_of_risk, Outlook.of(review.tree, ranking.tally).tally.share(at))
         (:justify, some(:justify(_))) | (:close, some(:close(_))) | (:nothing_more, none) => true
         else => false
       }
   }
 
   ranking = rank(review.tree)
-  outlook = Outlook.of(review.tree, ranking)
+  outlook = Outlook.of(review.tree, ranking.tally)
   Progress {
-    combination_count: ranking.combinations.size,
-    likelihood_at_most: ranking.upper_bound().to_float(),
-    likelihood_after: outlook.upper_bound().to_float(),
+    combination_count: ranking.tally.combinations.size,
+    likelihood_at_most: ranking.tally.upper_bound().to_float(),
+    likelihood_after: outlook.tally.upper_bound().to_float(),
     meets_target: outlook.meets(review.target),
     question: match questions.next_question(review, ranking, outlook) {
       :explore(at) => :causes(about_causes(review.tree, ranking, at))
@@ -130,7 +130,7 @@ fn about_causes(tree: Tree, ranking: Ranking, at: Size) -> AboutCauses {
       + "or does it take at least a certain number of them? "
       + "How likely is each, and does it already appear elsewhere?",
     likelihood: event.likelihood() else panic("an unexplored event has a likelihood"),
-    share_of_risk: ranking.share(at),
+    share_of_risk: ranking.tally.share(at),
     leads_to: named(tree, tree.direct_effects(at)),
     elsewhere: named(tree, questions.possible_causes(tree, at)),
   }
@@ -141,7 +141,7 @@ fn about_response(review: Review, ranking: Ranking, at: Size) -> AboutResponse {
   AboutResponse {
     event: event.number,
     text: "\"{event.name}\" is a single point of failure. What will be done about it?",
-    share_of_risk: ranking.share(at),
+    share_of_risk: ranking.tally.share(at),
   }
 }
 
@@ -150,6 +150,6 @@ fn about_reducing(tree: Tree, outlook: Outlook, at: Size) -> AboutResponse {
   AboutResponse {
     event: event.number,
     text: "The target is missed. What will be done about \"{event.name}\", and how likely will it be then?",
-    share_of_risk: outlook.share(at),
+    share_of_risk: outlook.tally.share(at),
   }
 }

@@ -10,8 +10,8 @@ import ./tree { Event, Tree }
 pub type NextStep = explore(Size) | respond(Size) | reduce(Size) | justify | close | nothing_more
 
 pub fn next_question(review: Review, ranking: Ranking, outlook: Outlook) -> NextStep {
-  require ranking.contributions.size == review.tree.events.size
-  require outlook.contributions.size == review.tree.events.size
+  require ranking.tally.contributions.size == review.tree.events.size
+  require outlook.tally.contributions.size == review.tree.events.size
   proved require ranking.has_single_points_of(review.tree)
   spec events = review.tree.events
   spec is_open = review.closed is none
@@ -29,15 +29,16 @@ pub fn next_question(review: Review, ranking: Ranking, outlook: Outlook) -> Next
   claim if result is :explore(chosen) {
     events[chosen].finding is :guess(_) and every at, event in events {
       if event.finding is :guess(_) {
-        ranking.contributions[at] <= ranking.contributions[chosen]
-          and ranking.goes_before(review.tree, chosen, at)
+        is_ahead(review.tree, ranking.tally.contributions, chosen, at)
       }
     }
   }
 
   claim if result is :respond(chosen) {
     needs_response(events, chosen) and every at in 0..events.size {
-      if needs_response(events, at) { ranking.goes_before(review.tree, chosen, at) }
+      if needs_response(events, at) {
+        is_ahead(review.tree, ranking.tally.contributions, chosen, at)
+      }
     }
   }
 
@@ -46,7 +47,10 @@ pub fn next_question(review: Review, ranking: Ranking, outlook: Outlook) -> Next
   if review.closed is not none { return :nothing_more }
   if ranking.guesses(review.tree).first() is some(at) { return :explore(at) }
   open = ranking.single_points.filter(at => review.tree.events[at].response is none)
-  if ranking.riskiest_first(review.tree, open).first() is some(at) { return :respond(at) }
+  if largest_first(review.tree, ranking.tally.contributions, open).first() is some(at) {
+    return :respond(at)
+  }
+
   if outlook.meets(review.target) != false { return :close }
   if next_to_reduce(review.tree, outlook) is some(at) { return :reduce(at) }
 
@@ -62,28 +66,30 @@ spec fn can_reduce(events: [Event], outlook: Outlook, at: Int) -> Bool {
   events.get(at) is some(event)
     and event.finding is not :caused(_, _)
     and event.response?.figure is none
-    and outlook.contributions.get(at) is some(left)
+    and outlook.tally.contributions.get(at) is some(left)
     and left != risk.zero
 }
 
 // Whether it contributes the most of those, and was named the earliest of any that tie.
 spec fn is_next_to_reduce(tree: Tree, outlook: Outlook, chosen: Int) -> Bool {
   can_reduce(tree.events, outlook, chosen) and every at in 0..tree.events.size {
-    if can_reduce(tree.events, outlook, at) { is_ahead(tree, outlook.contributions, chosen, at) }
+    if can_reduce(tree.events, outlook, at) {
+      is_ahead(tree, outlook.tally.contributions, chosen, at)
+    }
   }
 }
 
 fn next_to_reduce(tree: Tree, outlook: Outlook) -> Size? {
-  proved require outlook.contributions.size == tree.events.size
+  proved require outlook.tally.contributions.size == tree.events.size
   claim (result is not none)
     == any at in 0..tree.events.size { can_reduce(tree.events, outlook, at) }
   claim if result is some(chosen) { is_next_to_reduce(tree, outlook, chosen) }
 
   open = tree
     .positions_where(event => event.likelihood() is not none and event.response?.figure is none)
-    .filter(at => outlook.contributions[at] != risk.zero)
+    .filter(at => outlook.tally.contributions[at] != risk.zero)
   prove every at: Size { open.has(at) == can_reduce(tree.events, outlook, at) }
-  largest_first(tree, outlook.contributions, open).first()
+  largest_first(tree, outlook.tally.contributions, open).first()
 }
 
 // Whether the event at `at` is the one at `effect`, or one of its causes, or one of theirs, and so

@@ -5,7 +5,7 @@ fn numbers(tree: Tree, positions: [Size]) -> List<Int> {
 }
 
 fn listed(tree: Tree) -> List<(List<Int>, F64)> {
-  Ranking.of(tree).combinations.map(each_one => {
+  Ranking.of(tree).tally.combinations.map(each_one => {
     (numbers(tree, each_one.causes.list()).sorted(), each_one.likelihood.to_float())
   })
 }
@@ -51,7 +51,7 @@ test "a guess that's in no combination comes last" {
 }
 
 test "the bound on the failure's likelihood is at most 1" {
-  expect Ranking.of(tree_of([any_of(0, [1, 2]), guess(1, 0.9), guess(2, 0.9)])).upper_bound()
+  expect Ranking.of(tree_of([any_of(0, [1, 2]), guess(1, 0.9), guess(2, 0.9)])).tally.upper_bound()
     == risk.certain
 }
 
@@ -74,9 +74,9 @@ test "likelihoods and contributions agree with a model in whole numbers" (sketch
 
   for at, event in tree.events {
     expected = model.filter(set => set.has(event.number)).sum(set => ten_millionths(sketch, set))
-    expect ranking.contributions[at].to_float() == F64.from_decimal(expected, -7)
+    expect ranking.tally.contributions[at].to_float() == F64.from_decimal(expected, -7)
   }
 
-  expect ranking.total.to_float()
+  expect ranking.tally.total.to_float()
     == F64.from_decimal(model.sum(set => ten_millionths(sketch, set)), -7)
 }

@@ -58,7 +58,8 @@ spec fn Review.is_justified_as_needed(self) -> Bool {
 
 spec fn Review.is_within_target(self) -> Bool {
   target = @target else return true
-  Ranking.of(@tree) returns ranking and Outlook.of(@tree, ranking).upper_bound() <= Risk.of(target)
+  Ranking.of(@tree) returns ranking
+    and Outlook.of(@tree, ranking.tally).tally.upper_bound() <= Risk.of(target)
 }
 
 pub Review is Equal
@@ -218,7 +219,7 @@ pub fn Review.close(edit self, now: Moment, justification: Note? = none) {
 
   if @closed is not none { return }
 
-  if @target is not none and Outlook.of(@tree, Ranking.of(@tree)).meets(@target) == false {
+  if @target is not none and Outlook.of(@tree, Ranking.of(@tree).tally).meets(@target) == false {
     @justification = justification else fail Refusal.misses_target
   }
 

@@ -1,18 +1,18 @@
 // Why no figure makes a review look worse, however its products and sums are rounded.
 part of outlook
 
-proof fn total_is_no_higher(after: Outlook, today: Ranking, likelihoods: [Risk?]) {
+proof fn total_is_no_higher(after: Outlook, today: Tally, likelihoods: [Risk?]) {
   require today.adds_up(likelihoods), after.is_worked_out_from(today)
   require are_no_higher(after.likelihoods, likelihoods)
-  claim after.total <= today.total
+  claim after.tally.total <= today.total
 
-  prove every i, combination in after.combinations {
+  prove every i, combination in after.tally.combinations {
     is_no_higher(combination.likelihood, today.combinations[i].likelihood, max_factors)
   } by {
     product_is_no_higher(combination.causes.list(), after.likelihoods, likelihoods)
   }
 
-  sum_is_no_higher(after.combinations, today.combinations)
+  sum_is_no_higher(after.tally.combinations, today.combinations)
 }
 
 spec fn is_no_higher(after: Risk, today: Risk, factors: Int) -> Bool {

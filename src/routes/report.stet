@@ -7,7 +7,7 @@ import ../access
 import ../improvements { Improvements }
 import ../outlook { Outlook }
 import ../progress { Named, names_just }
-import ../ranking { Ranking }
+import ../ranking { is_largest_first, largest_first, Ranking }
 import ../review { Review }
 import ../single_points { is_single_point }
 import ../state { database, State }
@@ -75,13 +75,16 @@ fn Report.of(id: Str, review: Review, query: ReportQuery) -> Report {
   spec tree = review.tree
   claim if Ranking.of(tree) returns ranking {
     succeeds
-      and result.combination_count == ranking.combinations.size
-      and identical(result.likelihood_at_most, ranking.upper_bound().to_float())
-      and identical(result.likelihood_after, Outlook.of(tree, ranking).upper_bound().to_float())
+      and result.combination_count == ranking.tally.combinations.size
+      and identical(result.likelihood_at_most, ranking.tally.upper_bound().to_float())
+      and identical(
+        result.likelihood_after,
+        Outlook.of(tree, ranking.tally).tally.upper_bound().to_float(),
+      )
       and identical(result.target, review.target)
-      and result.meets_target == Outlook.of(tree, ranking).meets(review.target)
+      and result.meets_target == Outlook.of(tree, ranking.tally).meets(review.target)
       and result.justification == review.justification
-      and is_page(result.combinations, tree, ranking, Outlook.of(tree, ranking), query)
+      and is_page(result.combinations, tree, ranking, Outlook.of(tree, ranking.tally), query)
       and are_ranked_causes(
         result.single_points,
         tree,
@@ -92,21 +95,21 @@ fn Report.of(id: Str, review: Review, query: ReportQuery) -> Report {
       and are_ranked_improvements(
         result.improvements,
         tree,
-        Outlook.of(tree, ranking),
-        Improvements.of(tree, Outlook.of(tree, ranking)),
+        Outlook.of(tree, ranking.tally),
+        Improvements.of(tree, Outlook.of(tree, ranking.tally)),
       )
   }
 
   ranking = progress.rank(review.tree)
-  outlook = Outlook.of(review.tree, ranking)
+  outlook = Outlook.of(review.tree, ranking.tally)
   Report {
     review: reviews.summary(id, review),
-    likelihood_at_most: ranking.upper_bound().to_float(),
-    likelihood_after: outlook.upper_bound().to_float(),
+    likelihood_at_most: ranking.tally.upper_bound().to_float(),
+    likelihood_after: outlook.tally.upper_bound().to_float(),
     target: review.target,
     meets_target: outlook.meets(review.target),
     justification: review.justification,
-    combination_count: ranking.combinations.size,
+    combination_count: ranking.tally.combinations.size,
     combinations: page_of_combinations(review.tree, ranking, outlook, query),
     single_points: ranked_causes(review.tree, ranking, ranked_single_points(review.tree, ranking)),
     guesses: ranked_causes(review.tree, ranking, ranking.guesses(review.tree)),
@@ -123,15 +126,15 @@ spec fn is_page(
   outlook: Outlook,
   query: ReportQuery,
 ) -> Bool {
-  page.size == min(query.limit, max(ranking.combinations.size - query.skip, 0))
+  page.size == min(query.limit, max(ranking.tally.combinations.size - query.skip, 0))
     and every i, shown in page {
-      combination = ranking.combinations[query.skip + i]
+      combination = ranking.tally.combinations[query.skip + i]
       shown.rank == query.skip + i + 1
         and names_just(shown.causes, tree, combination.causes.list())
         and identical(shown.likelihood, combination.likelihood.to_float())
-        and outlook.combinations.get(query.skip + i) is some(after)
+        and outlook.tally.combinations.get(query.skip + i) is some(after)
         and identical(shown.likelihood_after, after.likelihood.to_float())
-        and identical(shown.share_of_risk, combination.likelihood.share_of(ranking.total))
+        and identical(shown.share_of_risk, combination.likelihood.share_of(ranking.tally.total))
     }
 }
 
@@ -149,17 +152,17 @@ spec fn are_ranked_causes(
       and entry.response == event.response?.text
       and entry.is_guess == (event.finding is :guess(_))
       and (event.finding is :guess(given) | :root(given, _) and identical(entry.likelihood, given))
-      and identical(entry.share_of_risk, ranking.share(positions[i]))
+      and identical(entry.share_of_risk, ranking.tally.share(positions[i]))
   }
 }
 
 fn ranked_single_points(tree: Tree, ranking: Ranking) -> List<Size> {
-  require ranking.contributions.size == tree.events.size
+  require ranking.tally.contributions.size == tree.events.size
   proved require ranking.has_single_points_of(tree)
   claim every at: Size { result.has(at) == is_single_point(tree.events, at) }
-  claim ranking.is_riskiest_first(tree, result)
+  claim is_largest_first(tree, ranking.tally.contributions, result)
 
-  ranking.riskiest_first(tree, ranking.single_points)
+  largest_first(tree, ranking.tally.contributions, ranking.single_points)
 }
 
 fn page_of_combinations(
@@ -171,14 +174,14 @@ fn page_of_combinations(
   claim is_page(result, tree, ranking, outlook, query)
 
   var page = List<RankedCombination>()
-  for index, combination in ranking.combinations {
+  for index, combination in ranking.tally.combinations {
     if index < query.skip or page.size == query.limit { continue }
     page.push(RankedCombination {
       rank: index + 1,
       causes: progress.named(tree, combination.causes.list()),
       likelihood: combination.likelihood.to_float(),
-      likelihood_after: outlook.combinations[index].likelihood.to_float(),
-      share_of_risk: combination.likelihood.share_of(ranking.total),
+      likelihood_after: outlook.tally.combinations[index].likelihood.to_float(),
+      share_of_risk: combination.likelihood.share_of(ranking.tally.total),
     })
   }
 
@@ -197,7 +200,7 @@ fn ranked_cause(tree: Tree, ranking: Ranking, at: Size) -> RankedCause {
     event: event.number,
     name: event.name,
     likelihood: event.likelihood() else panic("only events with no causes are ranked"),
-    share_of_risk: ranking.share(at),
+    share_of_risk: ranking.tally.share(at),
     is_guess: event.finding is :guess(_),
     response: event.response?.text,
   }
