@@ -1,8 +1,9 @@
+import ./ranking { Ranking }
 import ./responses
 import ./sample { any_of, Figures, guess, Sketch, tree_of, with_figure }
 import ./tree { Figure, Response }
 
-fn outlook_of(tree: Tree) -> Outlook { Outlook.of(tree, ranking.Ranking.of(tree).tally) }
+fn outlook_of(tree: Tree) -> Outlook { Outlook.of(tree, Ranking.of(tree).tally) }
 
 test "the likelihood after is at most 1" {
   tree = tree_of([any_of(0, [1, 2]), with_figure(guess(1, 0.9), 0.8), guess(2, 0.9)])
@@ -26,14 +27,14 @@ test "no figure changes today's ranking, or raises the risk" (
   figures: [Figure; 7],
 ) {
   var tree = tree_of(sketch.events())
-  today = ranking.Ranking.of(tree)
+  today = Ranking.of(tree)
   guesses = today.guesses(tree).map(at => tree.events[at].number)
   for i, figure in figures {
     at = tree.position(sketch.gates.size + i) else continue
     likelihood = tree.events[at].likelihood() else panic("it's a guess")
     tree =
       responses.respond(tree, at, Response { text: "Redesign it", figure: figure * likelihood })
-    ranking = ranking.Ranking.of(tree)
+    ranking = Ranking.of(tree)
     expect ranking == today and ranking.guesses(tree).map(n => tree.events[n].number) == guesses
     expect outlook_of(tree).tally.upper_bound().to_float() <= today.tally.upper_bound().to_float()
   }

@@ -71,30 +71,27 @@ pub fn rank(tree: Tree) -> Ranking {
 }
 
 pub fn Progress.of(review: Review) -> Progress {
-  claim if succeeds { Ranking.of(review.tree) succeeds }
-  claim if Ranking.of(review.tree) returns ranking {
+  spec tree = review.tree
+  claim if succeeds { Ranking.of(tree) succeeds }
+  claim if Ranking.of(tree) returns ranking {
+    today = ranking.tally
+    outlook = Outlook.of(tree, today)
     succeeds
-      and result.combination_count == ranking.tally.combinations.size
-      and identical(result.likelihood_at_most, ranking.tally.upper_bound().to_float())
-      and identical(
-        result.likelihood_after,
-        Outlook.of(review.tree, ranking.tally).tally.upper_bound().to_float(),
-      )
-      and result.meets_target == Outlook.of(review.tree, ranking.tally).meets(review.target)
-      and match (
-        questions.next_question(review, ranking, Outlook.of(review.tree, ranking.tally)),
-        result.question,
-      ) {
-        (:explore(at), some(:causes(asked))) => asked.event == review.tree.events[at].number
-          and review.tree.events[at].finding is :guess(guessed)
+      and result.combination_count == today.combinations.size
+      and identical(result.likelihood_at_most, today.upper_bound().to_float())
+      and identical(result.likelihood_after, outlook.tally.upper_bound().to_float())
+      and result.meets_target == outlook.meets(review.target)
+      and match (questions.next_question(review, ranking, outlook), result.question) {
+        (:explore(at), some(:causes(asked))) => asked.event == tree.events[at].number
+          and tree.events[at].finding is :guess(guessed)
           and identical(asked.likelihood, guessed)
-          and identical(asked.share_of_risk, ranking.tally.share(at))
-          and names_just(asked.leads_to, review.tree, review.tree.direct_effects(at))
-          and names_just(asked.elsewhere, review.tree, questions.possible_causes(review.tree, at))
-        (:respond(at), some(:response(asked))) => asked.event == review.tree.events[at].number
-          and identical(asked.share_of_risk, ranking.tally.share(at))
-        (:reduce(at), some(:reduce(asked))) => asked.event == review.tree.events[at].number
-          and identical(asked.share_of_risk, Outlook.of(review.tree, ranking.tally).tally.share(at))
+          and identical(asked.share_of_risk, today.share(at))
+          and names_just(asked.leads_to, tree, tree.direct_effects(at))
+          and names_just(asked.elsewhere, tree, questions.possible_causes(tree, at))
+        (:respond(at), some(:response(asked))) =>
+          asked.event == tree.events[at].number and identical(asked.share_of_risk, today.share(at))
+        (:reduce(at), some(:reduce(asked))) => asked.event == tree.events[at].number
+          and identical(asked.share_of_risk, outlook.tally.share(at))
         (:justify, some(:justify(_))) | (:close, some(:close(_))) | (:nothing_more, none) => true
         else => false
       }

@@ -74,17 +74,15 @@ pub fn report_for(state: State, caller: SignedIn<Text>, id: Str, query: ReportQu
 fn Report.of(id: Str, review: Review, query: ReportQuery) -> Report {
   spec tree = review.tree
   claim if Ranking.of(tree) returns ranking {
+    outlook = Outlook.of(tree, ranking.tally)
     succeeds
       and result.combination_count == ranking.tally.combinations.size
       and identical(result.likelihood_at_most, ranking.tally.upper_bound().to_float())
-      and identical(
-        result.likelihood_after,
-        Outlook.of(tree, ranking.tally).tally.upper_bound().to_float(),
-      )
+      and identical(result.likelihood_after, outlook.tally.upper_bound().to_float())
       and identical(result.target, review.target)
-      and result.meets_target == Outlook.of(tree, ranking.tally).meets(review.target)
+      and result.meets_target == outlook.meets(review.target)
       and result.justification == review.justification
-      and is_page(result.combinations, tree, ranking, Outlook.of(tree, ranking.tally), query)
+      and is_page(result.combinations, tree, ranking, outlook, query)
       and are_ranked_causes(
         result.single_points,
         tree,
@@ -95,8 +93,8 @@ fn Report.of(id: Str, review: Review, query: ReportQuery) -> Report {
       and are_ranked_improvements(
         result.improvements,
         tree,
-        Outlook.of(tree, ranking.tally),
-        Improvements.of(tree, Outlook.of(tree, ranking.tally)),
+        outlook,
+        Improvements.of(tree, outlook),
       )
   }
 
