@@ -42,7 +42,7 @@
 - A guess that's in no smallest combination is still asked about, last.
 
 ### Answers
-- `POST` of an answer to an event that's already explored gets 409, so that it can't overwrite one.
+- `POST` of an answer to an event that's already explored gets 409 `already_answered`.
 - An event that an answer lists twice is one cause. So at least 2 of events 2, 2 and 3 needs both 2 and
   3, and at least 3 of them gets 400 `bad_count`.
 - To keep a cause through a correction, list it by its `event`, since its name is still taken.
@@ -56,7 +56,8 @@
 - Of two stored names that count as the same, neither can be renamed to another spelling of that name
   (409 `name_taken`).
 - A name has up to 200 bytes, evidence, a response or a justification 2,000, and a request 64 KiB. Each of
-  those texts gets 400 if it has only spaces and invisible characters.
+  those texts gets 400 if it has only spaces and invisible characters. The blank Braille character (U+2800)
+  isn't counted as one of those.
 
 ### Responses and closing
 - Any event may have a response. It stays through corrections and renames, and doesn't cover the
